@@ -1,0 +1,28 @@
+// The climbers, who go up the tower, do the repair and come down again.
+
+pub const climb_seconds = 100
+pub const repair_seconds = 1000
+
+pub data Crew {
+  // How far up they are, in seconds of climbing.
+  height: Int where 0 <= it <= climb_seconds = 0,
+  seconds_worked: Int where 0 <= it <= repair_seconds = 0,
+  is_sent_up: Bool = false,
+}
+
+// They count as aloft from the order to climb until the last of them is back on the ground.
+pub fn Crew.is_aloft(self) -> Bool { @is_sent_up or @height > 0 }
+
+pub fn Crew.has_finished(self) -> Bool { @seconds_worked == repair_seconds }
+
+pub fn Crew.tick(edit self) {
+  if @has_finished() { @is_sent_up = false }
+
+  if not @is_sent_up {
+    @height = max(@height - 1, 0)
+  } else if @height < climb_seconds {
+    @height += 1
+  } else {
+    @seconds_worked += 1
+  }
+}
