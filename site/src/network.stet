@@ -1,0 +1,72 @@
+// The equipment together with the calls that it carries.
+import ./equipment { Equipment, Order }
+import ./exchange { Ending, Exchange, PhoneId }
+import ./towers { AntennaId, Tower }
+
+pub type Network { pub readonly equipment: Equipment, pub readonly exchange: Exchange }
+  // No call is ever on a silent antenna.
+  claim every _, carrier in @exchange.carriers { @equipment.antennas[carrier].power > 0 }
+  // So nothing goes through the tower that the crew is on.
+  claim every _, carrier in @exchange.carriers {
+    not (@equipment.crew.is_aloft() and carrier / 3 == Int(@equipment.tower))
+  }
+
+pub fn Network.new(tower: Tower) -> Network {
+  Network { equipment: Equipment(tower), exchange: Exchange() }
+}
+
+// This and the next two can silence an antenna. Each returns the phones whose calls that dropped.
+pub fn Network.obey(edit self, order: Order) -> List<PhoneId> {
+  claim if fails { identical(self, old self) }
+
+  @equipment.obey(order)
+  drop_stranded_calls(edit @exchange, @equipment)
+}
+
+pub fn Network.break_down(edit self, antenna: AntennaId) -> List<PhoneId> {
+  @equipment.break_down(antenna)
+  drop_stranded_calls(edit @exchange, @equipment)
+}
+
+pub fn Network.tick(edit self, now: Int) -> List<PhoneId> {
+  @equipment.tick(now)
+  drop_stranded_calls(edit @exchange, @equipment)
+}
+
+fn drop_stranded_calls(edit exchange: Exchange, equipment: Equipment) -> List<PhoneId> {
+  claim every _, carrier in exchange.carriers { equipment.antennas[carrier].power > 0 }
+
+  var stranded = List<PhoneId>()
+  for phone, carrier in exchange.carriers {
+    invariant every other, id in exchange.carriers {
+      _rest.has(other) or equipment.antennas[id].power > 0 or stranded.has(other)
+    }
+
+    if not equipment.antennas[carrier].is_transmitting() { stranded.push(phone) }
+  }
+
+  for done, phone in stranded {
+    invariant every other, carrier in exchange.carriers {
+      equipment.antennas[carrier].power > 0 or stranded[done..].has(other)
+    }
+
+    exchange.end_call(phone, :dropped)
+  }
+
+  stranded
+}
+
+pub fn Network.dial(edit self, phone: PhoneId, antenna: AntennaId?) {
+  is_on_air = antenna is some(id) and @equipment.antennas[id].is_transmitting()
+  @exchange.dial(phone, if is_on_air { antenna } else { none })
+}
+
+pub fn Network.hand_over(edit self, phone: PhoneId, to: AntennaId) {
+  if @equipment.antennas[to].is_transmitting() { @exchange.hand_over(phone, to) }
+}
+
+pub fn Network.end_call(edit self, phone: PhoneId, ending: Ending) {
+  @exchange.end_call(phone, ending)
+}
+
+pub fn Network.restart_tally(edit self) { @exchange.restart_tally() }
