@@ -1,7 +1,7 @@
 // The antennas, the crew, and the lockout that keeps the two apart.
 import ./antenna { Antenna, restart_seconds }
 import ./crew { Crew }
-import ./towers { AntennaId, Tilt, Tower, antenna_count, tower_of }
+import ./towers { AntennaId, Tilt, Tower, antenna_count, tower_of, usual_tilt_of }
 
 // All that the technician can ask for. The orders about power are for the tower under repair.
 pub type Order =
@@ -39,7 +39,7 @@ pub type Equipment {
 
 pub fn Equipment.new(tower: Tower) -> Equipment {
   antennas = List.filled_by(antenna_count, id => {
-    Antenna { tilt: tower_of(id).usual_tilt, wanted_tilt: tower_of(id).usual_tilt }
+    Antenna { tilt: usual_tilt_of(id), wanted_tilt: usual_tilt_of(id) }
   })
 
   Equipment { tower, crew: Crew {}, antennas }
@@ -82,7 +82,7 @@ pub fn Equipment.obey(edit self, order: Order) {
 }
 
 fn Equipment.restore_tilts(edit self) {
-  for id, edit antenna in @antennas { antenna.wanted_tilt = tower_of(id).usual_tilt }
+  for id, edit antenna in @antennas { antenna.wanted_tilt = usual_tilt_of(id) }
 }
 
 fn Equipment.switch_tower(edit self, is_on: Bool = false) {

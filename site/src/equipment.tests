@@ -74,7 +74,7 @@ test "a motor turns a degree every six seconds, and back again" {
   var equipment = Equipment(:quarry)
   equipment.obey(:tilt(0, 2))
   equipment.run(12)
-  expect equipment.antennas[0].tilt == Tower.millbrook.usual_tilt - 2
+  expect equipment.antennas[0].tilt == usual_tilt_of(0) - 2
   equipment.obey(:restore_tilts)
   equipment.run(12)
   expect equipment.antennas == Equipment(:quarry).antennas

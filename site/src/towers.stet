@@ -2,14 +2,14 @@
 
 // Positions are in meters from the map's top left corner. `bearing` is where the first antenna
 // points, in degrees clockwise from north, and the other two follow at equal angles.
-pub table Tower | label: Str    | x: F64  | y: F64 | bearing: Int | usual_tilt: Tilt {
-  millbrook     | "Millbrook"   | 6450.0  | 3550.0 | 30           | 8
-  raven_crag    | "Raven Crag"  | 3950.0  | 1450.0 | 5            | 9
-  beacon_hill   | "Beacon Hill" | 8650.0  | 1450.0 | 105          | 9
-  eastfield     | "Eastfield"   | 10950.0 | 3950.0 | 35           | 7
-  quarry        | "Quarry"      | 8350.0  | 5850.0 | 80           | 9
-  larch_wood    | "Larch Wood"  | 4150.0  | 5750.0 | 50           | 9
-  westmere      | "Westmere"    | 1750.0  | 3450.0 | 90           | 7
+pub table Tower | label: Str    | x: F64  | y: F64 | bearing: Int | usual_tilts: [Tilt; 3] {
+  millbrook     | "Millbrook"   | 6450.0  | 3550.0 | 30           | [7, 7, 7]
+  raven_crag    | "Raven Crag"  | 3950.0  | 1450.0 | 5            | [4, 11, 8]
+  beacon_hill   | "Beacon Hill" | 8650.0  | 1450.0 | 105          | [7, 11, 4]
+  eastfield     | "Eastfield"   | 10950.0 | 3950.0 | 35           | [3, 3, 8]
+  quarry        | "Quarry"      | 8350.0  | 5850.0 | 80           | [8, 5, 11]
+  larch_wood    | "Larch Wood"  | 4150.0  | 5750.0 | 50           | [11, 5, 9]
+  westmere      | "Westmere"    | 1750.0  | 3450.0 | 90           | [8, 5, 4]
 }
 
 pub const antennas_per_tower = 3
@@ -26,6 +26,10 @@ pub fn tower_of(antenna: AntennaId) -> Tower { Tower.all[antenna / antennas_per_
 pub fn Tower.antennas(self) -> List<AntennaId> {
   first = Int(self) * antennas_per_tower
   [first, first + 1, first + 2]
+}
+
+pub fn usual_tilt_of(antenna: AntennaId) -> Tilt {
+  tower_of(antenna).usual_tilts[antenna % antennas_per_tower]
 }
 
 pub fn bearing_of(antenna: AntennaId) -> Int {
