@@ -16,6 +16,11 @@ pub fn service_from(signal: F64, total: F64) -> Service {
   if signal < (total - signal) * least_share_of_rest { :interference } else { :clear }
 }
 
+// A call that's already up can make do with less than it takes to start one.
+pub fn can_hold_call(signal: F64, total: F64) -> Bool {
+  signal >= weakest_usable / 2.0 and signal >= (total - signal) * least_share_of_rest / 3.0
+}
+
 // What a phone hears in one cell. Where all is silent, `strongest` means nothing.
 pub data Reception { strongest: AntennaId = 0, signal: F64 = 0.0, total: F64 = 0.0 }
 

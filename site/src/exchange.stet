@@ -1,7 +1,7 @@
 // Which antenna carries each call, and what has become of the calls that have ended.
 import ./towers { AntennaId, antenna_count }
 
-pub const channels_per_antenna = 18
+pub const channels_per_antenna = 36
 
 pub type PhoneId = Int
 

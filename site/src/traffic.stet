@@ -1,0 +1,135 @@
+// The phones, which dial, move between antennas and hang up, a second at a time.
+import random { Rng }
+import ./coverage { Reception }
+import ./equipment { Order }
+import ./exchange { PhoneId }
+import ./grid { Point }
+import ./network { Network }
+import ./radio { Setting }
+import ./towers { AntennaId, Tower }
+import ./valley { Valley }
+
+// A phone moves once another antenna has been this many times as strong, for this long. That wait
+// is why a fade saves calls that a cut would drop.
+const handover_ratio = 1.6
+const handover_seconds = 3
+
+// A call survives this long on a signal that can't hold it.
+const seconds_to_drop = 8
+
+// The page shows what became of a call for this long.
+pub const incident_seconds = 45
+
+data Phone { dials_at: Int, hangs_up_at: Int, seconds_outshone: Int = 0, seconds_weak: Int = 0 }
+
+pub type Outcome = dropped | blocked | moved
+
+pub data Incident { outcome: Outcome, at: Point, second: Int }
+
+pub type Traffic {
+  pub readonly now: Int,
+  pub readonly network: Network,
+  pub readonly incidents: List<Incident>,
+  phones: List<Phone>,
+  // What's drawn from this never depends on the network, so a replay has the very same callers.
+  rng: Rng,
+}
+
+pub fn Traffic.new(valley: Valley, tower: Tower, seed: Int) -> Traffic {
+  var rng = random.new(seed)
+  phones = List.filled_by(valley.journeys.size, _ => next_call(edit rng, -rng.below(250)))
+  var traffic = Traffic { now: 0, network: Network(tower), incidents: [], phones, rng }
+
+  // Those who were already talking when the page opened dial in its first second.
+  for edit phone in traffic.phones {
+    phone.dials_at = max(phone.dials_at, 1)
+    phone.hangs_up_at = max(phone.hangs_up_at, 2)
+  }
+
+  for _ in 0..incident_seconds + 1 { traffic.tick(valley) }
+  traffic
+}
+
+fn next_call(edit rng: Rng, after: Int) -> Phone {
+  dials_at = after + rng.between(30, 420)
+  Phone { dials_at, hangs_up_at: dials_at + rng.between(30, 170) }
+}
+
+pub fn Traffic.obey(edit self, valley: Valley, order: Order) {
+  @note_drops(valley, @network.obey(order))
+}
+
+// Returns how many calls the antenna took with it.
+pub fn Traffic.break_down(edit self, valley: Valley, antenna: AntennaId) -> Int {
+  dropped = @network.break_down(antenna)
+  @note_drops(valley, dropped)
+  dropped.size
+}
+
+pub fn Traffic.restart_tally(edit self) { @network.restart_tally() }
+
+pub fn Traffic.tick(edit self, valley: Valley) {
+  @now += 1
+  @incidents.retain(incident => incident.second > @now - incident_seconds)
+  @note_drops(valley, @network.tick(@now))
+
+  settings = radio.settings_of(@network.equipment.antennas)
+  for id in 0..@phones.size {
+    if @now == @phones[id].dials_at {
+      @dial(valley, settings, id)
+    } else if @now == @phones[id].hangs_up_at {
+      @network.end_call(id, :completed)
+      @phones[id] = next_call(edit @rng, @now)
+    } else if @network.exchange.carriers.get(id) is some(carrier) {
+      @keep_call_up(valley, settings, id, carrier)
+    }
+  }
+}
+
+fn Traffic.dial(edit self, valley: Valley, settings: [Setting], id: PhoneId) {
+  at = valley.position_of(id, F64(@now))
+  heard = coverage.reception_at(valley.radio, settings, grid.cell_at(at))
+  @network.dial(id, if heard.service() == :clear { heard.strongest } else { none })
+  if not @network.exchange.carriers.has(id) { @note(:blocked, at) }
+}
+
+fn Traffic.keep_call_up(
+  edit self,
+  valley: Valley,
+  settings: [Setting],
+  id: PhoneId,
+  carrier: AntennaId,
+) {
+  at = valley.position_of(id, F64(@now))
+  cell = grid.cell_at(at)
+  heard = coverage.reception_at(valley.radio, settings, cell)
+  @phones[id].listen(valley.radio.signal(carrier, settings[carrier], cell), heard)
+
+  if @phones[id].seconds_outshone >= handover_seconds
+      and @network.exchange.has_room(heard.strongest) {
+    @network.hand_over(id, heard.strongest)
+    @phones[id].seconds_outshone = 0
+    @note(:moved, at)
+  } else if @phones[id].seconds_weak >= seconds_to_drop {
+    @network.end_call(id, :dropped)
+    @note(:dropped, at)
+  }
+}
+
+fn Phone.listen(edit self, own_signal: F64, heard: Reception) {
+  is_outshone = heard.signal > own_signal * handover_ratio
+  @seconds_outshone = if is_outshone { @seconds_outshone + 1 } else { 0 }
+  @seconds_weak = if coverage.can_hold_call(own_signal, heard.total) {
+    0
+  } else {
+    @seconds_weak + 1
+  }
+}
+
+fn Traffic.note(edit self, outcome: Outcome, at: Point) {
+  @incidents.push(Incident { outcome, at, second: @now })
+}
+
+fn Traffic.note_drops(edit self, valley: Valley, dropped: [PhoneId]) {
+  for id in dropped { @note(:dropped, valley.position_of(id, F64(@now))) }
+}
