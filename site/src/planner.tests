@@ -1,0 +1,38 @@
+import ./towers { Tower, tower_of }
+
+test "the quick trial of a tilt agrees with a whole new survey" {
+  valley = Valley()
+  var settings = suggestion.outage(Equipment(:millbrook))
+  spots = spots_of(valley, settings)
+  antenna: AntennaId = each(4, 14, 18)
+  tried = Setting { ..settings[antenna], tilt: 2 }
+  quick = worth_covered(valley.radio, spots, antenna, settings[antenna], tried)
+
+  settings[antenna] = tried
+  heard = coverage.survey(valley.radio, settings)
+  slow = spots.filter(spot => heard[spot.cell].service() == :clear).sum(spot => spot.worth)
+  expect quick.is_near(slow, 0.001)
+}
+
+test "for any tower, it tilts only neighbors, only upward, and gains more than it loses" {
+  tower = Tower.all[each(0..7)]
+  offer = suggest(Valley(), Equipment(tower))
+  expect not offer.moves.is_empty()
+  for move in offer.moves {
+    expect tower_of(move.antenna) != tower and move.tilt < usual_tilt_of(move.antenna)
+  }
+
+  expect offer.once_off.gained.size > offer.once_off.lost.size
+}
+
+test "it doesn't tilt an antenna that has failed" {
+  valley = Valley()
+  var equipment = Equipment(:millbrook)
+  favorite = suggest(valley, equipment).moves[0].antenna
+  equipment.break_down(favorite)
+  expect suggest(valley, equipment).moves.all(move => move.antenna != favorite)
+}
+
+test "it has nothing to suggest while every antenna is on as usual" {
+  expect search(Valley(), radio.settings_of(Equipment(:millbrook).antennas)).is_empty()
+}
