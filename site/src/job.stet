@@ -1,0 +1,125 @@
+// One work order, from its start to its close, and the surprise that comes partway through.
+import random
+import ./equipment { Equipment, Order }
+import ./exchange { Tally }
+import ./planner
+import ./progress
+import ./suggestion { Move }
+import ./towers { AntennaId, Tower, name_of }
+import ./traffic { Traffic }
+import ./valley { Valley }
+
+pub data Entry { second: Int, text: Text, is_alarm: Bool = false }
+
+pub data Failure { antenna: AntennaId, second: Int, calls_dropped: Int }
+
+pub type Job {
+  pub readonly traffic: Traffic,
+  pub readonly started_at: Int? = none,
+  pub readonly failure: Failure? = none,
+  // Whether the technician has answered a suggestion since the start, or since the failure.
+  pub readonly has_plan: Bool = false,
+  pub readonly log: List<Entry> = [],
+  // Which antenna will fail, and how many seconds into the repair.
+  victim: AntennaId,
+  fails_after: Int,
+}
+
+// The antenna that fails is one that the console would lean on, so that the plan has to change.
+pub fn Job.new(valley: Valley, tower: Tower, seed: Int) -> Job {
+  var rng = random.stream(seed, 1)
+  helpers = planner.suggest(valley, Equipment(tower)).moves
+  victim = rng.choice(helpers) else panic("every tower has a neighbor that can help")
+  Job {
+    traffic: Traffic(valley, tower, seed),
+    victim: victim.antenna,
+    fails_after: rng.between(250, 420),
+  }
+}
+
+pub fn Job.equipment(self) -> read Equipment { @traffic.network.equipment }
+
+// Nothing is counted until the job starts.
+pub fn Job.tally(self) -> Tally {
+  if @started_at is none { Tally {} } else { @traffic.network.exchange.tally }
+}
+
+pub fn Job.seconds(self) -> Int { @traffic.now - (@started_at else @traffic.now) }
+
+pub fn Job.calls_on(self, tower: Tower) -> Int {
+  tower.antennas().sum(id => @traffic.network.exchange.loads[id])
+}
+
+pub fn Job.start(edit self) {
+  if @started_at is not none { return }
+  @started_at = @traffic.now
+  @traffic.restart_tally()
+  @write("The job at {@equipment().tower.label} has started.")
+}
+
+pub fn Job.obey(edit self, valley: Valley, order: Order) {
+  (before, dropped_before) = (copy @equipment(), @tally().dropped)
+  @traffic.obey(valley, order)
+  if @equipment() == before { return }
+
+  match order {
+    :tilt(id, degrees) => @write("{name_of(id)} is tilting to {degrees}°.")
+    :restore_tilts => @write("The antennas are going back to their usual tilts.")
+    :restart(id) => @write("{name_of(id)} is restarting.")
+    :cut_power => {
+      dropped = @tally().dropped - dropped_before
+      @write(
+        "The power was cut, which dropped {dropped.with_noun("call", "calls")}.",
+        is_alarm: dropped > 0,
+      )
+    }
+    else => {}
+  }
+
+  @write_changes_since(before)
+}
+
+// Makes those of the moves that are chosen, which may be none of them.
+pub fn Job.adopt(edit self, valley: Valley, moves: [Move]) {
+  @has_plan = true
+  for move in moves.filter(move => move.is_chosen) {
+    @obey(valley, :tilt(move.antenna, move.tilt)) catch _ { panic("a tilt is never refused") }
+  }
+}
+
+pub fn Job.tick(edit self, valley: Valley) {
+  before = copy @equipment()
+  @traffic.tick(valley)
+  @write_changes_since(before)
+  if @failure is none and @equipment().crew.seconds_worked >= @fails_after {
+    @spring_surprise(valley)
+  }
+}
+
+fn Job.spring_surprise(edit self, valley: Valley) {
+  calls_dropped = @traffic.break_down(valley, @victim)
+  @failure = Failure { antenna: @victim, second: @seconds(), calls_dropped }
+  @has_plan = false
+  @write(
+    "{name_of(@victim)} failed, and dropped {calls_dropped.with_noun("call", "calls")}.",
+    is_alarm: true,
+  )
+}
+
+fn Job.write_changes_since(edit self, before: Equipment) {
+  (tower, crew) = (progress.tower_state(@equipment()), progress.crew_state(@equipment()))
+  if tower != progress.tower_state(before) { @write("{before.tower.label} {tower.news}.") }
+  if @equipment().crew.has_finished() and not before.crew.has_finished() {
+    @write("The repair is done.")
+  }
+
+  if crew != progress.crew_state(before) { @write("The crew {crew.news}.") }
+  if @equipment().antennas[@victim].health == :working
+      and before.antennas[@victim].health != :working {
+    @write("{name_of(@victim)} is working again, and fading in.")
+  }
+}
+
+fn Job.write(edit self, text: Str, is_alarm: Bool = false) {
+  @log.push(Entry { second: @seconds(), text, is_alarm })
+}

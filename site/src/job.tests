@@ -1,0 +1,55 @@
+fn Job.run(edit self, valley: Valley, seconds: Int) {
+  for _ in 0..seconds { @tick(valley) }
+}
+
+fn started_job(valley: Valley) -> Job {
+  var job = Job(valley, :millbrook, 1)
+  job.start()
+  job
+}
+
+test "nothing is counted before the start, and a second start changes nothing" {
+  valley = Valley()
+  var job = Job(valley, :millbrook, 1)
+  job.run(valley, 100)
+  expect job.tally() == Tally {} and job.seconds() == 0
+  job.start()
+  job.run(valley, 30)
+  tally = job.tally()
+  job.start()
+  expect job.tally() == tally and job.seconds() == 30 and job.log.size == 1
+}
+
+test "one neighbor fails, once, and only while the crew is working" {
+  valley = Valley()
+  var job = started_job(valley)
+  job.obey(valley, :cut_power)
+  job.run(valley, 600)
+  expect job.failure is none
+
+  job.obey(valley, :send_crew)
+  job.run(valley, 600)
+  failure = job.failure else panic("the failure is due by now")
+  expect towers.tower_of(failure.antenna) != :millbrook and failure.calls_dropped > 0
+  expect progress.failed_antenna(job.equipment()) == failure.antenna
+
+  job.obey(valley, :restart(failure.antenna))
+  job.run(valley, 700)
+  expect job.equipment().antennas.all(antenna => antenna.health == :working)
+}
+
+test "the log tells what changed, and not what was asked twice" {
+  valley = Valley()
+  var job = started_job(valley)
+  job.adopt(valley, [Move { antenna: 4, tilt: 3 }, Move { antenna: 14, tilt: 3, is_chosen: false }])
+  for _ in 0..2 { job.obey(valley, :fade_out) }
+  job.run(valley, 180)
+  for _ in 0..2 { job.obey(valley, :send_crew) }
+  expect job.log.map(entry => entry.text) == [
+    "The job at Millbrook has started.",
+    "Raven Crag SE is tilting to 3°.",
+    "Millbrook is fading out.",
+    "Millbrook is off the air.",
+    "The crew is climbing, and the tower is locked out.",
+  ]
+}
