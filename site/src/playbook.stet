@@ -1,0 +1,97 @@
+// What to do next at each point of a job, and replays of a job that are run by rote.
+import ./exchange { Tally }
+import ./job { Job }
+import ./planner
+import ./progress
+import ./valley { Valley }
+
+pub table Step | title: Str {
+  cover        | "Cover the gap"
+  fade         | "Take the tower off the air"
+  repair       | "Repair it"
+  restore      | "Restore everything"
+  close        | "Close the job"
+}
+
+pub table Advice | step: Step | words: Str {
+  plan           | :cover     | "Neighbors can tilt upward to reach this tower's callers. Ask what that would gain and lose."
+  restart        | :cover     | "A neighbor has failed. Restart it now, since that takes eight minutes."
+  replan         | :cover     | "Ask for tilts that make up for the antennas that are silent now."
+  watch_tilts    | :cover     | "The motors are turning. Watch the neighbors reach in."
+  fade_out       | :fade      | "Fade the tower, so that its calls have time to move. A cut drops them all."
+  watch_fade     | :fade      | "As the signal sinks, each phone moves to a neighbor."
+  send_crew      | :repair    | "The antennas are silent, so it's safe to climb."
+  watch_crew     | :repair    | "The tower is locked out while the crew is aloft. Keep an eye on the map."
+  fade_in        | :restore   | "The crew is down. Bring the tower back before the neighbors tilt away."
+  watch_return   | :restore   | "Calls are coming back to the tower."
+  restore_tilts  | :restore   | "The tilts now only cause interference, so put them back."
+  watch_settling | :restore   | "The last antennas are on their way back to normal."
+  close          | :close     | "Everything is as it was. Close the job to see how you did."
+}
+
+pub fn advise(job: Job) -> Advice {
+  equipment = job.equipment()
+  if progress.failed_antenna(equipment) is not none { return :restart }
+  if equipment.crew.has_finished() { return advise_after_repair(job) }
+
+  tower = progress.tower_state(equipment)
+  if not job.has_plan {
+    return if job.failure is none and tower == :on_air { :plan } else { :replan }
+  }
+
+  advise_on_repair(job)
+}
+
+fn advise_on_repair(job: Job) -> Advice {
+  equipment = job.equipment()
+  if equipment.crew.is_aloft() { return :watch_crew }
+  match progress.tower_state(equipment) {
+    :on_air | :fading_in => if progress.is_turning(equipment) { :watch_tilts } else { :fade_out }
+    :fading_out => :watch_fade
+    :off => :send_crew
+  }
+}
+
+fn advise_after_repair(job: Job) -> Advice {
+  equipment = job.equipment()
+  if equipment.crew.is_aloft() { return :watch_crew }
+  match progress.tower_state(equipment) {
+    :off | :fading_out => :fade_in
+    :fading_in => :watch_return
+    :on_air if progress.tilted_count(equipment) > 0 => :restore_tilts
+    :on_air => if progress.unfinished_work(equipment) is none { :close } else { :watch_settling }
+  }
+}
+
+pub table Method | label: Str {
+  by_the_book    | "Following all the advice"
+  plain_cut      | "Just cutting the power"
+}
+
+pub data Result { tally: Tally, seconds: Int }
+
+// Runs a job to its close, acting on each piece of advice at once.
+pub fn replay(valley: Valley, take job: Job, method: Method) -> Result {
+  while advise(job) != :close {
+    follow(edit job, valley, method) catch refusal {
+      panic("the advice was refused: {refusal.reason}")
+    }
+  }
+
+  Result { tally: job.tally(), seconds: job.seconds() }
+}
+
+fn follow(edit job: Job, valley: Valley, method: Method) {
+  is_careful = method == :by_the_book
+  match advise(job) {
+    :plan | :replan if is_careful =>
+      job.adopt(valley, planner.suggest(valley, job.equipment()).moves)
+    :plan | :replan => job.adopt(valley, [])
+    :restart => job.obey(valley, :restart(progress.failed_antenna(job.equipment()) else return))
+    :fade_out => job.obey(valley, if is_careful { :fade_out } else { :cut_power })
+    :send_crew => job.obey(valley, :send_crew)
+    :fade_in => job.obey(valley, :fade_in)
+    :restore_tilts => job.obey(valley, :restore_tilts)
+    else => job.tick(valley)
+  }
+}
