@@ -2,6 +2,7 @@
 // really do is worked out afresh, in suggestion.stet.
 import ./coverage
 import ./equipment { Equipment }
+import ./exchange { channels_per_antenna }
 import ./grid { Cell }
 import ./radio { Radio, Setting }
 import ./suggestion { Move, Suggestion }
@@ -16,8 +17,19 @@ const least_worth = 25.0
 
 const most_rounds = 7
 
+// About three in ten people are in a call, so an antenna with more than this many starts to fill.
+const people_per_antenna = F64(channels_per_antenna) * 2.5
+
+data Heard { antenna: AntennaId = 0, signal: F64 = 0.0 }
+
 // What one cell hears, in enough detail to try another tilt of any one antenna.
-data Spot { cell: Cell, worth: F64, strongest: AntennaId, signal: F64, runner_up: F64, total: F64 }
+data Spot {
+  cell: Cell,
+  people: F64,
+  strongest: Heard = Heard {},
+  runner_up: Heard = Heard {},
+  total: F64 = 0.0,
+}
 
 pub fn suggest(valley: Valley, equipment: Equipment) -> Suggestion {
   suggestion.assess(valley.radio, equipment, search(valley, suggestion.outage(equipment)))
@@ -60,13 +72,15 @@ fn spots_of(valley: Valley, settings: [Setting]) -> List<Spot> {
   var spots = List<Spot>()
   for cell in 0..grid.cell_count {
     if valley.usual_service[cell] != :clear { continue }
-    worth = 1.0 + valley.people[cell] * hectares_per_person
-    var spot = Spot { cell, worth, strongest: 0, signal: 0.0, runner_up: 0.0, total: 0.0 }
-    for id in 0..antenna_count {
-      signal = valley.radio.signal(id, settings[id], cell)
+    var spot = Spot { cell, people: valley.people[cell] }
+    for antenna in 0..antenna_count {
+      signal = valley.radio.signal(antenna, settings[antenna], cell)
       spot.total += signal
-      spot.runner_up = max(spot.runner_up, min(signal, spot.signal))
-      if signal > spot.signal { (spot.strongest, spot.signal) = (id, signal) }
+      if signal > spot.strongest.signal {
+        spot.runner_up = replace(edit spot.strongest, Heard { antenna, signal })
+      } else if signal > spot.runner_up.signal {
+        spot.runner_up = Heard { antenna, signal }
+      }
     }
 
     spots.push(spot)
@@ -75,14 +89,18 @@ fn spots_of(valley: Valley, settings: [Setting]) -> List<Spot> {
   spots
 }
 
+// The ground and the people that are served once one antenna's setting has changed. Those for whom
+// an antenna has no room don't count, which spreads the load over several neighbors.
 fn worth_covered(radio: Radio, spots: [Spot], id: AntennaId, from: Setting, to: Setting) -> F64 {
-  var worth = 0.0
+  var hectares = 0.0, crowds = List.filled(antenna_count, 0.0)
   for spot in spots {
     signal = radio.signal(id, to, spot.cell)
-    best_other = if spot.strongest == id { spot.runner_up } else { spot.signal }
+    rival = if spot.strongest.antenna == id { spot.runner_up } else { spot.strongest }
     total = spot.total - radio.signal(id, from, spot.cell) + signal
-    if coverage.service_from(max(signal, best_other), total) == :clear { worth += spot.worth }
+    if coverage.service_from(max(signal, rival.signal), total) != :clear { continue }
+    hectares += 1.0
+    crowds[if signal > rival.signal { id } else { rival.antenna }] += spot.people
   }
 
-  worth
+  hectares + crowds.sum(crowd => min(crowd, people_per_antenna)) * hectares_per_person
 }

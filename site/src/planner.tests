@@ -10,7 +10,13 @@ test "the quick trial of a tilt agrees with a whole new survey" {
 
   settings[antenna] = tried
   heard = coverage.survey(valley.radio, settings)
-  slow = spots.filter(spot => heard[spot.cell].service() == :clear).sum(spot => spot.worth)
+  served = spots.filter(spot => heard[spot.cell].service() == :clear)
+  var slow = F64(served.size)
+  for id in 0..antenna_count {
+    crowd = served.filter(spot => heard[spot.cell].strongest == id).sum(spot => spot.people)
+    slow += min(crowd, 90.0) * 25.0
+  }
+
   expect quick.is_near(slow, 0.001)
 }
 
