@@ -6,7 +6,32 @@
   --font-size: 14px;
   --hole: #ff5d6c;
   --interference: #c79bff;
+  --dropped: #ff6b78;
+  --blocked: #ff9ecf;
+  --lockout: #ffb020;
+  --background: light-dark(white, #0a1013);
+  --card: light-dark(white, #111a1e);
+  --border: #223036;
 }
+
+/* The map's column is as wide as the window's height allows, so that the panel below it shows. */
+.console {
+  display: grid;
+  grid-template-columns: minmax(0, max(820px, (100dvh - 340px) * 16 / 9)) minmax(340px, 420px);
+  grid-template-rows: auto auto minmax(220px, 1fr);
+  justify-content: center;
+  gap: 12px;
+  min-height: 100dvh;
+  padding: 10px 14px 12px;
+}
+
+.panel { min-width: 0; background: var(--card); border: 1px solid var(--border); border-radius: 10px; }
+
+@media (width < 900px) {
+  .console { grid-template: none / minmax(0, 1fr); align-content: start; padding-inline: 8px; }
+}
+
+@keyframes throb { 50% { opacity: 0.35; } }
 
 .tower-millbrook { --tower: #ffd666; }
 .tower-raven_crag { --tower: #6cc4ff; }

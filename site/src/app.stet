@@ -1,5 +1,11 @@
+import widgets/tooltips
+import ./header { Header }
 import ./map { ValleyMap }
 
 view Page() {
-  <main class="console dark"><ValleyMap/></main>
+  <main class="console dark">
+    <Header/>
+    <ValleyMap/>
+    <tooltips.Tooltips/>
+  </main>
 }

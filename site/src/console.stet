@@ -1,8 +1,52 @@
-// What the page knows.
+// What the page knows, and the clock that moves it on.
+import router
 import ./coverage
-import ./equipment { Equipment }
+import ./job { Job }
 import ./radio
+import ./towers { Tower }
 import ./valley { Valley }
 
+// `rate` is how many of the valley's seconds pass in one of ours.
+pub table Speed | label: Str | rate: F64 {
+  paused        | "Pause"    | 0.0
+  normal        | "Play"     | 15.0
+  fast          | "Fast"     | 60.0
+}
+
 pub var valley = Valley()
-pub live survey = coverage.survey(@valley.radio, radio.settings_of(Equipment(:millbrook).antennas))
+pub var job = new_job(:millbrook)
+pub var speed = Speed.normal
+
+// The part of a second that has passed since the last tick, by which the phones move smoothly.
+var spare_time = 0.0
+
+pub live clock = F64(@job.traffic.now) + @spare_time
+pub live equipment = @job.equipment()
+pub live tally = @job.tally()
+pub live loads = @job.traffic.network.exchange.loads
+pub live settings = radio.settings_of(@equipment.antennas)
+pub live survey = coverage.survey(@valley.radio, @settings)
+
+// An address such as /?seed=7 gives the same callers and the same failure every time.
+fn new_job(tower: Tower) -> Job {
+  Job(@valley, tower, router.query("seed")?.to_int() else Random.below(1_000_000))
+}
+
+pub fn set_speed(chosen: Speed) { @speed = chosen }
+
+task run_clock {
+  run while @speed != :paused
+
+  var last_frame = await Window.next_frame()
+  loop {
+    now = await Window.next_frame()
+
+    // A hidden tab gets no frames, so a long gap counts as a short one.
+    @spare_time += min(now - last_frame, 250.0) / 1000.0 * @speed.rate
+    last_frame = now
+    while @spare_time >= 1.0 {
+      @spare_time -= 1.0
+      @job.tick(@valley)
+    }
+  }
+}

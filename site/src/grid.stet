@@ -28,10 +28,15 @@ pub fn cell_at(at: Point) -> Cell {
   row * columns + column
 }
 
-// Every hectare shows, so that a small loss is never rounded away.
-pub fn area_text(cells: Int) -> Text { "{cells / 100}.{(cells % 100).zero_pad(2)} km²" }
+pub fn cells_where(is_wanted: fn(Cell) -> Bool) -> List<Cell> {
+  var cells = List<Cell>()
+  for cell in 0..cell_count {
+    if is_wanted(cell) { cells.push(cell) }
+  }
+
+  cells
+}
 
 test "a cell's center is in that cell" (cell: Cell) { expect cell_at(center_of(cell)) == cell }
 
 expect cell_at(point(-5.0, 99999.0)) == (rows - 1) * columns
-expect area_text(1) == "0.01 km²" and area_text(1250) == "12.50 km²"

@@ -18,10 +18,6 @@ pub fn around(cells: [Cell]) -> Text {
   above(values, 0.5)
 }
 
-pub fn of_cells_where<T>(items: [T], is_inside: fn(T) -> Bool) -> Text {
-  above(items.map(item => if is_inside(item) { 1.0 } else { 0.0 }), 0.5)
-}
-
 // An open line through the points.
 pub fn line(points: [Point]) -> Text { "M" + points.map(coordinates).join("L") }
 

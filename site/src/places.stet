@@ -1,16 +1,16 @@
 // Where people live, and the ways that they travel.
 import ./grid { Point, point }
 
-// The radius is in meters.
-pub table Village | label: Str    | x: F64  | y: F64 | radius: F64 | phones: Int {
-  old_town        | "Old Town"    | 6050.0  | 3850.0 | 560.0       | 70
-  mill_fields     | "Mill Fields" | 6950.0  | 3050.0 | 430.0       | 42
-  ashby           | "Ashby"       | 4550.0  | 2550.0 | 360.0       | 32
-  fernley         | "Fernley"     | 9650.0  | 2350.0 | 360.0       | 32
-  stonegate       | "Stonegate"   | 9150.0  | 4950.0 | 400.0       | 36
-  mere_side       | "Mereside"    | 2750.0  | 3750.0 | 400.0       | 36
-  larch_end       | "Larch End"   | 5250.0  | 5750.0 | 320.0       | 26
-  east_green      | "East Green"  | 11350.0 | 4750.0 | 360.0       | 28
+// The radius is in meters. `label_y` keeps the name clear of the towers' names.
+pub table Village | label: Str    | x: F64  | y: F64 | radius: F64 | phones: Int | label_y: F64 {
+  old_town        | "Old Town"    | 6050.0  | 3850.0 | 560.0       | 70          | 4620.0
+  mill_fields     | "Mill Fields" | 6950.0  | 3050.0 | 430.0       | 42          | 2520.0
+  ashby           | "Ashby"       | 4550.0  | 2550.0 | 360.0       | 32          | 3100.0
+  fernley         | "Fernley"     | 9650.0  | 2350.0 | 360.0       | 32          | 2900.0
+  stonegate       | "Stonegate"   | 9150.0  | 4950.0 | 400.0       | 36          | 4460.0
+  mereside        | "Mereside"    | 2750.0  | 3750.0 | 400.0       | 36          | 4340.0
+  larch_end       | "Larch End"   | 5250.0  | 5750.0 | 320.0       | 26          | 6270.0
+  east_green      | "East Green"  | 11350.0 | 4750.0 | 360.0       | 28          | 5300.0
 }
 
 pub fn Village.center(self) -> Point { point(@x, @y) }

@@ -37,17 +37,17 @@ pub type Traffic {
 
 pub fn Traffic.new(valley: Valley, tower: Tower, seed: Int) -> Traffic {
   var rng = random.new(seed)
-  phones = List.filled_by(valley.journeys.size, _ => next_call(edit rng, -rng.below(250)))
+  phones = List.filled_by(valley.journeys.size, _ => first_call(edit rng))
   var traffic = Traffic { now: 0, network: Network(tower), incidents: [], phones, rng }
-
-  // Those who were already talking when the page opened dial in its first second.
-  for edit phone in traffic.phones {
-    phone.dials_at = max(phone.dials_at, 1)
-    phone.hangs_up_at = max(phone.hangs_up_at, 2)
-  }
-
-  for _ in 0..incident_seconds + 1 { traffic.tick(valley) }
+  traffic.tick(valley)
   traffic
+}
+
+// The day is already under way, so those who would be partway through a call dial at once.
+fn first_call(edit rng: Rng) -> Phone {
+  var phone = next_call(edit rng, -2000)
+  while phone.hangs_up_at < 2 { phone = next_call(edit rng, phone.hangs_up_at) }
+  Phone { ..phone, dials_at: max(phone.dials_at, 1) }
 }
 
 fn next_call(edit rng: Rng, after: Int) -> Phone {

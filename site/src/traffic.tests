@@ -44,11 +44,12 @@ test "the same people dial at the same times, whatever is done to the network" {
 test "each call that's lost is marked once, and the mark fades" {
   valley = Valley()
   var traffic = Traffic(valley, :millbrook, 1)
+  traffic.incidents.clear()
   traffic.restart_tally()
   start = traffic.now
   traffic.obey(valley, :cut_power)
   traffic.run(valley, 30)
-  fresh = traffic.incidents.filter(it => it.second >= start)
+  fresh = traffic.incidents
   expect fresh.count(it => it.outcome == :dropped) == traffic.network.exchange.tally.dropped
   expect fresh.count(it => it.outcome == :blocked) == traffic.network.exchange.tally.blocked
   traffic.run(valley, 15)

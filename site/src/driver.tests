@@ -1,0 +1,38 @@
+// Helpers for the page's tests.
+import test_tabs { BrowserTab, css, open_tab, wait }
+import ./drawings
+import ./grid { Cell }
+import ./job { Job }
+import ./towers { Tower }
+import ./valley { Valley }
+
+// The page with its clock paused, on the same day as `model_job`.
+pub fn open_console() -> BrowserTab {
+  tab = open_tab("/?seed=1")
+  tab.click("Pause")
+  tab.set_frame_rate(4)
+  tab
+}
+
+pub fn model_job(valley: Valley, tower: Tower = :millbrook) -> Job { Job(valley, tower, 1) }
+
+// Lets about this many of the valley's seconds pass, and pauses again.
+pub fn run_for(tab: BrowserTab, seconds: Int) {
+  tab.click("Fast")
+  wait(Duration.from_ms(seconds * 1000 / 60 + 300))
+  tab.click("Pause")
+}
+
+pub fn text_of(tab: BrowserTab, selector: Str) -> Text { tab.texts(css(selector)).join("|") }
+
+pub fn number_in(tab: BrowserTab, selector: Str) -> Int {
+  text_of(tab, selector).to_int() else panic("{selector} isn't a number")
+}
+
+pub fn path_of(tab: BrowserTab, selector: Str) -> Text {
+  tab.attribute(css(selector), "d") else panic("{selector} has no path")
+}
+
+pub fn cells_of(tab: BrowserTab, selector: Str) -> List<Cell> {
+  drawings.cells_inside(path_of(tab, selector))
+}

@@ -1,0 +1,40 @@
+// The towers on the map. Each antenna is a petal, which lengthens as it tilts upward.
+import ./antenna { full_power }
+import ./console
+import ./towers { AntennaId, Tower, bearing_of, steepest_tilt }
+
+pub view Mast(tower: Tower) {
+  live calls = tower.antennas().sum(id => console.loads[id])
+
+  gap = label_bearing(tower).to_radians()
+
+  <g class="mast tower-{tower.name}" transform="translate({tower.x} {tower.y})">
+    if tower == console.equipment.tower {
+      <circle class="cordon" class.locked={console.equipment.crew.is_aloft()} r="250"/>
+    }
+    for id in tower.antennas() { <Petal id={id}/> }
+    <circle class="hub" r="62"/>
+    <text x={gap.sin() * 520.0} y={60.0 - gap.cos() * 440.0}>
+      "{tower.label} " <tspan>"{@calls}"</tspan>
+    </text>
+  </g>
+}
+
+// A tower's name goes in whichever gap between its petals is nearest to straight up or down.
+fn label_bearing(tower: Tower) -> F64 {
+  gaps = tower.antennas().reversed().map(id => F64(bearing_of(id) + 60))
+  gaps.min_by(gap => gap.to_radians().sin().abs().round_to(3)) else 0.0
+}
+
+view Petal(id: AntennaId) {
+  live antenna = console.equipment.antennas[id]
+
+  <path
+    class="petal"
+    class.broken={@antenna.health != :working}
+    d="M0 0C-34-26-36-88 0-100C36-88 34-26 0 0Z"
+    style.rotate="{bearing_of(id)}deg"
+    style.scale={2.6 + 0.28 * F64(steepest_tilt - @antenna.tilt)}
+    style.fill-opacity={0.75 * F64(@antenna.power) / F64(full_power)}
+  />
+}
