@@ -26,8 +26,10 @@
 }
 
 .panel { min-width: 0; background: var(--card); border: 1px solid var(--border); border-radius: 10px; }
+.job { grid-area: 2 / 2 / span 2; display: flex; flex-direction: column; gap: 12px; padding: 14px; outline: none; }
 
 @media (width < 900px) {
+  .job { grid-area: auto; }
   .console { grid-template: none / minmax(0, 1fr); align-content: start; padding-inline: 8px; }
 }
 

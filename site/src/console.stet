@@ -1,7 +1,10 @@
 // What the page knows, and the clock that moves it on.
 import router
+import widgets/toasts
 import ./coverage
+import ./equipment { Order }
 import ./job { Job }
+import ./playbook
 import ./radio
 import ./towers { Tower }
 import ./valley { Valley }
@@ -22,6 +25,7 @@ var spare_time = 0.0
 
 pub live clock = F64(@job.traffic.now) + @spare_time
 pub live equipment = @job.equipment()
+pub live advice = playbook.advise(@job)
 pub live tally = @job.tally()
 pub live loads = @job.traffic.network.exchange.loads
 pub live settings = radio.settings_of(@equipment.antennas)
@@ -33,6 +37,26 @@ fn new_job(tower: Tower) -> Job {
 }
 
 pub fn set_speed(chosen: Speed) { @speed = chosen }
+
+pub fn choose_tower(tower: Tower) {
+  if tower != @equipment.tower { @job = new_job(tower) }
+}
+
+pub fn start() { @job.start() }
+
+pub fn give(order: Order) {
+  @job.obey(@valley, order) catch refusal { toasts.show(refusal.reason, kind: :warning) }
+}
+
+// The fast speed is for waiting, so it ends when there's something new to do.
+fn tick() {
+  before = playbook.advise(@job)
+  @job.tick(@valley)
+  after = playbook.advise(@job)
+  if @speed == :fast and after != before and not after.is_to_wait() {
+    (@speed, @spare_time) = (:normal, 0.0)
+  }
+}
 
 task run_clock {
   run while @speed != :paused
@@ -46,7 +70,7 @@ task run_clock {
     last_frame = now
     while @spare_time >= 1.0 {
       @spare_time -= 1.0
-      @job.tick(@valley)
+      tick()
     }
   }
 }

@@ -1,10 +1,11 @@
 // Helpers for the page's tests.
-import test_tabs { BrowserTab, css, open_tab, wait }
+import test_tabs { BrowserTab, becomes_true, css, open_tab, wait }
 import ./drawings
 import ./grid { Cell }
 import ./job { Job }
 import ./towers { Tower }
 import ./valley { Valley }
+import ./wording
 
 // The page with its clock paused, on the same day as `model_job`.
 pub fn open_console() -> BrowserTab {
@@ -16,11 +17,30 @@ pub fn open_console() -> BrowserTab {
 
 pub fn model_job(valley: Valley, tower: Tower = :millbrook) -> Job { Job(valley, tower, 1) }
 
+pub fn started_console() -> BrowserTab {
+  tab = open_console()
+  tab.click("Start the job")
+  tab
+}
+
+// Runs the clock until the element has this text, and pauses again.
+pub fn run_until(tab: BrowserTab, selector: Str, text: Str) {
+  tab.click("Fast")
+  expect becomes_true(60s, () => text_of(tab, selector).contains(text))
+  tab.click("Pause")
+}
+
 // Lets about this many of the valley's seconds pass, and pauses again.
 pub fn run_for(tab: BrowserTab, seconds: Int) {
-  tab.click("Fast")
-  wait(Duration.from_ms(seconds * 1000 / 60 + 300))
+  tab.click("Play")
+  wait(Duration.from_ms(seconds * 1000 / 15 + 300))
   tab.click("Pause")
+}
+
+// Brings a model of the job up to the time on the page's clock.
+pub fn catch_up(edit job: Job, valley: Valley, tab: BrowserTab) {
+  shown = text_of(tab, "#job-time")
+  while wording.clock_text(job.seconds()) != shown { job.tick(valley) }
 }
 
 pub fn text_of(tab: BrowserTab, selector: Str) -> Text { tab.texts(css(selector)).join("|") }

@@ -1,4 +1,7 @@
-section { overflow: hidden; }
+section { position: relative; overflow: hidden; }
+.banners { position: absolute; inset: 10px 10px auto; display: grid; justify-items: center; gap: 6px; pointer-events: none; }
+.banners :global(button) { pointer-events: auto; }
+
 .layers { position: relative; overflow: hidden; }
 
 .territory { fill: var(--tower); fill-opacity: 0.04; stroke: var(--tower); stroke-opacity: 0.25; stroke-width: 10; }
@@ -18,3 +21,8 @@ section { overflow: hidden; }
 .key-usual { background: #04080a; outline: 1px solid var(--border); }
 .key-hole { background: repeating-linear-gradient(-45deg, var(--hole) 0 1.5px, #2a0d12 0 4px); }
 .key-interference { background: radial-gradient(var(--interference) 30%, #3b2a5c 36%) 0 0 / 4px 4px; }
+
+/* On a phone, a banner would hide too much of the map. */
+@media (width < 900px) {
+  .banners { position: static; justify-items: stretch; }
+}

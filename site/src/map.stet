@@ -1,5 +1,6 @@
 // The map, and the layer of it that shows who has service.
 import extra/zoomable { Zoomable }
+import ./alarm { Alarm }
 import ./console
 import ./coverage { Service }
 import ./grid { Cell }
@@ -46,6 +47,7 @@ pub view ValleyMap() {
         </svg>
       </div>
     </Zoomable>
+    <div class="banners"><Alarm/></div>
     <Legend/>
   </section>
 }

@@ -14,7 +14,7 @@ pub view Mast(tower: Tower) {
     }
     for id in tower.antennas() { <Petal id={id}/> }
     <circle class="hub" r="62"/>
-    <text x={gap.sin() * 520.0} y={60.0 - gap.cos() * 440.0}>
+    <text x={gap.sin() * 950.0} y={60.0 - gap.cos() * 480.0}>
       "{tower.label} " <tspan>"{@calls}"</tspan>
     </text>
   </g>

@@ -16,7 +16,7 @@ pub table Step | title: Str {
 pub table Advice | step: Step | words: Str {
   plan           | :cover     | "Neighbors can tilt upward to reach this tower's callers. Ask what that would gain and lose."
   restart        | :cover     | "A neighbor has failed. Restart it now, since that takes eight minutes."
-  replan         | :cover     | "Ask for tilts that make up for the antennas that are silent now."
+  replan         | :cover     | "Ask for tilts that make up for the antennas that are down."
   watch_tilts    | :cover     | "The motors are turning. Watch the neighbors reach in."
   fade_out       | :fade      | "Fade the tower, so that its calls have time to move. A cut drops them all."
   watch_fade     | :fade      | "As the signal sinks, each phone moves to a neighbor."
@@ -27,6 +27,10 @@ pub table Advice | step: Step | words: Str {
   restore_tilts  | :restore   | "The tilts now only cause interference, so put them back."
   watch_settling | :restore   | "The last antennas are on their way back to normal."
   close          | :close     | "Everything is as it was. Close the job to see how you did."
+}
+
+pub fn Advice.is_to_wait(self) -> Bool {
+  self is :watch_tilts | :watch_fade | :watch_crew | :watch_return | :watch_settling
 }
 
 pub fn advise(job: Job) -> Advice {

@@ -1,0 +1,55 @@
+// The steps of the job. Every order can be given at any time, and the equipment refuses what's
+// unsafe.
+import icons { Icon }
+import ./console
+import ./equipment { Order }
+import ./playbook { Advice, Step }
+
+pub view Checklist() {
+  <p class="advice" role="status">{console.advice.words}</p>
+  <ol>
+    <Item step={:cover} is_done={console.job.has_plan}></Item>
+    <Item
+      step={:fade}
+      is_done={console.equipment.is_tower_dead() or console.equipment.crew.has_finished()}
+    >
+      <OrderButton order={:fade_out} advice={:fade_out}>"Fade out"</OrderButton>
+      <button class="small" on.click={console.give(:cut_power)}>"Cut the power"</button>
+    </Item>
+    <Item step={:repair} is_done={console.equipment.crew.has_finished()}>
+      <OrderButton order={:send_crew} advice={:send_crew}>"Send the crew up"</OrderButton>
+      <button
+        class="small"
+        disabled={not console.equipment.crew.is_sent_up}
+        on.click={console.give(:recall_crew)}
+      >
+        "Call them down"
+      </button>
+    </Item>
+    <Item step={:restore} is_done={console.advice == :close}>
+      <OrderButton order={:fade_in} advice={:fade_in}>"Fade in"</OrderButton>
+      <OrderButton order={:restore_tilts} advice={:restore_tilts}>"Restore the tilts"</OrderButton>
+    </Item>
+  </ol>
+}
+
+view Item(step: Step, is_done: Bool, children: view()) {
+  <li class.done={is_done} class.current={console.advice.step == step}>
+    <span class="bullet">
+      if is_done {
+        <Icon name={icons.check}/> <span class="sr-only">"Done"</span>
+      } else {
+        "{Int(step) + 1}"
+      }
+    </span>
+    <h3>{step.title}</h3>
+    <div class="buttons">children()</div>
+  </li>
+}
+
+// The button stands out while it's the one that's advised.
+view OrderButton(order: Order, advice: Advice, children: view()) {
+  <button class="small" class.primary={console.advice == advice} on.click={console.give(order)}>
+    children()
+  </button>
+}
