@@ -8,6 +8,8 @@
   --interference: #c79bff;
   --dropped: #ff6b78;
   --blocked: #ff9ecf;
+  --gain: #4be39a;
+  --loss: #ff8a4d;
   --lockout: #ffb020;
   --background: light-dark(white, #0a1013);
   --card: light-dark(white, #111a1e);

@@ -5,6 +5,8 @@ import ./checklist { Checklist }
 import ./console
 import ./header { Header }
 import ./map { ValleyMap }
+import ./offer
+import ./offer_panel { OfferPanel }
 import ./worksite { Worksite }
 
 view Page() {
@@ -13,7 +15,13 @@ view Page() {
     <ValleyMap/>
     <aside class="panel job" aria-label="The job" tabindex="-1">
       <Worksite/>
-      if console.job.started_at is none { <Briefing/> } else { <Checklist/> }
+      if console.job.started_at is none {
+        <Briefing/>
+      } else if offer.report is some(report) {
+        <OfferPanel report={report}/>
+      } else {
+        <Checklist/>
+      }
     </aside>
     <toasts.ToastList/>
     <tooltips.Tooltips/>

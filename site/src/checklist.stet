@@ -3,28 +3,34 @@
 import icons { Icon }
 import ./console
 import ./equipment { Order }
+import ./offer
 import ./playbook { Advice, Step }
 
 pub view Checklist() {
   <p class="advice" role="status">{console.advice.words}</p>
   <ol>
-    <Item step={:cover} is_done={console.job.has_plan}></Item>
+    <Item step={:cover} is_done={console.job.has_plan}>
+      <button
+        class="small"
+        class.primary={console.advice is :plan | :replan}
+        disabled={console.equipment.crew.has_finished()}
+        on.click={offer.open()}
+      >
+        "Suggest tilts"
+      </button>
+    </Item>
     <Item
       step={:fade}
       is_done={console.equipment.is_tower_dead() or console.equipment.crew.has_finished()}
     >
       <OrderButton order={:fade_out} advice={:fade_out}>"Fade out"</OrderButton>
-      <button class="small" on.click={console.give(:cut_power)}>"Cut the power"</button>
+      <OrderButton order={:cut_power}>"Cut the power"</OrderButton>
     </Item>
     <Item step={:repair} is_done={console.equipment.crew.has_finished()}>
       <OrderButton order={:send_crew} advice={:send_crew}>"Send the crew up"</OrderButton>
-      <button
-        class="small"
-        disabled={not console.equipment.crew.is_sent_up}
-        on.click={console.give(:recall_crew)}
-      >
+      <OrderButton order={:recall_crew} is_disabled={not console.equipment.crew.is_sent_up}>
         "Call them down"
-      </button>
+      </OrderButton>
     </Item>
     <Item step={:restore} is_done={console.advice == :close}>
       <OrderButton order={:fade_in} advice={:fade_in}>"Fade in"</OrderButton>
@@ -47,9 +53,20 @@ view Item(step: Step, is_done: Bool, children: view()) {
   </li>
 }
 
-// The button stands out while it's the one that's advised.
-view OrderButton(order: Order, advice: Advice, children: view()) {
-  <button class="small" class.primary={console.advice == advice} on.click={console.give(order)}>
+// The button stands out while it's the one that's advised. It ignores the second half of a double
+// click, which may have been meant for a panel that this one has just replaced.
+view OrderButton(
+  order: Order,
+  advice: Advice? = none,
+  is_disabled: Bool = false,
+  children: view(),
+) {
+  <button
+    class="small"
+    class.primary={advice == console.advice}
+    disabled={is_disabled}
+    on.click={if event.click_count < 2 { console.give(order) }}
+  >
     children()
   </button>
 }

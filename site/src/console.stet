@@ -4,8 +4,10 @@ import widgets/toasts
 import ./coverage
 import ./equipment { Order }
 import ./job { Job }
+import ./offer
 import ./playbook
 import ./radio
+import ./suggestion { Move }
 import ./towers { Tower }
 import ./valley { Valley }
 
@@ -48,6 +50,8 @@ pub fn give(order: Order) {
   @job.obey(@valley, order) catch refusal { toasts.show(refusal.reason, kind: :warning) }
 }
 
+pub fn adopt(moves: [Move]) { @job.adopt(@valley, moves) }
+
 // The fast speed is for waiting, so it ends when there's something new to do.
 fn tick() {
   before = playbook.advise(@job)
@@ -59,7 +63,7 @@ fn tick() {
 }
 
 task run_clock {
-  run while @speed != :paused
+  run while @speed != :paused and not offer.is_open
 
   var last_frame = await Window.next_frame()
   loop {

@@ -6,11 +6,18 @@ import ./coverage { Service }
 import ./grid { Cell }
 import ./land { Land }
 import ./masts { Mast }
+import ./offer
 import ./outline
 import ./phones { Phones }
 import ./places { Village }
 import ./towers { Tower, tower_of }
 import ./wording { area_text }
+
+live survey = if offer.is_open {
+  coverage.survey(console.valley.radio, offer.shown_settings)
+} else {
+  console.survey
+}
 
 // Trouble that's there on an ordinary day is dimmed, so that what the job causes stands out.
 live new_holes = cells_that_became(:hole)
@@ -18,19 +25,19 @@ live new_interference = cells_that_became(:interference)
 
 fn cells_that_became(service: Service) -> List<Cell> {
   grid.cells_where(cell => {
-    console.survey[cell].service() == service and console.valley.usual_service[cell] == :clear
+    @survey[cell].service() == service and console.valley.usual_service[cell] == :clear
   })
 }
 
 fn usual_gaps() -> List<Cell> {
   grid.cells_where(cell => {
-    console.survey[cell].service() != :clear and console.valley.usual_service[cell] != :clear
+    @survey[cell].service() != :clear and console.valley.usual_service[cell] != :clear
   })
 }
 
 fn territory_of(tower: Tower) -> List<Cell> {
   grid.cells_where(cell => {
-    heard = console.survey[cell]
+    heard = @survey[cell]
     tower_of(heard.strongest) == tower and heard.service() == :clear
   })
 }
@@ -38,7 +45,7 @@ fn territory_of(tower: Tower) -> List<Cell> {
 pub view ValleyMap() {
   <section class="panel" aria-label="Map">
     <Zoomable label="Map of the valley" most={4.0}>
-      <div class="layers">
+      <div class="layers" class.forecast={offer.is_open}>
         <Land valley={console.valley}/>
         <Coverage/>
         <Phones/>
@@ -47,9 +54,21 @@ pub view ValleyMap() {
         </svg>
       </div>
     </Zoomable>
-    <div class="banners"><Alarm/></div>
+    <div class="banners"><Alarm/><ClockNotice/></div>
     <Legend/>
   </section>
+}
+
+view ClockNotice() {
+  if offer.is_open {
+    <p class="notice">
+      "Forecast, with the clock held:"
+      <i class="key-gained"></i>"gains service"
+      <i class="key-lost"></i>"loses service"
+    </p>
+  } else if console.speed == :paused {
+    <p class="notice">"Paused"</p>
+  }
 }
 
 view Coverage() {
@@ -61,6 +80,10 @@ view Coverage() {
     <path class="usual-gaps" d={outline.around(usual_gaps())}/>
     <path class="holes" d={outline.around(@new_holes)}/>
     <path class="interference" d={outline.around(@new_interference)}/>
+    if offer.shown_change is some(change) {
+      <path class="gained" d={outline.around(change.gained)}/>
+      <path class="lost" d={outline.around(change.lost)}/>
+    }
     for village in Village.all {
       <text class="village" x={village.x} y={village.label_y}>{village.label}</text>
     }

@@ -1,6 +1,7 @@
 // The towers on the map. Each antenna is a petal, which lengthens as it tilts upward.
 import ./antenna { full_power }
 import ./console
+import ./offer
 import ./towers { AntennaId, Tower, bearing_of, steepest_tilt }
 
 pub view Mast(tower: Tower) {
@@ -27,14 +28,14 @@ fn label_bearing(tower: Tower) -> F64 {
 }
 
 view Petal(id: AntennaId) {
-  live antenna = console.equipment.antennas[id]
+  live setting = offer.shown_settings[id]
 
   <path
     class="petal"
-    class.broken={@antenna.health != :working}
+    class.broken={console.equipment.antennas[id].health != :working}
     d="M0 0C-34-26-36-88 0-100C36-88 34-26 0 0Z"
     style.rotate="{bearing_of(id)}deg"
-    style.scale={2.6 + 0.28 * F64(steepest_tilt - @antenna.tilt)}
-    style.fill-opacity={0.75 * F64(@antenna.power) / F64(full_power)}
+    style.scale={2.6 + 0.28 * F64(steepest_tilt - @setting.tilt)}
+    style.fill-opacity={0.75 * F64(@setting.power) / F64(full_power)}
   />
 }

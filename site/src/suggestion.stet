@@ -82,7 +82,7 @@ fn compare(radio: Radio, before: [Setting], after: [Setting]) -> GroundChange {
 }
 
 // The network as it will be when its motors have stopped turning.
-fn settled(equipment: Equipment) -> List<Setting> {
+pub fn settled(equipment: Equipment) -> List<Setting> {
   equipment.antennas.map(antenna => Setting { tilt: antenna.wanted_tilt, power: antenna.power })
 }
 
@@ -102,7 +102,7 @@ pub fn outage(equipment: Equipment) -> List<Setting> {
   })
 }
 
-fn tilted(settings: [Setting], moves: [Move]) -> List<Setting> {
+pub fn tilted(settings: [Setting], moves: [Move]) -> List<Setting> {
   var after: List<Setting> = settings
   for move in moves {
     if move.is_chosen { after[move.antenna].tilt = move.tilt }

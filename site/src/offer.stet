@@ -1,0 +1,51 @@
+// The suggestion that's being looked at, if there is one. The clock is held meanwhile.
+import ./console
+import ./planner
+import ./radio { Setting }
+import ./suggestion { GroundChange, Move }
+
+pub type Outlook = once_off | right_away
+
+var moves: List<Move>? = none
+pub var outlook = Outlook.once_off
+
+// The report is never stored, so it can't fall behind a tilt that's changed by hand.
+pub live report =
+  @moves.map(moves => suggestion.assess(console.valley.radio, console.equipment, moves))
+
+pub live is_open = @moves is not none
+pub live shown_change = change_to_show()
+
+// While a suggestion is open, the map shows what would come of it.
+pub live shown_settings = forecast() else console.settings
+
+fn change_to_show() -> GroundChange? {
+  assessed = try @report
+  if @outlook == :once_off { assessed.once_off } else { assessed.right_away }
+}
+
+fn forecast() -> List<Setting>? {
+  start = match @outlook {
+    :right_away => suggestion.settled(console.equipment)
+    :once_off => suggestion.outage(console.equipment)
+  }
+
+  suggestion.tilted(start, try @moves)
+}
+
+pub fn open() {
+  @moves = planner.suggest(console.valley, console.equipment).moves
+  @outlook = :once_off
+}
+
+pub fn choose(index: Int, is_chosen: Bool) {
+  if edit @moves is some(list) { list[index].is_chosen = is_chosen }
+}
+
+pub fn look_at(chosen: Outlook) { @outlook = chosen }
+
+pub fn accept() { console.adopt(@moves.take() else return) }
+
+pub fn decline() {
+  if @moves.take() is not none { console.adopt([]) }
+}

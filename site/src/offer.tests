@@ -1,0 +1,79 @@
+import test_tabs { BrowserTab, css, wait }
+import ./driver { cells_of, run_for, started_console, text_of }
+import ./equipment { Equipment }
+import ./valley { Valley }
+import ./wording { area_text }
+
+with test_tabs
+
+fn with_offer_open() -> BrowserTab {
+  tab = started_console()
+  tab.click("Suggest tilts")
+  tab
+}
+
+fn in_words(change: GroundChange) -> Text {
+  "Gains {area_text(change.gained.size)}|Loses {area_text(change.lost.size)}"
+}
+
+fn expect_on_map(tab: BrowserTab, change: GroundChange) {
+  expect cells_of(tab, "path.gained") == change.gained
+  expect cells_of(tab, "path.lost") == change.lost
+}
+
+test "each tilt and each total shows its loss beside its gain, in figures and on the map" {
+  tab = with_offer_open()
+  expected = planner.suggest(Valley(), Equipment(:millbrook))
+  expect text_of(tab, "li .what b, li .what small")
+    == "Beacon Hill SW|From 11° to 1° down|Quarry NW|From 11° to 6° down"
+  expect text_of(tab, "li .ground span") == expected.each_move.map(in_words).join("|")
+  expect text_of(tab, ".once_off .ground span") == in_words(expected.once_off)
+  expect text_of(tab, ".right_away .ground span") == in_words(expected.right_away)
+  expect_on_map(tab, expected.once_off)
+
+  tab.click(css(".right_away input"))
+  expect_on_map(tab, expected.right_away)
+}
+
+test "the forecast comes true once the tilts are made and the tower is off" {
+  tab = with_offer_open()
+  promised = [cells_of(tab, ".holes"), cells_of(tab, ".interference")]
+  tab.click("Apply 2 tilts")
+  expect tab.count(css("path.lost")) == 0
+  tab.click("Cut the power")
+  run_for(tab, 70)
+  expect [cells_of(tab, ".holes"), cells_of(tab, ".interference")] == promised
+  expect not promised[1].is_empty()
+}
+
+test "a tilt that's left out leaves the total, and isn't made" {
+  tab = with_offer_open()
+  tab.click("Tilt Beacon Hill SW")
+  quarry_alone =
+    suggestion.assess(Valley().radio, Equipment(:millbrook), [Move { antenna: 14, tilt: 6 }])
+  expect text_of(tab, ".once_off .ground span") == in_words(quarry_alone.once_off)
+  tab.click("Apply 1 tilt")
+  tab.click("Suggest tilts")
+  expect text_of(tab, "li .what b, li .what small") == "Beacon Hill SW|From 11° to 1° down"
+  tab.click("Tilt Beacon Hill SW")
+  expect tab.is_disabled("Apply 0 tilts")
+}
+
+test "asking again after applying has nothing to add" {
+  tab = with_offer_open()
+  tab.click("Apply 2 tilts")
+  tab.click("Suggest tilts")
+  expect tab.is_visible("No tilt would win back enough to be worth it. Carry on as you are.")
+  tab.click("Carry on")
+  expect text_of(tab, ".advice").starts_with("The motors are turning.")
+}
+
+test "the clock is held while a suggestion is open, and going without tilts nothing" {
+  tab = with_offer_open()
+  tab.click("Play")
+  wait(3s)
+  expect text_of(tab, "#job-time") == "0:00"
+  tab.click("Go without")
+  wait(3s)
+  expect text_of(tab, "#job-time") != "0:00" and text_of(tab, "#interference") == "0.00 km²"
+}
