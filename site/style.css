@@ -13,6 +13,7 @@
   --lockout: #ffb020;
   --background: light-dark(white, #0a1013);
   --card: light-dark(white, #111a1e);
+  --popover: light-dark(white, #152025);
   --border: #223036;
 }
 

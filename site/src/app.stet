@@ -3,6 +3,7 @@ import widgets/tooltips
 import ./briefing { Briefing }
 import ./checklist { Checklist }
 import ./console
+import ./debrief { Debrief }
 import ./header { Header }
 import ./map { ValleyMap }
 import ./offer
@@ -17,6 +18,8 @@ view Page() {
       <Worksite/>
       if console.job.started_at is none {
         <Briefing/>
+      } else if console.is_closed {
+        <Debrief/>
       } else if offer.report is some(report) {
         <OfferPanel report={report}/>
       } else {

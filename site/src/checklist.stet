@@ -2,6 +2,7 @@
 // unsafe.
 import icons { Icon }
 import ./console
+import ./debrief
 import ./equipment { Order }
 import ./offer
 import ./playbook { Advice, Step }
@@ -35,6 +36,11 @@ pub view Checklist() {
     <Item step={:restore} is_done={console.advice == :close}>
       <OrderButton order={:fade_in} advice={:fade_in}>"Fade in"</OrderButton>
       <OrderButton order={:restore_tilts} advice={:restore_tilts}>"Restore the tilts"</OrderButton>
+    </Item>
+    <Item step={:close} is_done={false}>
+      <button class="small" class.primary={console.advice == :close} on.click={debrief.close_job()}>
+        "Close the job"
+      </button>
     </Item>
   </ol>
 }

@@ -6,6 +6,7 @@ import ./equipment { Order }
 import ./job { Job }
 import ./offer
 import ./playbook
+import ./progress
 import ./radio
 import ./suggestion { Move }
 import ./towers { Tower }
@@ -20,6 +21,11 @@ pub table Speed | label: Str | rate: F64 {
 
 pub var valley = Valley()
 pub var job = new_job(:millbrook)
+pub var is_closed = false
+
+// The job as it was when it started, for replays.
+pub var opening: Job? = none
+
 pub var speed = Speed.normal
 
 // The part of a second that has passed since the last tick, by which the phones move smoothly.
@@ -44,7 +50,31 @@ pub fn choose_tower(tower: Tower) {
   if tower != @equipment.tower { @job = new_job(tower) }
 }
 
-pub fn start() { @job.start() }
+pub fn start() {
+  if @opening is not none { return }
+  @job.start()
+  @opening = @job
+}
+
+// Returns whether the job is now closed, and otherwise says what's left to do.
+pub fn close() -> Bool {
+  match progress.unfinished_work(@equipment) {
+    some(reason) => toasts.show(reason, kind: :warning)
+    none => @is_closed = true
+  }
+
+  @is_closed
+}
+
+pub fn try_again() {
+  @job = @opening else return
+  (@is_closed, @speed) = (false, :normal)
+}
+
+pub fn next_job() {
+  @job = new_job(Tower.all[(Int(@equipment.tower) + 1) % Tower.all.size])
+  (@is_closed, @opening, @speed) = (false, none, :normal)
+}
 
 pub fn give(order: Order) {
   @job.obey(@valley, order) catch refusal { toasts.show(refusal.reason, kind: :warning) }
@@ -63,7 +93,7 @@ fn tick() {
 }
 
 task run_clock {
-  run while @speed != :paused and not offer.is_open
+  run while @speed != :paused and not offer.is_open and not @is_closed
 
   var last_frame = await Window.next_frame()
   loop {

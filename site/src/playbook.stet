@@ -10,7 +10,7 @@ pub table Step | title: Str {
   fade         | "Take the tower off the air"
   repair       | "Repair it"
   restore      | "Restore everything"
-  close        | "Close the job"
+  close        | "Count the cost"
 }
 
 pub table Advice | step: Step | words: Str {
@@ -83,6 +83,10 @@ pub fn replay(valley: Valley, take job: Job, method: Method) -> Result {
   }
 
   Result { tally: job.tally(), seconds: job.seconds() }
+}
+
+pub fn replay_each_way(valley: Valley, job: Job) -> List<Result> {
+  Method.all.map(method => replay(valley, job, method))
 }
 
 fn follow(edit job: Job, valley: Valley, method: Method) {

@@ -1,0 +1,83 @@
+import test_tabs { BrowserTab, becomes_true, css }
+import ./driver { model_job, number_in, run_for, run_until, started_console, text_of }
+import ./valley { Valley }
+
+with test_tabs
+
+fn apply_suggestion(tab: BrowserTab) {
+  tab.click("Suggest tilts")
+  tab.click(css("aside .primary"))
+}
+
+// Does all that's advised, except for putting the tilts back.
+fn repair_with_care(tab: BrowserTab) {
+  apply_suggestion(tab)
+  run_until(tab, ".advice", "Fade the tower")
+  tab.click("Fade out")
+  run_until(tab, ".advice", "safe to climb")
+  tab.click("Send the crew up")
+  run_until(tab, ".advice", "A neighbor has failed")
+  tab.click("Restart it")
+  apply_suggestion(tab)
+  run_until(tab, ".advice", "The crew is down")
+  tab.click("Fade in")
+  run_until(tab, ".advice", "put them back")
+}
+
+fn restore_and_close(tab: BrowserTab) {
+  tab.click("Restore the tilts")
+  run_until(tab, ".advice", "Everything is as it was")
+  tab.click("Close the job")
+  expect becomes_true(1s, () => tab.count(css("#verdict")) == 1)
+}
+
+fn cells_for(label: Str, outcome: Result) -> Text {
+  tally = outcome.tally
+  "{label}|{tally.dropped}|{tally.blocked}|{tally.dropped + tally.blocked}|{clock_text(outcome.seconds)}"
+}
+
+test "a whole job, from the first suggestion to the report, and then the same day again" {
+  set_time_limit(120s)
+  (tab, valley) = (started_console(), Valley())
+  calls_at_start = number_in(tab, "#calls-now")
+  tab.click("Close the job")
+  expect tab.is_visible("The repair isn't done yet.")
+  repair_with_care(tab)
+  tab.click("Close the job")
+  expect tab.is_visible("Not every antenna is back at its usual tilt.")
+  restore_and_close(tab)
+
+  (dropped, blocked) = (number_in(tab, "#dropped"), number_in(tab, "#blocked"))
+  var opening = model_job(valley)
+  opening.start()
+  plain_cut = playbook.replay(valley, opening, :plain_cut)
+  expect text_of(tab, "dialog tbody td")
+    == [
+      "You|{dropped}|{blocked}|{dropped + blocked}|{text_of(tab, "#job-time")}",
+      cells_for("Following all the advice", playbook.replay(valley, opening, :by_the_book)),
+      cells_for("Just cutting the power", plain_cut),
+    ].join("|")
+  expect text_of(tab, "dialog h2").starts_with("You lost {dropped + blocked} of 2,")
+  expect text_of(tab, "#verdict")
+    .starts_with("That's {plain_cut.tally.lost() - dropped - blocked} fewer")
+
+  tab.click("Try the same day again")
+  expect text_of(tab, "#dropped, #job-time, #repaired") == "0|0:00|0%"
+  expect number_in(tab, "#calls-now") == calls_at_start and tab.count(css("dialog")) == 0
+}
+
+test "a closed job stands still, and the next one starts from its work order" {
+  set_time_limit(120s)
+  tab = started_console()
+  repair_with_care(tab)
+  restore_and_close(tab)
+  tab.click("Back to the map")
+  closed_at = text_of(tab, "#job-time, #dropped, #blocked")
+  run_for(tab, 60)
+  expect text_of(tab, "#job-time, #dropped, #blocked") == closed_at
+  expect text_of(tab, "#holes, #interference") == "0.00 km²|0.00 km²"
+
+  tab.click("See the report")
+  tab.click("Another job")
+  expect tab.is_visible("Start the job") and text_of(tab, "aside h2").starts_with("Raven Crag")
+}
