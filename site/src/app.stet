@@ -5,6 +5,7 @@ import ./checklist { Checklist }
 import ./console
 import ./debrief { Debrief }
 import ./header { Header }
+import ./inspector { Inspector }
 import ./map { ValleyMap }
 import ./offer
 import ./offer_panel { OfferPanel }
@@ -26,6 +27,7 @@ view Page() {
         <Checklist/>
       }
     </aside>
+    <section class="panel details" aria-label="Details"><Inspector/></section>
     <toasts.ToastList/>
     <tooltips.Tooltips/>
   </main>

@@ -38,7 +38,7 @@ test "a cut drops just the tower's calls, once, and opens a hole" {
   usual = grid.cells_where(cell => valley.usual_service[cell] == :clear)
   holes = usual.filter(cell => heard[cell].service() == :hole)
   jammed = usual.filter(cell => heard[cell].service() == :interference)
-  expect cells_of(tab, ".holes") == holes and cells_of(tab, ".interference") == jammed
+  expect cells_of(tab, ".holes") == holes and cells_of(tab, "path.interference") == jammed
   expect text_of(tab, "#holes") == wording.area_text(holes.size)
   expect text_of(tab, "#interference") == wording.area_text(jammed.size)
   expect pieces_of(path_of(tab, ".cut-off")).size > 50

@@ -4,16 +4,18 @@ import ./alarm { Alarm }
 import ./console
 import ./coverage { Service }
 import ./grid { Cell }
+import ./inspector
 import ./land { Land }
+import ./legend { Legend }
 import ./masts { Mast }
 import ./offer
 import ./outline
 import ./phones { Phones }
 import ./places { Village }
+import ./slice
 import ./towers { Tower, tower_of }
-import ./wording { area_text }
 
-live survey = if offer.is_open {
+pub live survey = if offer.is_open {
   coverage.survey(console.valley.radio, offer.shown_settings)
 } else {
   console.survey
@@ -50,25 +52,32 @@ pub view ValleyMap() {
         <Coverage/>
         <Phones/>
         <svg class="layer" viewBox="0 0 {grid.width} {grid.height}" role="img" aria-label="Towers">
+          <Sightline/>
           for tower in Tower.all { <Mast tower={tower}/> }
         </svg>
       </div>
     </Zoomable>
-    <div class="banners"><Alarm/><ClockNotice/></div>
-    <Legend/>
+    <Banners/>
+    <Legend holes={@new_holes.size} interference={@new_interference.size}/>
   </section>
 }
 
-view ClockNotice() {
-  if offer.is_open {
-    <p class="notice">
-      "Forecast, with the clock held:"
-      <i class="key-gained"></i>"gains service"
-      <i class="key-lost"></i>"loses service"
-    </p>
-  } else if console.speed == :paused {
-    <p class="notice">"Paused"</p>
-  }
+// This is the slice that the side view shows.
+view Sightline() {
+  <path
+    class="sightline"
+    d={outline.line(slice.stations_before(inspector.selected).map(station => station.at))}
+  />
+}
+
+// Nothing is put over the map during a forecast, since it might hide ground that would be lost.
+view Banners() {
+  if offer.is_open { return }
+
+  <div class="banners">
+    <Alarm/>
+    if console.speed == :paused { <p class="notice">"Paused"</p> }
+  </div>
 }
 
 view Coverage() {
@@ -108,27 +117,4 @@ view Hatching() {
       <circle cx="35" cy="35" r="11" fill="#d3b0ff" opacity="0.8"/>
     </pattern>
   </defs>
-}
-
-view Legend() {
-  <ul class="legend" aria-label="Legend">
-    <li data-tip="A call has the color of the tower that carries it.">
-      <i class="key-call"></i>"In a call"
-    </li>
-    <li data-tip="A call was cut off partway."><i class="key-dropped">"✕"</i>"Dropped"</li>
-    <li data-tip="A call couldn't start, for want of a signal or a free channel.">
-      <i class="key-blocked">"⊘"</i>"Blocked"
-    </li>
-    <li data-tip="This has no service on an ordinary day either.">
-      <i class="key-usual"></i>"Usual gaps"
-    </li>
-    <li class="end" data-tip="This usually has service, but now no antenna is strong enough.">
-      <i class="key-hole"></i>"New holes" <b id="holes">{area_text(@new_holes.size)}</b>
-    </li>
-    <li data-tip="This usually has service, but now the antennas drown each other out.">
-      <i class="key-interference"></i>
-      "New interference"
-      <b id="interference">{area_text(@new_interference.size)}</b>
-    </li>
-  </ul>
 }

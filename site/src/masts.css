@@ -1,4 +1,6 @@
 .petal { fill: var(--tower); stroke: var(--tower); stroke-width: 3; transition: scale 0.4s linear, fill-opacity 0.4s linear; }
+.petal { cursor: pointer; }
+.petal:hover, .petal.selected { stroke: white; stroke-width: 5; }
 .petal.broken { stroke: var(--hole); stroke-width: 6; animation: throb 1s infinite; }
 .hub { fill: #081013; stroke: var(--tower); stroke-width: 24; }
 

@@ -1,6 +1,7 @@
 // The towers on the map. Each antenna is a petal, which lengthens as it tilts upward.
 import ./antenna { full_power }
 import ./console
+import ./inspector
 import ./offer
 import ./towers { AntennaId, Tower, bearing_of, steepest_tilt }
 
@@ -33,6 +34,8 @@ view Petal(id: AntennaId) {
   <path
     class="petal"
     class.broken={console.equipment.antennas[id].health != :working}
+    class.selected={inspector.selected == id}
+    on.click={inspector.select(id)}
     d="M0 0C-34-26-36-88 0-100C36-88 34-26 0 0Z"
     style.rotate="{bearing_of(id)}deg"
     style.scale={2.6 + 0.28 * F64(steepest_tilt - @setting.tilt)}

@@ -37,12 +37,12 @@ test "each tilt and each total shows its loss beside its gain, in figures and on
 
 test "the forecast comes true once the tilts are made and the tower is off" {
   tab = with_offer_open()
-  promised = [cells_of(tab, ".holes"), cells_of(tab, ".interference")]
+  promised = [cells_of(tab, ".holes"), cells_of(tab, "path.interference")]
   tab.click("Apply 2 tilts")
   expect tab.count(css("path.lost")) == 0
   tab.click("Cut the power")
   run_for(tab, 70)
-  expect [cells_of(tab, ".holes"), cells_of(tab, ".interference")] == promised
+  expect [cells_of(tab, ".holes"), cells_of(tab, "path.interference")] == promised
   expect not promised[1].is_empty()
 }
 

@@ -1,0 +1,51 @@
+// The antenna that's been picked out, and the slider that tilts it by hand.
+import ./console
+import ./exchange { channels_per_antenna }
+import ./side_view { SideView }
+import ./towers { AntennaId, Tilt, Tower, name_of, steepest_tilt, usual_tilt_of }
+import ./wording { power_text }
+
+// To begin with, it's the one that the console leans on for the first job.
+pub var selected: AntennaId = 7
+
+pub fn select(id: AntennaId) { @selected = id }
+
+pub view Inspector() {
+  live antenna = console.equipment.antennas[@selected]
+  live is_job_open = console.opening is not none and not console.is_closed
+
+  <div class="inspector">
+    <div class="controls">
+      <select aria-label="Antenna" value={edit @selected}>
+        for tower in Tower.all {
+          for id in tower.antennas() { <option value="{id}">{name_of(id)}</option> }
+        }
+      </select>
+      <p id="antenna-tilt">
+        <b>"{@antenna.tilt}° down"</b>
+        if @antenna.tilt == @antenna.wanted_tilt {
+          ", usually {usual_tilt_of(@selected)}°"
+        } else {
+          ", turning to {@antenna.wanted_tilt}°"
+        }
+      </p>
+      <input
+        type="range"
+        aria-label="Degrees down"
+        min="0"
+        max={steepest_tilt}
+        disabled={not @is_job_open}
+        value={@antenna.wanted_tilt}
+        on.input={console.give(:tilt(@selected, value))}
+      />
+      <small class="muted">
+        if @is_job_open { "Slide left to reach farther." } else { "You can tilt it during a job." }
+      </small>
+      <p id="antenna-load">
+        "{console.loads[@selected]} of {channels_per_antenna} channels in use"
+      </p>
+      <p id="antenna-power">"Power: {power_text(@antenna.power)}"</p>
+    </div>
+    <SideView id={@selected}/>
+  </div>
+}

@@ -1,0 +1,54 @@
+import test_tabs { BrowserTab, css, role }
+import ./drawings { pieces_of }
+import ./driver { model_job, open_console, path_of, run_for, started_console, text_of }
+import ./equipment { Equipment }
+import ./suggestion
+import ./wording
+import ./valley { Valley }
+
+with test_tabs
+
+fn beam_reach(tab: BrowserTab) -> F64 { pieces_of(path_of(tab, ".ray.middle"))[0][1].x }
+
+test "an antenna is picked on the map or by name, and shows its own figures" {
+  tab = open_console()
+  loads = model_job(Valley()).traffic.network.exchange.loads
+  tab.click(css(".mast.tower-eastfield .petal:nth-of-type(3)"))
+  expect tab.is_visible(role(:img, "Eastfield W from the side"))
+  expect text_of(tab, "#antenna-tilt, #antenna-load")
+    == "8° down, usually 8°|{loads[11]} of 36 channels in use"
+  tab.type("Antenna", "Millbrook W")
+  expect text_of(tab, "#antenna-tilt, #antenna-load")
+    == "7° down, usually 7°|{loads[2]} of 36 channels in use"
+  expect tab.is_disabled("Degrees down")
+}
+
+test "tilting up by hand takes time, reaches farther, and is undone by restoring the tilts" {
+  tab = started_console()
+  (reach, served) = (beam_reach(tab), tab.count(css(".patch.own.clear")))
+  tab.type("Degrees down", "2")
+  expect text_of(tab, "#antenna-tilt") == "11° down, turning to 2°"
+  run_for(tab, 60)
+  expect text_of(tab, "#antenna-tilt") == "2° down, usually 11°"
+  expect beam_reach(tab) > reach + 500.0 and tab.count(css(".patch.own.clear")) > served
+  expect text_of(tab, "#interference") != "0.00 km²"
+
+  tab.click("Restore the tilts")
+  expect tab.value("Degrees down") == "11"
+  run_for(tab, 60)
+  expect beam_reach(tab) == reach and text_of(tab, "#interference") == "0.00 km²"
+}
+
+test "an open suggestion is worked out again when another antenna is tilted by hand" {
+  tab = started_console()
+  tab.click("Suggest tilts")
+  tab.type("Antenna", "Raven Crag SE")
+  tab.type("Degrees down", "0")
+
+  var equipment = Equipment(:millbrook)
+  equipment.obey(:tilt(4, 0))
+  moves = [suggestion.Move { antenna: 7, tilt: 1 }, suggestion.Move { antenna: 14, tilt: 6 }]
+  expected = suggestion.assess(Valley().radio, equipment, moves).once_off
+  expect text_of(tab, ".once_off .loss") == "Loses {wording.area_text(expected.lost.size)}"
+  expect driver.cells_of(tab, "path.lost") == expected.lost
+}

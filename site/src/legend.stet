@@ -1,0 +1,30 @@
+// The key under the map. The two areas are in cells.
+import ./offer
+import ./wording { area_text }
+
+pub view Legend(holes: Int, interference: Int) {
+  <ul aria-label="Legend">
+    if offer.is_open {
+      <li><b>"Forecast, with the clock held"</b></li>
+      <li><i class="key-gained"></i>"Gained"</li>
+      <li><i class="key-lost"></i>"Lost"</li>
+    } else {
+      <li data-tip="A call has the color of its tower."><i class="key-call"></i>"In a call"</li>
+      <li data-tip="A call was cut off partway."><i class="key-dropped">"✕"</i>"Dropped"</li>
+      <li data-tip="A call couldn't start, for want of a clear signal or a free channel.">
+        <i class="key-blocked">"⊘"</i>"Blocked"
+      </li>
+      <li data-tip="This has no service on an ordinary day either.">
+        <i class="key-usual"></i>"Usual gaps"
+      </li>
+    }
+    <li class="end" data-tip="This usually has service, but now no antenna is strong enough.">
+      <i class="key-hole"></i>"New holes" <b id="holes">{area_text(holes)}</b>
+    </li>
+    <li data-tip="This usually has service, but now the antennas drown each other out.">
+      <i class="key-interference"></i>
+      "New interference"
+      <b id="interference">{area_text(interference)}</b>
+    </li>
+  </ul>
+}
