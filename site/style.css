@@ -29,7 +29,6 @@
 }
 
 .panel { min-width: 0; background: var(--card); border: 1px solid var(--border); border-radius: 10px; }
-.details { padding: 4px 12px 8px; }
 .job { grid-area: 2 / 2 / span 2; display: flex; flex-direction: column; gap: 12px; padding: 14px; outline: none; }
 
 @media (width < 900px) {

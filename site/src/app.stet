@@ -4,8 +4,8 @@ import ./briefing { Briefing }
 import ./checklist { Checklist }
 import ./console
 import ./debrief { Debrief }
+import ./details { Details }
 import ./header { Header }
-import ./inspector { Inspector }
 import ./map { ValleyMap }
 import ./offer
 import ./offer_panel { OfferPanel }
@@ -27,7 +27,7 @@ view Page() {
         <Checklist/>
       }
     </aside>
-    <section class="panel details" aria-label="Details"><Inspector/></section>
+    <Details/>
     <toasts.ToastList/>
     <tooltips.Tooltips/>
   </main>

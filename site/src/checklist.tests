@@ -1,6 +1,6 @@
 import test_tabs { becomes_true, css, role }
 import ./driver {
-  catch_up, cells_of, model_job, number_in, open_console, path_of, run_for, run_until,
+  cells_of, job_seconds, model_job, number_in, open_console, path_of, run_for, run_until,
   started_console, text_of,
 }
 import ./drawings { pieces_of }
@@ -51,7 +51,7 @@ test "the counts along the top are those of the same job run without the page" {
   var job = model_job(valley)
   job.start()
   job.obey(valley, :fade_out)
-  catch_up(edit job, valley, tab)
+  for _ in 0..job_seconds(tab) { job.tick(valley) }
   tally = job.tally()
   expect tally.dropped != tally.blocked
   expect text_of(tab, "#handovers, #dropped, #blocked")

@@ -5,7 +5,6 @@ import ./grid { Cell }
 import ./job { Job }
 import ./towers { Tower }
 import ./valley { Valley }
-import ./wording
 
 // The page with its clock paused, on the same day as `model_job`.
 pub fn open_console() -> BrowserTab {
@@ -37,10 +36,9 @@ pub fn run_for(tab: BrowserTab, seconds: Int) {
   tab.click("Pause")
 }
 
-// Brings a model of the job up to the time on the page's clock.
-pub fn catch_up(edit job: Job, valley: Valley, tab: BrowserTab) {
-  shown = text_of(tab, "#job-time")
-  while wording.clock_text(job.seconds()) != shown { job.tick(valley) }
+pub fn job_seconds(tab: BrowserTab) -> Int {
+  parts = text_of(tab, "#job-time").split(':').list().filter_map(part => part.to_int())
+  parts[0] * 60 + parts[1]
 }
 
 pub fn text_of(tab: BrowserTab, selector: Str) -> Text { tab.texts(css(selector)).join("|") }

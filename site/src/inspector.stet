@@ -1,5 +1,6 @@
 // The antenna that's been picked out, and the slider that tilts it by hand.
 import ./console
+import ./details
 import ./exchange { channels_per_antenna }
 import ./side_view { SideView }
 import ./towers { AntennaId, Tilt, Tower, name_of, steepest_tilt, usual_tilt_of }
@@ -8,7 +9,10 @@ import ./wording { power_text }
 // To begin with, it's the one that the console leans on for the first job.
 pub var selected: AntennaId = 7
 
-pub fn select(id: AntennaId) { @selected = id }
+pub fn select(id: AntennaId) {
+  @selected = id
+  details.show(:side_view)
+}
 
 pub view Inspector() {
   live antenna = console.equipment.antennas[@selected]

@@ -2,6 +2,7 @@
 import random
 import ./equipment { Equipment, Order }
 import ./exchange { Tally }
+import ./history { History, Reading }
 import ./planner
 import ./progress
 import ./suggestion { Move }
@@ -20,6 +21,7 @@ pub type Job {
   // Whether the technician has answered a suggestion since the start, or since the failure.
   pub readonly has_plan: Bool = false,
   pub readonly log: List<Entry> = [],
+  pub readonly history: History = History(),
   // Which antenna will fail, and how many seconds into the repair.
   victim: AntennaId,
   fails_after: Int,
@@ -50,10 +52,21 @@ pub fn Job.calls_on(self, tower: Tower) -> Int {
   tower.antennas().sum(id => @traffic.network.exchange.loads[id])
 }
 
+pub fn Job.reading(self) -> Reading {
+  Reading {
+    second: @seconds(),
+    calls_on_tower: @calls_on(@equipment().tower),
+    dropped: @tally().dropped,
+    blocked: @tally().blocked,
+    is_crew_aloft: @equipment().crew.is_aloft(),
+  }
+}
+
 pub fn Job.start(edit self) {
   if @started_at is not none { return }
   @started_at = @traffic.now
   @traffic.restart_tally()
+  @history.record(@reading())
   @write("The job at {@equipment().tower.label} has started.")
 }
 
@@ -63,7 +76,7 @@ pub fn Job.obey(edit self, valley: Valley, order: Order) {
   if @equipment() == before { return }
 
   match order {
-    :tilt(id, degrees) => @write("{name_of(id)} is tilting to {degrees}°.")
+    :tilt(id, degrees) => @write_tilt(id, degrees)
     :restore_tilts => @write("The antennas are going back to their usual tilts.")
     :restart(id) => @write("{name_of(id)} is restarting.")
     :cut_power => {
@@ -94,6 +107,8 @@ pub fn Job.tick(edit self, valley: Valley) {
   if @failure is none and @equipment().crew.seconds_worked >= @fails_after {
     @spring_surprise(valley)
   }
+
+  if @started_at is not none { @history.record(@reading()) }
 }
 
 fn Job.spring_surprise(edit self, valley: Valley) {
@@ -118,6 +133,18 @@ fn Job.write_changes_since(edit self, before: Equipment) {
       and before.antennas[@victim].health != :working {
     @write("{name_of(@victim)} is working again, and fading in.")
   }
+}
+
+// A slider that's dragged gives many orders in a row, and only the last of them is worth a line.
+fn Job.write_tilt(edit self, id: AntennaId, degrees: Int) {
+  opening = "{name_of(id)} is tilting to"
+  if @log.last() is some(last)
+      and last.text.starts_with(opening)
+      and last.second > @seconds() - 30 {
+    _ = @log.pop()
+  }
+
+  @write("{opening} {degrees}°.")
 }
 
 fn Job.write(edit self, text: Str, is_alarm: Bool = false) {

@@ -1,0 +1,55 @@
+import test_tabs { BrowserTab, css }
+import ./drawings { pieces_of }
+import ./driver { number_in, open_console, path_of, run_until, started_console, text_of }
+
+with test_tabs
+
+// Reads the last point of an area in the lower chart back as a count, by the figure on its axis.
+fn last_count(tab: BrowserTab, selector: Str) -> F64 {
+  points = pieces_of(path_of(tab, selector))[0]
+  most = tab.texts(css(".timeline .most"))[1].to_float() else panic("the axis has a number")
+  (148.0 - points[points.size - 2].y) / 52.0 * most
+}
+
+test "before a job, the timeline and the log are empty, and the log says so" {
+  tab = open_console()
+  tab.click("Timeline")
+  expect last_count(tab, "path.blocked") == 0.0
+  tab.click("Log")
+  expect tab.has_text(css("[role=tabpanel]"), "Once the job starts")
+}
+
+test "the timeline draws the calls, the losses, the climb and the failure where they were" {
+  tab = started_console()
+  calls = number_in(tab, "#tower-calls")
+  tab.click("Timeline")
+  tab.click("Cut the power")
+  tab.click("Send the crew up")
+  run_until(tab, ".advice", "A neighbor has failed")
+
+  // A point is rounded to a whole unit, which is under 6 calls on this scale.
+  (dropped, blocked) = (number_in(tab, "#dropped"), number_in(tab, "#blocked"))
+  expect last_count(tab, "path.dropped").is_near(F64(dropped), 3.0)
+  expect last_count(tab, "path.blocked").is_near(F64(dropped + blocked), 3.0)
+
+  tops = pieces_of(path_of(tab, "path.calls"))[0]
+  expect tops[1].y == (72.0 - 52.0 * F64(calls) / 60.0).round()
+    and tops[2..].all(at => at.y == 72.0)
+  second = driver.job_seconds(tab)
+  expect path_of(tab, ".failure") == "M{(40.0 + 740.0 * F64(second) / 1800.0).round()} 20V148"
+  expect path_of(tab, ".aloft").split('M').list().size == 2
+}
+
+test "the log has the newest first, and one line for a slider that's dragged" {
+  tab = started_console()
+  for degrees in ["9", "7", "5"] { tab.type("Degrees down", degrees) }
+  calls = number_in(tab, "#tower-calls")
+  tab.click("Cut the power")
+  tab.click("Log")
+  expect tab.texts(css(".log span")) == [
+    "Millbrook is off the air.",
+    "The power was cut, which dropped {calls} calls.",
+    "Beacon Hill SW is tilting to 5°.",
+    "The job at Millbrook has started.",
+  ]
+}
