@@ -6,6 +6,7 @@ import ./console
 import ./debrief { Debrief }
 import ./details { Details }
 import ./header { Header }
+import ./logbook { Logbook }
 import ./map { ValleyMap }
 import ./offer
 import ./offer_panel { OfferPanel }
@@ -26,6 +27,7 @@ view Page() {
       } else {
         <Checklist/>
       }
+      if console.opening is not none and not offer.is_open { <Logbook/> }
     </aside>
     <Details/>
     <toasts.ToastList/>

@@ -1,14 +1,13 @@
 // The tabs under the map.
 import widgets/tabs
-import ./console
+import ./antenna_table { AntennaTable }
 import ./inspector { Inspector }
 import ./timeline { Timeline }
-import ./wording { clock_text }
 
 pub table Tab | label: Str {
   side_view   | "Side view"
   timeline    | "Timeline"
-  log         | "Log"
+  antennas    | "Antennas"
 }
 
 var shown = Tab.side_view
@@ -30,21 +29,8 @@ pub view Details() {
       match @shown {
         :side_view => <Inspector/>
         :timeline => <Timeline/>
-        :log => <Logbook/>
+        :antennas => <AntennaTable/>
       }
     </tabs.Panel>
   </section>
-}
-
-view Logbook() {
-  if console.job.log.is_empty() {
-    <p class="muted">"Once the job starts, all that happens is listed here, newest first."</p>
-  }
-  <ol class="log" reversed>
-    for i, entry in reverse console.job.log key i {
-      <li class.danger={entry.is_alarm}>
-        <time>{clock_text(entry.second)}</time> <span>{entry.text}</span>
-      </li>
-    }
-  </ol>
 }

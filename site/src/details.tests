@@ -1,6 +1,7 @@
 import test_tabs { BrowserTab, css }
 import ./drawings { pieces_of }
 import ./driver { number_in, open_console, path_of, run_until, started_console, text_of }
+import ./valley { Valley }
 
 with test_tabs
 
@@ -11,12 +12,11 @@ fn last_count(tab: BrowserTab, selector: Str) -> F64 {
   (148.0 - points[points.size - 2].y) / 52.0 * most
 }
 
-test "before a job, the timeline and the log are empty, and the log says so" {
+test "before a job, the timeline is empty and there is no log" {
   tab = open_console()
   tab.click("Timeline")
   expect last_count(tab, "path.blocked") == 0.0
-  tab.click("Log")
-  expect tab.has_text(css("[role=tabpanel]"), "Once the job starts")
+  expect tab.count(css(".log")) == 0
 }
 
 test "the timeline draws the calls, the losses, the climb and the failure where they were" {
@@ -45,11 +45,22 @@ test "the log has the newest first, and one line for a slider that's dragged" {
   for degrees in ["9", "7", "5"] { tab.type("Degrees down", degrees) }
   calls = number_in(tab, "#tower-calls")
   tab.click("Cut the power")
-  tab.click("Log")
   expect tab.texts(css(".log span")) == [
     "Millbrook is off the air.",
     "The power was cut, which dropped {calls} calls.",
     "Beacon Hill SW is tilting to 5°.",
     "The job at Millbrook has started.",
   ]
+}
+
+test "the table has each antenna's own figures, sorts by load, and leads to the side view" {
+  tab = started_console()
+  loads = driver.model_job(Valley()).traffic.network.exchange.loads
+  tab.click("Antennas")
+  expect tab.texts(css(".load")) == loads.map(load => "{load} of 36")
+  expect text_of(tab, "tbody tr:nth-child(5) td") == "Raven Crag SE|{loads[4]} of 36|11°|11°|Full"
+  tab.click("Channels in use")
+  expect tab.texts(css(".load")) == loads.sorted().map(load => "{load} of 36")
+  tab.click("Quarry S")
+  expect text_of(tab, "#antenna-tilt") == "5° down, usually 5°"
 }

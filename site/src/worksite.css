@@ -7,8 +7,6 @@ h2 { display: flex; flex-wrap: wrap; align-items: center; justify-content: space
 dl { display: grid; grid-template-columns: auto 1fr; gap: 1px 12px; align-items: center; margin: 0; font-variant-numeric: tabular-nums; }
 dt { color: var(--muted-foreground); font-weight: 400; }
 dd { display: flex; align-items: center; justify-content: end; gap: 8px; margin: 0; }
-.bar { flex: 1; height: 6px; overflow: hidden; border-radius: 3px; background: var(--border); }
-.bar span { display: block; height: 100%; background: var(--tower); }
 .bar + span { width: 3.3em; text-align: end; white-space: nowrap; }
 
 path { fill: none; stroke-linecap: round; stroke-linejoin: round; }
