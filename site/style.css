@@ -20,7 +20,7 @@
 /* The map's column is as wide as the window's height allows, so that the panel below it shows. */
 .console {
   display: grid;
-  grid-template-columns: minmax(0, max(820px, (100dvh - 340px) * 16 / 9)) minmax(340px, 420px);
+  grid-template-columns: minmax(0, max(820px, (100dvh - 340px) * 16 / 9)) clamp(340px, 33vw, 420px);
   grid-template-rows: auto auto minmax(220px, 1fr);
   justify-content: center;
   gap: 12px;
@@ -51,3 +51,12 @@
 
 /* The map's layers are composited apart, so that moving phones don't repaint the hills. */
 .layer { position: absolute; inset: 0; width: 100%; height: 100%; fill-rule: evenodd; }
+
+@media (prefers-reduced-motion: reduce) {
+  * { animation: none !important; }
+}
+
+/* On a phone the map stays at the top, so a control that takes the focus stops short of it. */
+@media (width < 600px) and (height > 600px) {
+  :root { scroll-padding-top: calc(56.25vw + 110px); }
+}

@@ -38,7 +38,7 @@ pub view AntennaTable() {
       match field {
         "name" => <button
           class="link tower-{tower_of(line.id).name}"
-          on.click={inspector.select(line.id)}
+          on.click={inspector.inspect(line.id)}
         >
           {line.name}
         </button>

@@ -1,3 +1,4 @@
+import widgets/dialog
 import widgets/toasts
 import widgets/tooltips
 import ./briefing { Briefing }
@@ -6,6 +7,7 @@ import ./console
 import ./debrief { Debrief }
 import ./details { Details }
 import ./header { Header }
+import ./help { Help }
 import ./logbook { Logbook }
 import ./map { ValleyMap }
 import ./offer
@@ -13,24 +15,29 @@ import ./offer_panel { OfferPanel }
 import ./worksite { Worksite }
 
 view Page() {
-  <main class="console dark">
+  <main class="console dark" on.keydown={help.press(event)}>
     <Header/>
     <ValleyMap/>
-    <aside class="panel job" aria-label="The job" tabindex="-1">
-      <Worksite/>
-      if console.job.started_at is none {
-        <Briefing/>
-      } else if console.is_closed {
-        <Debrief/>
-      } else if offer.report is some(report) {
-        <OfferPanel report={report}/>
-      } else {
-        <Checklist/>
-      }
-      if console.opening is not none and not offer.is_open { <Logbook/> }
-    </aside>
+    <JobPanel/>
     <Details/>
+    <Help/>
+    <dialog.ConfirmDialog/>
     <toasts.ToastList/>
     <tooltips.Tooltips/>
   </main>
+}
+
+view JobPanel() {
+  <aside class="panel job" aria-label="The job" tabindex="-1">
+    if offer.report is some(report) {
+      <OfferPanel report={report}/>
+    } else if console.opening is none {
+      <Worksite/>
+      <Briefing/>
+    } else {
+      <Worksite/>
+      if console.is_closed { <Debrief/> } else { <Checklist/> }
+      <Logbook/>
+    }
+  </aside>
 }

@@ -1,5 +1,6 @@
 // The work order, which shows until the job starts.
 import ./console
+import ./help { Primer }
 import ./towers { Tower }
 
 table story_of(tower: Tower) -> Str {
@@ -25,7 +26,7 @@ pub view Briefing() {
       <button
         class="small tower-{tower.name}"
         aria-pressed={tower == @chosen}
-        on.click={console.choose_tower(tower)}
+        on.click={if tower != @chosen { console.take_job(tower) }}
       >
         {tower.label}
       </button>
@@ -33,4 +34,5 @@ pub view Briefing() {
   </fieldset>
   <p class="story muted">{story_of(@chosen)}</p>
   <button class="primary" on.click={console.start()}>"Start the job"</button>
+  <Primer/>
 }

@@ -1,8 +1,10 @@
 // What the page knows, and the clock that moves it on.
 import router
+import widgets/dialog
 import widgets/toasts
 import ./coverage
 import ./equipment { Order }
+import ./help
 import ./job { Job }
 import ./offer
 import ./playbook
@@ -46,10 +48,6 @@ fn new_job(tower: Tower) -> Job {
 
 pub fn set_speed(chosen: Speed) { @speed = chosen }
 
-pub fn choose_tower(tower: Tower) {
-  if tower != @equipment.tower { @job = new_job(tower) }
-}
-
 pub fn start() {
   if @opening is not none { return }
   @job.start()
@@ -71,9 +69,27 @@ pub fn try_again() {
   (@is_closed, @speed) = (false, :normal)
 }
 
+// Goes back to the work order, on a new day.
+pub fn take_job(tower: Tower) {
+  (@job, @is_closed, @opening, @speed) = (new_job(tower), false, none, :normal)
+}
+
 pub fn next_job() {
-  @job = new_job(Tower.all[(Int(@equipment.tower) + 1) % Tower.all.size])
-  (@is_closed, @opening, @speed) = (false, none, :normal)
+  take_job(Tower.all[(Int(@equipment.tower) + 1) % Tower.all.size])
+}
+
+pub action start_over() {
+  skip if running
+
+  if await dialog.confirm(
+    "Give up this job?",
+    accept: "Give it up",
+    decline: "Keep going",
+    is_destructive: true,
+  ) {
+    offer.discard()
+    take_job(@equipment.tower)
+  }
 }
 
 pub fn give(order: Order) {
@@ -92,8 +108,11 @@ fn tick() {
   }
 }
 
+// No calls are lost while the technician is reading something that the console has put up.
+live is_held = offer.is_open or help.is_open or start_over.running or @is_closed
+
 task run_clock {
-  run while @speed != :paused and not offer.is_open and not @is_closed
+  run while @speed != :paused and not @is_held
 
   var last_frame = await Window.next_frame()
   loop {

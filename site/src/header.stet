@@ -1,6 +1,7 @@
 // The bar along the top, with the counts and the clock.
 import icons { Icon }
 import ./console { Speed }
+import ./help
 import ./wording { clock_text }
 
 pub view Header() {
@@ -17,6 +18,20 @@ pub view Header() {
       <SpeedButton speed={:paused}><Icon name={icons.pause}/></SpeedButton>
       <SpeedButton speed={:normal}><Icon name={icons.play}/></SpeedButton>
       <SpeedButton speed={:fast}><Icon name={icons.fast_forward}/></SpeedButton>
+    </div>
+    <div class="extras">
+      <button
+        class="ghost icon"
+        aria-label="Start over"
+        data-tip="Start over"
+        disabled={console.opening is none or console.is_closed}
+        on.click={console.start_over()}
+      >
+        <Icon name={icons.rotate_ccw}/>
+      </button>
+      <button class="ghost icon" aria-label="Help" data-tip="How it works" on.click={help.open()}>
+        <Icon name={icons.circle_question_mark}/>
+      </button>
     </div>
   </header>
 }

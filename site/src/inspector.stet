@@ -9,8 +9,10 @@ import ./wording { power_text }
 // To begin with, it's the one that the console leans on for the first job.
 pub var selected: AntennaId = 7
 
-pub fn select(id: AntennaId) {
-  @selected = id
+pub fn select(id: AntennaId) { @selected = id }
+
+pub fn inspect(id: AntennaId) {
+  select(id)
   details.show(:side_view)
 }
 

@@ -12,5 +12,6 @@ i { width: 12px; height: 12px; border-radius: 3px; font-style: normal; font-weig
 .key-lost { background: var(--loss); }
 
 @media (width < 900px) {
+  ul { font-size: 0.75rem; column-gap: 12px; }
   .end { margin-inline-start: 0; }
 }

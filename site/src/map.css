@@ -17,7 +17,12 @@ section { position: relative; overflow: hidden; }
 .sightline { fill: none; stroke: white; stroke-opacity: 0.45; stroke-width: 14; stroke-dasharray: 14 50; stroke-linecap: round; }
 .village { fill: #c9d6d2; opacity: 0.75; font-size: 150px; font-style: italic; text-anchor: middle; }
 
-/* On a phone, a banner would hide too much of the map. */
-@media (width < 900px) {
+/* In one column, the map stays in view above the controls, and a banner would hide too much of it. */
+@media (width < 600px) and (height > 600px) {
+  section { position: sticky; top: 0; z-index: 2; }
+}
+
+@media (width < 600px) {
+  .village, .notice { display: none; }
   .banners { position: static; justify-items: stretch; }
 }

@@ -20,3 +20,7 @@ text {
   pointer-events: none;
 }
 tspan { fill: var(--tower); }
+
+@media (width < 600px) {
+  text { font-size: 320px; }
+}

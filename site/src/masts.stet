@@ -28,14 +28,16 @@ fn label_bearing(tower: Tower) -> F64 {
   gaps.min_by(gap => gap.to_radians().sin().abs().round_to(3)) else 0.0
 }
 
+// For a keyboard, the side view has a list of the same antennas.
 view Petal(id: AntennaId) {
   live setting = offer.shown_settings[id]
 
   <path
     class="petal"
+    role="presentation"
     class.broken={console.equipment.antennas[id].health != :working}
     class.selected={inspector.selected == id}
-    on.click={inspector.select(id)}
+    on.click={inspector.inspect(id)}
     d="M0 0C-34-26-36-88 0-100C36-88 34-26 0 0Z"
     style.rotate="{bearing_of(id)}deg"
     style.scale={2.6 + 0.28 * F64(steepest_tilt - @setting.tilt)}

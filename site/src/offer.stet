@@ -1,5 +1,6 @@
 // The suggestion that's being looked at, if there is one. The clock is held meanwhile.
 import ./console
+import ./inspector
 import ./planner
 import ./radio { Setting }
 import ./suggestion { GroundChange, Move }
@@ -34,8 +35,9 @@ fn forecast() -> List<Setting>? {
 }
 
 pub fn open() {
-  @moves = planner.suggest(console.valley, console.equipment).moves
-  @outlook = :once_off
+  suggested = planner.suggest(console.valley, console.equipment).moves
+  if suggested.first() is some(move) { inspector.select(move.antenna) }
+  (@moves, @outlook) = (suggested, :once_off)
 }
 
 pub fn choose(index: Int, is_chosen: Bool) {
@@ -45,6 +47,8 @@ pub fn choose(index: Int, is_chosen: Bool) {
 pub fn look_at(chosen: Outlook) { @outlook = chosen }
 
 pub fn accept() { console.adopt(@moves.take() else return) }
+
+pub fn discard() { @moves = none }
 
 pub fn decline() {
   if @moves.take() is not none { console.adopt([]) }

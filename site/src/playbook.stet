@@ -86,7 +86,7 @@ pub fn replay(valley: Valley, take job: Job, method: Method) -> Result {
 }
 
 pub fn replay_each_way(valley: Valley, job: Job) -> List<Result> {
-  Method.all.map(method => replay(valley, job, method))
+  Method.all.map(method => replay(valley, copy job, method))
 }
 
 fn follow(edit job: Job, valley: Valley, method: Method) {

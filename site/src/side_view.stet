@@ -42,8 +42,11 @@ pub view SideView(id: AntennaId) {
       <text x={left_margin + F64(km) * 1000.0} y="1320">"{km} km"</text>
     }
     <text class="caption" x={longest_meters + left_margin} y="110">
-      if offer.is_open { "Forecast at {offer.shown_settings[id].tilt}° down. " }
-      "Heights are stretched, and the strip shows who serves the ground."
+      if offer.is_open {
+        "Forecast, at {offer.shown_settings[id].tilt}° down"
+      } else {
+        "Heights are stretched, and the strip shows who serves the ground."
+      }
     </text>
   </svg>
 }

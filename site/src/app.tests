@@ -1,0 +1,64 @@
+import test_tabs { css, open_tab, role, wait }
+import ./driver { job_seconds, number_in, started_console, text_of }
+
+with test_tabs
+
+test "the keys pause and speed up the clock, and the help holds it" {
+  tab = started_console()
+  tab.press("p")
+  wait(2s)
+  tab.press("p")
+  played = job_seconds(tab)
+  expect 22 <= played <= 30
+  tab.press("f")
+  wait(2s)
+  expect 90 <= job_seconds(tab) - played <= 120
+
+  tab.press("?")
+  held = job_seconds(tab)
+  wait(2s)
+  expect job_seconds(tab) == held and tab.is_visible(role(:dialog, "How it works"))
+  tab.press("escape")
+  wait(1s)
+  expect job_seconds(tab) > held
+}
+
+test "starting over asks first, and then leaves nothing of the old job behind" {
+  tab = started_console()
+  tab.click("Cut the power")
+  tab.click("Suggest tilts")
+  tab.click("Start over")
+  tab.click("Keep going")
+  expect number_in(tab, "#dropped") > 0
+
+  tab.click("Start over")
+  tab.click("Give it up")
+  expect text_of(tab, "#dropped, #tower-state, #holes") == "0|0.00 km²|On the air"
+  tab.click("Start the job")
+  expect tab.is_visible("Suggest tilts") and tab.count(css("path.lost")) == 0
+}
+
+test "a double click on a suggestion's button gives no order to the panel that comes next" {
+  tab = started_console()
+  tab.click("Suggest tilts")
+  tab.double_click("Apply 2 tilts")
+  expect text_of(tab, "#tower-state") == "On the air" and tab.count(css(".log li")) == 3
+}
+
+test "it fits a phone" {
+  tab = started_console()
+  tab.resize(360, 740)
+  for target in ["Timeline", "Antennas", "Side view", "Suggest tilts"] {
+    tab.click(target)
+    expect not tab.overflows_horizontally(css("html"))
+  }
+}
+
+test "random clicks and keys don't break it" {
+  set_time_limit(120s)
+  tab = open_tab("/")
+  tab.set_frame_rate(2)
+  tab.click("Start the job")
+  tab.run_random_steps(80)
+  expect tab.is_visible("Taking a Tower Offline")
+}
