@@ -46,6 +46,10 @@ pub fn Equipment.new(tower: Tower) -> Equipment {
 }
 
 pub fn Equipment.is_tower_dead(self) -> Bool {
+  claim result == every id, antenna in @antennas {
+    id / 3 != Int(@tower) or (antenna.power == 0 and not antenna.is_switched_on)
+  }
+
   @tower.antennas().all(id => @antennas[id].is_dead())
 }
 
@@ -106,6 +110,9 @@ pub fn Equipment.break_down(edit self, id: AntennaId) {
 }
 
 pub fn Equipment.tick(edit self, now: Int) {
+  // The lockout can't be lifted early by losing track of where the crew is.
+  claim (@crew.height - old @crew.height).abs() <= 1
+
   @antennas = @antennas.map(antenna => antenna.ticked(now))
   @crew.tick()
 }

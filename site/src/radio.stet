@@ -22,6 +22,8 @@ const steepest_angle = 300
 pub data Setting { tilt: Tilt, power: Power }
 
 pub fn settings_of(antennas: [Antenna]) -> List<Setting> {
+  claim every id, antenna in antennas { result[id].power == antenna.power }
+
   antennas.map(antenna => Setting { tilt: antenna.tilt, power: antenna.power })
 }
 

@@ -103,12 +103,27 @@ pub fn outage(equipment: Equipment) -> List<Setting> {
 }
 
 pub fn tilted(settings: [Setting], moves: [Move]) -> List<Setting> {
+  claim result.size == settings.size
+  claim every id, setting in settings {
+    result[id].power == setting.power and result[id].tilt == tilt_after(moves, id, setting.tilt)
+  }
+
   var after: List<Setting> = settings
   for move in moves {
     if move.is_chosen { after[move.antenna].tilt = move.tilt }
   }
 
   after
+}
+
+// The last chosen move for an antenna decides its tilt.
+spec fn tilt_after(moves: [Move], id: Int, start: Tilt) -> Tilt {
+  last = moves.last() else return start
+  if last.is_chosen and last.antenna == id {
+    last.tilt
+  } else {
+    tilt_after(moves[..moves.size - 1], id, start)
+  }
 }
 
 // The outage with all the chosen moves made, except that one antenna has the given tilt.
