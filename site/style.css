@@ -53,7 +53,7 @@
 .layer { position: absolute; inset: 0; width: 100%; height: 100%; fill-rule: evenodd; }
 
 @media (prefers-reduced-motion: reduce) {
-  * { animation: none !important; }
+  * { animation: none !important; transition: none !important; }
 }
 
 /* On a phone the map stays at the top, so a control that takes the focus stops short of it. */

@@ -27,10 +27,16 @@ test "starting over asks first, and then leaves nothing of the old job behind" {
   tab = started_console()
   tab.click("Cut the power")
   tab.click("Suggest tilts")
+  tab.click("Go without")
+  tab.click("Play")
   tab.click("Start over")
+  asked_at = job_seconds(tab)
+  wait(2s)
+  expect job_seconds(tab) == asked_at
   tab.click("Keep going")
   expect number_in(tab, "#dropped") > 0
 
+  tab.click("Suggest tilts")
   tab.click("Start over")
   tab.click("Give it up")
   expect text_of(tab, "#dropped, #tower-state, #holes") == "0|0.00 km²|On the air"
@@ -41,8 +47,12 @@ test "starting over asks first, and then leaves nothing of the old job behind" {
 test "a double click on a suggestion's button gives no order to the panel that comes next" {
   tab = started_console()
   tab.click("Suggest tilts")
+
+  // This corner of the button is where "Send the crew up" then appears.
+  tab.point_at("Apply 2 tilts", 80.0, 3.0)
   tab.double_click("Apply 2 tilts")
   expect text_of(tab, "#tower-state") == "On the air" and tab.count(css(".log li")) == 3
+  expect tab.count(css(".toast")) == 0
 }
 
 test "it fits a phone" {

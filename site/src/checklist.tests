@@ -96,8 +96,23 @@ test "the failure raises an alarm, ends the fast speed, and clears after a resta
   expect becomes_true(20s, () => tab.is_visible("Restart it"))
   expect tab.attribute("Play", "aria-pressed") == "true"
   expect tab.count(css(".petal.broken")) == 1
+
+  // The crew climbed for 100 seconds, and the repair takes 1,000.
+  expect text_of(tab, "#repaired") == "{(job_seconds(tab) - 100) / 10}%"
   tab.click("Restart it")
   expect text_of(tab, ".alarm").ends_with("is restarting. 8:00 to go.")
   tab.click("Fast")
   expect becomes_true(9s, () => tab.count(css(".alarm, .petal.broken")) == 0)
+}
+
+test "a step is ticked once it's done, and the advised button stands out" {
+  tab = started_console()
+  expect text_of(tab, ".done h3") == "" and text_of(tab, "aside .primary") == "Suggest tilts"
+  tab.click("Suggest tilts")
+  tab.click("Go without")
+  expect text_of(tab, ".done h3") == "Cover the gap"
+    and text_of(tab, "aside .primary") == "Fade out"
+  tab.click("Cut the power")
+  expect text_of(tab, ".done h3") == "Cover the gap|Take the tower off the air"
+  expect text_of(tab, ".current h3, aside .primary") == "Repair it|Send the crew up"
 }

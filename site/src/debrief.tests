@@ -57,7 +57,12 @@ test "a whole job, from the first suggestion to the report, and then the same da
       cells_for("Following all the advice", playbook.replay(valley, opening, :by_the_book)),
       cells_for("Just cutting the power", plain_cut),
     ].join("|")
-  expect text_of(tab, "dialog h2").starts_with("You lost {dropped + blocked} of 2,")
+
+  // The same people dial whatever is done to the network, so an untouched day has as many calls.
+  var untouched = copy opening
+  for _ in 0..driver.job_seconds(tab) { untouched.tick(valley) }
+  dialed = untouched.tally().dialed.with_commas()
+  expect text_of(tab, "dialog h2") == "You lost {dropped + blocked} of {dialed} calls"
   expect text_of(tab, "#verdict")
     .starts_with("That's {plain_cut.tally.lost() - dropped - blocked} fewer")
 

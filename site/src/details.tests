@@ -37,6 +37,9 @@ test "the timeline draws the calls, the losses, the climb and the failure where 
     and tops[2..].all(at => at.y == 72.0)
   second = driver.job_seconds(tab)
   expect path_of(tab, ".failure") == "M{(40.0 + 740.0 * F64(second) / 1800.0).round()} 20V148"
+
+  // The crew set off at once, and the first reading after that is at five seconds.
+  expect path_of(tab, ".aloft").starts_with("M{40.0 + 740.0 * 5.0 / 1800.0} 72H")
   expect path_of(tab, ".aloft").split('M').list().size == 2
 }
 

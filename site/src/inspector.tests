@@ -4,6 +4,9 @@ import ./driver { model_job, open_console, path_of, run_for, started_console, te
 import ./equipment { Equipment }
 import ./suggestion
 import ./wording
+import ./coverage
+import ./radio
+import ./slice
 import ./valley { Valley }
 
 with test_tabs
@@ -51,4 +54,34 @@ test "an open suggestion is worked out again when another antenna is tilted by h
   expected = suggestion.assess(Valley().radio, equipment, moves).once_off
   expect text_of(tab, ".once_off .loss") == "Loses {wording.area_text(expected.lost.size)}"
   expect driver.cells_of(tab, "path.lost") == expected.lost
+}
+
+test "the strip under the side view says who serves the ground along the beam" {
+  (tab, valley) = (started_console(), Valley())
+  tab.click("Cut the power")
+  var job = model_job(valley)
+  job.obey(valley, :cut_power)
+  heard = coverage.survey(valley.radio, radio.settings_of(job.equipment().antennas))
+  along = slice.stations_before(7).map(station => heard[station.cell()])
+  served = along.filter(it => it.service() == :clear).map(it => towers.tower_of(it.strongest))
+  expect served.any(tower => tower != :beacon_hill)
+  for tower in Tower.all {
+    expect tab.count(css(".patch.clear.tower-{tower.name}")) == served.count(it => it == tower)
+  }
+
+  expect tab.count(css(".patch.hole")) == along.count(it => it.service() == :hole) > 0
+}
+
+fn petal_length(tab: BrowserTab) -> F64 {
+  tab.bounding_box(css(".mast.tower-westmere .petal:nth-of-type(1)")).width
+}
+
+test "an antenna's petal grows as it tilts up" {
+  tab = started_console()
+  tab.set_reduced_motion(true)
+  usual = petal_length(tab)
+  tab.type("Antenna", "Westmere E")
+  tab.type("Degrees down", "0")
+  run_for(tab, 60)
+  expect petal_length(tab) > usual * 1.4
 }

@@ -33,6 +33,10 @@ test "each tilt and each total shows its loss beside its gain, in figures and on
 
   tab.click(css(".right_away input"))
   expect_on_map(tab, expected.right_away)
+
+  // With the tower still on, the ground that's lost is all the new trouble that there is.
+  trouble = cells_of(tab, ".holes") + cells_of(tab, "path.interference")
+  expect trouble.sorted() == expected.right_away.lost
 }
 
 test "the forecast comes true once the tilts are made and the tower is off" {
