@@ -59,8 +59,7 @@ view Item(step: Step, is_done: Bool, children: view()) {
   </li>
 }
 
-// The button stands out while it's the one that's advised. It ignores the second half of a double
-// click, which may have been meant for a panel that this one has just replaced.
+// The button stands out while it's the one that's advised.
 view OrderButton(
   order: Order,
   advice: Advice? = none,
@@ -71,7 +70,7 @@ view OrderButton(
     class="small"
     class.primary={advice == console.advice}
     disabled={is_disabled}
-    on.click={if event.click_count < 2 { console.give(order) }}
+    on.click={console.give(order)}
   >
     children()
   </button>
