@@ -1,7 +1,7 @@
 // The banner that tells of the surprise failure.
 import icons { Icon }
 import ./console
-import ./towers { name_of }
+import ./model/towers { name_of }
 import ./wording { clock_text }
 
 pub view Alarm() {

@@ -2,9 +2,9 @@
 import fields
 import extra/data_table
 import ./console
-import ./exchange { channels_per_antenna }
 import ./inspector
-import ./towers { AntennaId, antenna_count, name_of, tower_of, usual_tilt_of }
+import ./model/exchange { channels_per_antenna }
+import ./model/towers { AntennaId, antenna_count, name_of, tower_of, usual_tilt_of }
 import ./wording { power_text }
 
 data Line { id: AntennaId, name: Text, calls: Int, tilt: Int, usual_tilt: Int, power: Int }

@@ -1,7 +1,7 @@
 // The work order, which shows until the job starts.
 import ./console
 import ./help { Primer }
-import ./towers { Tower }
+import ./model/towers { Tower }
 
 table story_of(tower: Tower) -> Str {
   :millbrook   => "Water has got into a feeder cable. This tower carries the whole town, so the neighbors have a lot to take on."

@@ -3,9 +3,9 @@
 import icons { Icon }
 import ./console
 import ./debrief
-import ./equipment { Order }
+import ./model/equipment { Order }
+import ./model/playbook { Advice, Step }
 import ./offer
-import ./playbook { Advice, Step }
 
 pub view Checklist() {
   <p class="advice" role="status">{console.advice.words}</p>

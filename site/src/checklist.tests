@@ -1,13 +1,13 @@
 import test_tabs { becomes_true, css, role }
+import ./drawings { pieces_of }
 import ./driver {
   cells_of, job_seconds, model_job, number_in, open_console, path_of, run_for, run_until,
   started_console, text_of,
 }
-import ./drawings { pieces_of }
-import ./grid
-import ./radio
-import ./valley { Valley }
-import ./coverage
+import ./model/coverage
+import ./model/grid
+import ./model/radio
+import ./model/valley { Valley }
 import ./wording
 
 with test_tabs

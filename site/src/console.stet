@@ -2,17 +2,17 @@
 import router
 import widgets/dialog
 import widgets/toasts
-import ./coverage
-import ./equipment { Order }
 import ./help
-import ./job { Job }
+import ./model/coverage
+import ./model/equipment { Order }
+import ./model/job { Job }
+import ./model/playbook
+import ./model/progress
+import ./model/radio
+import ./model/suggestion { Move }
+import ./model/towers { Tower }
+import ./model/valley { Valley }
 import ./offer
-import ./playbook
-import ./progress
-import ./radio
-import ./suggestion { Move }
-import ./towers { Tower }
-import ./valley { Valley }
 
 // `rate` is how many of the valley's seconds pass in one of ours.
 pub table Speed | label: Str | rate: F64 {

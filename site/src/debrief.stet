@@ -4,7 +4,7 @@ import worker
 import extra/data_table
 import widgets/dialog
 import ./console
-import ./playbook { Method, Result }
+import ./model/playbook { Method, Result }
 import ./wording { clock_text }
 
 var is_open = false

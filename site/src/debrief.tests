@@ -1,6 +1,6 @@
 import test_tabs { BrowserTab, becomes_true, css }
 import ./driver { model_job, number_in, run_for, run_until, started_console, text_of }
-import ./valley { Valley }
+import ./model/valley { Valley }
 
 with test_tabs
 

@@ -1,7 +1,7 @@
 import test_tabs { BrowserTab, css }
 import ./drawings { pieces_of }
 import ./driver { number_in, open_console, path_of, run_until, started_console, text_of }
-import ./valley { Valley }
+import ./model/valley { Valley }
 
 with test_tabs
 

@@ -1,5 +1,5 @@
 // Helpers that read a drawing back, for the tests of other files.
-import ./grid { Cell, Point }
+import ./model/grid { Cell, Point }
 
 fn points_in(ring: Str) -> List<Point> {
   spaced = ring.replace("Q", " ").replace("L", " ").replace("Z", " ").replace("h0", " ")

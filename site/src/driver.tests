@@ -1,10 +1,10 @@
 // Helpers for the page's tests.
 import test_tabs { BrowserTab, becomes_true, css, open_tab, wait }
 import ./drawings
-import ./grid { Cell }
-import ./job { Job }
-import ./towers { Tower }
-import ./valley { Valley }
+import ./model/grid { Cell }
+import ./model/job { Job }
+import ./model/towers { Tower }
+import ./model/valley { Valley }
 
 // The page with its clock paused, on the same day as `model_job`.
 pub fn open_console() -> BrowserTab {

@@ -1,9 +1,9 @@
 // The antenna that's been picked out, and the slider that tilts it by hand.
 import ./console
 import ./details
-import ./exchange { channels_per_antenna }
+import ./model/exchange { channels_per_antenna }
+import ./model/towers { AntennaId, Tilt, Tower, name_of, steepest_tilt, usual_tilt_of }
 import ./side_view { SideView }
-import ./towers { AntennaId, Tilt, Tower, name_of, steepest_tilt, usual_tilt_of }
 import ./wording { power_text }
 
 // To begin with, it's the one that the console leans on for the first job.

@@ -1,13 +1,13 @@
 import test_tabs { BrowserTab, css, role }
 import ./drawings { pieces_of }
 import ./driver { model_job, open_console, path_of, run_for, started_console, text_of }
-import ./equipment { Equipment }
-import ./suggestion
+import ./model/coverage
+import ./model/equipment { Equipment }
+import ./model/radio
+import ./model/slice
+import ./model/suggestion
+import ./model/valley { Valley }
 import ./wording
-import ./coverage
-import ./radio
-import ./slice
-import ./valley { Valley }
 
 with test_tabs
 

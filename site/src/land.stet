@@ -1,10 +1,10 @@
 // The bottom layer of the map: the hills as stacked contours, the lake, the roads and the houses.
 import random
-import ./grid
+import ./model/grid
+import ./model/places { Village }
+import ./model/terrain
+import ./model/valley { Valley }
 import ./outline
-import ./places { Village }
-import ./terrain
-import ./valley { Valley }
 
 const contour_meters = 20.0
 const contour_count = 15

@@ -2,18 +2,18 @@
 import extra/zoomable { Zoomable }
 import ./alarm { Alarm }
 import ./console
-import ./coverage { Service }
-import ./grid { Cell }
 import ./inspector
 import ./land { Land }
 import ./legend { Legend }
 import ./masts { Mast }
+import ./model/coverage { Service }
+import ./model/grid { Cell }
+import ./model/places { Village }
+import ./model/slice
+import ./model/towers { Tower, tower_of }
 import ./offer
 import ./outline
 import ./phones { Phones }
-import ./places { Village }
-import ./slice
-import ./towers { Tower, tower_of }
 
 pub live survey = if offer.is_open {
   coverage.survey(console.valley.radio, offer.shown_settings)

@@ -1,9 +1,9 @@
 import test_tabs { css, wait }
-import ./coverage
 import ./drawings { pieces_of }
 import ./driver { cells_of, model_job, number_in, open_console, path_of, run_for, text_of }
-import ./radio
-import ./valley { Valley }
+import ./model/coverage
+import ./model/radio
+import ./model/valley { Valley }
 
 with test_tabs
 

@@ -1,9 +1,9 @@
 // The towers on the map. Each antenna is a petal, which lengthens as it tilts upward.
-import ./antenna { full_power }
 import ./console
 import ./inspector
+import ./model/antenna { full_power }
+import ./model/towers { AntennaId, Tower, bearing_of, steepest_tilt }
 import ./offer
-import ./towers { AntennaId, Tower, bearing_of, steepest_tilt }
 
 pub view Mast(tower: Tower) {
   live calls = tower.antennas().sum(id => console.loads[id])

@@ -1,9 +1,9 @@
 // The suggestion that's being looked at, if there is one. The clock is held meanwhile.
 import ./console
 import ./inspector
-import ./planner
-import ./radio { Setting }
-import ./suggestion { GroundChange, Move }
+import ./model/planner
+import ./model/radio { Setting }
+import ./model/suggestion { GroundChange, Move }
 
 pub type Outlook = once_off | right_away
 

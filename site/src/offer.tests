@@ -1,7 +1,7 @@
 import test_tabs { BrowserTab, css, wait }
 import ./driver { cells_of, run_for, started_console, text_of }
-import ./equipment { Equipment }
-import ./valley { Valley }
+import ./model/equipment { Equipment }
+import ./model/valley { Valley }
 import ./wording { area_text }
 
 with test_tabs

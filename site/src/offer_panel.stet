@@ -1,9 +1,9 @@
 // A suggestion, in which no gain is ever shown without its loss.
 import ./console
+import ./model/progress
+import ./model/suggestion { GroundChange, Move, Suggestion }
+import ./model/towers { name_of, tower_of }
 import ./offer { Outlook }
-import ./progress
-import ./suggestion { GroundChange, Move, Suggestion }
-import ./towers { name_of, tower_of }
 import ./wording { area_text }
 
 pub view OfferPanel(report: Suggestion) {

@@ -1,5 +1,5 @@
 // Traces the edge of an area of cells, by marching squares, and writes it as an SVG path.
-import ./grid { Cell, Point, cell_count, columns, rows }
+import ./model/grid { Cell, Point, cell_count, columns, rows }
 
 // The cells' centers are the nodes, and a ring of nodes outside the map closes every loop.
 const nodes_across = columns + 2

@@ -1,10 +1,10 @@
 // The layer of the map that moves: the phones, their calls, and what has just happened to those.
 import ./console
-import ./grid
+import ./model/grid
+import ./model/radio
+import ./model/towers { Tower, tower_of }
+import ./model/traffic { Incident, incident_seconds }
 import ./outline { coordinates }
-import ./radio
-import ./towers { Tower, tower_of }
-import ./traffic { Incident, incident_seconds }
 
 // Hundreds of phones are drawn on every frame, so all those that look alike share one path.
 data Paths { idle: Text = "", cut_off: Text = "", callers: List<Text>, links: List<Text> }

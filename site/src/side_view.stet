@@ -1,13 +1,13 @@
 // One antenna seen from the side, with its beam, the hills in its way and who serves the ground.
-import ./antenna { full_power }
-import ./coverage { Reception }
-import ./grid { Point }
 import ./map
+import ./model/antenna { full_power }
+import ./model/coverage { Reception }
+import ./model/grid { Point }
+import ./model/radio { beam_height_degrees, mast_meters }
+import ./model/slice { Station, longest_meters, step_meters }
+import ./model/towers { AntennaId, name_of, tower_of }
 import ./offer
 import ./outline
-import ./radio { beam_height_degrees, mast_meters }
-import ./slice { Station, longest_meters, step_meters }
-import ./towers { AntennaId, name_of, tower_of }
 
 // The picture's units are meters across, but heights are stretched so that the hills show.
 const left_margin = 150.0

@@ -1,8 +1,8 @@
 // The job so far, as two charts over the same time: the tower's calls, and the calls that were
 // lost.
 import ./console
-import ./grid { Point }
-import ./history { Reading }
+import ./model/grid { Point }
+import ./model/history { Reading }
 import ./outline
 import ./wording { clock_text }
 

@@ -1,5 +1,5 @@
 // How the console writes its figures.
-import ./antenna { decibels_per_step, full_power }
+import ./model/antenna { decibels_per_step, full_power }
 
 pub fn power_text(power: Int) -> Text {
   if power == 0 { return "Off" }

@@ -1,9 +1,9 @@
 // The tower under repair, as a picture and in figures.
 import icons { Icon }
-import ./antenna { full_power }
 import ./console
-import ./crew { climb_seconds, repair_seconds }
-import ./progress
+import ./model/antenna { full_power }
+import ./model/crew { climb_seconds, repair_seconds }
+import ./model/progress
 import ./wording { power_text }
 
 pub view Worksite() {
