@@ -28,11 +28,23 @@
   padding: 10px 14px 12px;
 }
 
-.panel { min-width: 0; background: var(--card); border: 1px solid var(--border); border-radius: 10px; }
+.panel {
+  min-width: 0;
+  background: var(--card);
+  border: 1px solid var(--border);
+  border-radius: 10px;
+}
 .bar { flex: 1; height: 6px; overflow: hidden; border-radius: 3px; background: var(--border); }
 .bar span { display: block; height: 100%; background: var(--tower); }
 
-.job { grid-area: 2 / 2 / span 2; display: flex; flex-direction: column; gap: 12px; padding: 14px; outline: none; }
+.job {
+  grid-area: 2 / 2 / span 2;
+  display: flex;
+  flex-direction: column;
+  gap: 12px;
+  padding: 14px;
+  outline: none;
+}
 
 @media (width < 900px) {
   .job { grid-area: auto; }

@@ -2,4 +2,9 @@
 .antennas :global(td), .antennas :global(th) { height: auto; padding-block: 2px; }
 button { color: var(--tower); }
 
-.load { display: inline-grid; grid-template-columns: min(140px, 14vw) 4.5em; align-items: center; white-space: nowrap; }
+.load {
+  display: inline-grid;
+  grid-template-columns: min(140px, 14vw) 4.5em;
+  align-items: center;
+  white-space: nowrap;
+}

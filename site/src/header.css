@@ -5,7 +5,13 @@ h1 :global(svg) { color: var(--primary-text); }
 dl { display: flex; gap: 4px; margin: 0; }
 dl div { min-width: 82px; }
 dt { color: var(--muted-foreground); font-size: 0.8rem; line-height: 1.2; }
-dd { margin: 0; font-size: 1.45rem; font-weight: 600; line-height: 1.15; font-variant-numeric: tabular-nums; }
+dd {
+  margin: 0;
+  font-size: 1.45rem;
+  font-weight: 600;
+  line-height: 1.15;
+  font-variant-numeric: tabular-nums;
+}
 .dropped dd { color: var(--dropped); }
 .blocked dd { color: var(--blocked); }
 .extras { display: flex; }

@@ -1,10 +1,21 @@
-.petal { fill: var(--tower); stroke: var(--tower); stroke-width: 3; transition: scale 0.4s linear, fill-opacity 0.4s linear; }
+.petal {
+  fill: var(--tower);
+  stroke: var(--tower);
+  stroke-width: 3;
+  transition: scale 0.4s linear, fill-opacity 0.4s linear;
+}
 .petal { cursor: pointer; }
 .petal:hover, .petal.selected { stroke: white; stroke-width: 5; }
 .petal.broken { stroke: var(--hole); stroke-width: 6; animation: throb 1s infinite; }
 .hub { fill: #081013; stroke: var(--tower); stroke-width: 24; }
 
-.cordon { fill: #081013; fill-opacity: 0.55; stroke: white; stroke-width: 14; stroke-dasharray: 45 45; }
+.cordon {
+  fill: #081013;
+  fill-opacity: 0.55;
+  stroke: white;
+  stroke-width: 14;
+  stroke-dasharray: 45 45;
+}
 .cordon.locked { stroke: var(--lockout); stroke-width: 40; }
 
 text {

@@ -13,7 +13,13 @@ circle { fill: var(--tower); }
 .patch.interference { fill: var(--interference); opacity: 1; }
 
 text { fill: var(--muted-foreground); font-size: 100px; text-anchor: middle; }
-.caption { text-anchor: end; paint-order: stroke; stroke: var(--card); stroke-width: 50; stroke-linejoin: round; }
+.caption {
+  text-anchor: end;
+  paint-order: stroke;
+  stroke: var(--card);
+  stroke-width: 50;
+  stroke-linejoin: round;
+}
 
 @media (width < 600px) {
   text { font-size: 145px; }
