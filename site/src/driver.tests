@@ -7,8 +7,8 @@ import ./model/towers { Tower }
 import ./model/valley { Valley }
 
 // The page with its clock paused, on the same day as `model_job`.
-pub fn open_console() -> BrowserTab {
-  tab = open_tab("/?seed=1")
+pub fn open_console(seed: Int = 1) -> BrowserTab {
+  tab = open_tab("/?seed={seed}")
   tab.click("Pause")
   tab.set_frame_rate(4)
   tab
@@ -16,8 +16,8 @@ pub fn open_console() -> BrowserTab {
 
 pub fn model_job(valley: Valley, tower: Tower = :millbrook) -> Job { Job(valley, tower, 1) }
 
-pub fn started_console() -> BrowserTab {
-  tab = open_console()
+pub fn started_console(seed: Int = 1) -> BrowserTab {
+  tab = open_console(seed)
   tab.click("Start the job")
   tab
 }

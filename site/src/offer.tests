@@ -1,6 +1,6 @@
 import test_tabs { BrowserTab, css, wait }
-import ./driver { cells_of, run_for, started_console, text_of }
-import ./model/equipment { Equipment }
+import ./driver { cells_of, run_for, run_until, started_console, text_of }
+import ./model/equipment { Equipment, Order }
 import ./model/valley { Valley }
 import ./wording { area_text }
 
@@ -80,4 +80,36 @@ test "the clock is held while a suggestion is open, and going without tilts noth
   tab.click("Go without")
   wait(3s)
   expect text_of(tab, "#job-time") != "0:00" and text_of(tab, "#interference") == "0.00 km²"
+}
+
+test "after the failure, all four rows of a long suggestion show their own ground" {
+  (tab, valley) = (started_console(seed: 2), Valley())
+  for button in ["Suggest tilts", "Apply 2 tilts", "Cut the power", "Send the crew up"] {
+    tab.click(button)
+  }
+
+  run_until(tab, ".alarm", "Quarry NW has failed.")
+  tab.click("Suggest tilts")
+
+  var equipment = Equipment(:millbrook)
+  for order in [Order.tilt(7, 1), :tilt(14, 6), :cut_power] { equipment.obey(order) }
+  equipment.break_down(14)
+  expected = planner.suggest(valley, equipment)
+  expect text_of(tab, "li .what b") == "Raven Crag SE|Larch Wood NE|Quarry S|Beacon Hill SW"
+  expect text_of(tab, "li .ground span") == expected.each_move.map(in_words).join("|")
+  expect tab.count(css(".right_away")) == 0
+  expect_on_map(tab, expected.once_off)
+}
+
+test "the forecast for a tower that's still on comes true, though a motor was turning" {
+  tab = started_console()
+  tab.type("Antenna", "Raven Crag SE")
+  tab.type("Degrees down", "0")
+  tab.click("Suggest tilts")
+  tab.click(css(".right_away input"))
+  promised = [cells_of(tab, ".holes"), cells_of(tab, "path.interference")]
+  tab.click(css("aside .primary"))
+  run_for(tab, 80)
+  expect [cells_of(tab, ".holes"), cells_of(tab, "path.interference")] == promised
+  expect not promised[1].is_empty()
 }

@@ -83,6 +83,11 @@ fn compare(radio: Radio, before: [Setting], after: [Setting]) -> GroundChange {
 
 // The network as it will be when its motors have stopped turning.
 pub fn settled(equipment: Equipment) -> List<Setting> {
+  claim result.size == antenna_count
+  claim every id, antenna in equipment.antennas {
+    result[id].tilt == antenna.wanted_tilt and result[id].power == antenna.power
+  }
+
   equipment.antennas.map(antenna => Setting { tilt: antenna.wanted_tilt, power: antenna.power })
 }
 
@@ -103,6 +108,8 @@ pub fn outage(equipment: Equipment) -> List<Setting> {
 }
 
 pub fn tilted(settings: [Setting], moves: [Move]) -> List<Setting> {
+  require settings.size == antenna_count
+
   claim result.size == settings.size
   claim every id, setting in settings {
     result[id].power == setting.power and result[id].tilt == tilt_after(moves, id, setting.tilt)
@@ -128,6 +135,16 @@ spec fn tilt_after(moves: [Move], id: Int, start: Tilt) -> Tilt {
 
 // The outage with all the chosen moves made, except that one antenna has the given tilt.
 fn with_others(equipment: Equipment, moves: [Move], id: AntennaId, tilt: Tilt) -> List<Setting> {
+  claim result.size == antenna_count
+  claim every other, antenna in equipment.antennas {
+    result[other].tilt
+      == (if other == id { tilt } else { tilt_after(moves, other, antenna.wanted_tilt) })
+  }
+
+  claim every other, antenna in equipment.antennas {
+    result[other].power == (if other / 3 == Int(equipment.tower) { 0 } else { antenna.power })
+  }
+
   var settings = tilted(outage(equipment), moves)
   settings[id].tilt = tilt
   settings

@@ -17,12 +17,21 @@ fn radio_settings(equipment: Equipment) -> List<Setting> {
   equipment.antennas.map(antenna => Setting { tilt: antenna.tilt, power: antenna.power })
 }
 
-// Makes the moves with real orders, waits for the motors, and checks the report against that.
-fn expect_to_come_true(change: GroundChange, radio: Radio, start: Equipment, moves: [Move]) {
+// Makes the moves with real orders, and waits for the motors.
+fn after_making(start: Equipment, moves: [Move]) -> Equipment {
   var equipment = copy start
-  for move in moves { equipment.obey(:tilt(move.antenna, move.tilt)) }
+  for move in moves {
+    equipment.obey(:tilt(move.antenna, move.tilt)) catch _ { panic("refused") }
+  }
+
   for now in 1..100 { equipment.tick(now) }
-  (before, after) = (covered_cells(radio, start), covered_cells(radio, equipment))
+  equipment
+}
+
+// Checks a report against the difference between making the moves and leaving the tilts alone.
+fn expect_to_come_true(change: GroundChange, radio: Radio, start: Equipment, moves: [Move]) {
+  before = covered_cells(radio, after_making(start, []))
+  after = covered_cells(radio, after_making(start, moves))
   expect change.lost.all(cell => before.has(cell) and not after.has(cell))
   expect change.gained.all(cell => after.has(cell) and not before.has(cell))
   expect after.size == before.size + change.gained.size - change.lost.size
@@ -55,4 +64,38 @@ test "a move that's left out has its own report, and no part in the total" {
     assess(valley, equipment, [Move { antenna: quarry_northwest, tilt: 4, is_chosen: false }])
   expect left_out.once_off.gained.is_empty() and left_out.once_off.lost.is_empty()
   expect left_out.each_move == [chosen.once_off]
+}
+
+// These are the tilts that are offered after the failure at Millbrook, with seed 2.
+test "each row of a long suggestion is what its tilt adds to all the others" {
+  valley = Radio(terrain.survey_heights())
+  moves = [
+    Move { antenna: 4, tilt: 7 },
+    Move { antenna: 15, tilt: 0 },
+    Move { antenna: 13, tilt: 2 },
+    Move { antenna: beacon_hill_southwest, tilt: 2 },
+  ]
+  var equipment = Equipment(:millbrook)
+  equipment.break_down(quarry_northwest)
+  suggestion = assess(valley, equipment, moves)
+
+  equipment.obey(:cut_power)
+  for i, move in moves {
+    others = after_making(equipment, moves.filter(other => other != move))
+    expect_to_come_true(suggestion.each_move[i], valley, others, [move])
+  }
+}
+
+test "while a motor is turning, the report is against where it will stop" {
+  valley = Radio(terrain.survey_heights())
+  var equipment = Equipment(:millbrook)
+  equipment.obey(:tilt(beacon_hill_southwest, 0))
+  equipment.obey(:tilt(quarry_northwest, 8))
+  moves = [Move { antenna: quarry_northwest, tilt: 4 }]
+  suggestion = assess(valley, equipment, moves)
+  expect_to_come_true(suggestion.right_away, valley, equipment, moves)
+
+  equipment.obey(:cut_power)
+  expect_to_come_true(suggestion.once_off, valley, equipment, moves)
+  expect suggestion.each_move == [suggestion.once_off]
 }

@@ -21,7 +21,11 @@ pub type Tilt = Int where 0 <= it <= steepest_tilt
 
 pub type AntennaId = Int where 0 <= it < antenna_count
 
-pub fn tower_of(antenna: AntennaId) -> Tower { Tower.all[antenna / antennas_per_tower] }
+pub fn tower_of(antenna: AntennaId) -> Tower {
+  claim Int(result) == antenna / 3
+
+  Tower.all[antenna / antennas_per_tower]
+}
 
 pub fn Tower.antennas(self) -> List<AntennaId> {
   first = Int(self) * antennas_per_tower
