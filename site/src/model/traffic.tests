@@ -1,3 +1,5 @@
+import ./plain_calls { Event, PlainCalls }
+
 fn Traffic.run(edit self, valley: Valley, seconds: Int) {
   for _ in 0..seconds { @tick(valley) }
 }
@@ -54,4 +56,64 @@ test "each call that's lost is marked once, and the mark fades" {
   expect fresh.count(it => it.outcome == :blocked) == traffic.network.exchange.tally.blocked
   traffic.run(valley, 15)
   expect traffic.incidents.all(it => it.second > start)
+}
+
+type Step = order(Order) | break_down(AntennaId) | wait(u8)
+
+fn Traffic.plans(self) -> List<(Int, Int)> {
+  @phones.map(phone => (phone.dials_at, phone.hangs_up_at))
+}
+
+fn expect_same_calls(traffic: Traffic, plain: PlainCalls) {
+  exchange = traffic.network.exchange
+  expect exchange.tally == plain.tally()
+  for id in 0..traffic.phones.size { expect exchange.carriers.get(id) == plain.carrier_of(id) }
+}
+
+// Takes the steps with the real traffic and the plain account, and compares them every second.
+fn run_beside_plain(tower: Tower, seed: Int, steps: [Step]) -> PlainCalls {
+  valley = Valley()
+  var traffic = Traffic(valley, tower, seed), plain = PlainCalls()
+  plain.pass_second(valley, traffic.network.equipment.antennas, traffic.plans(), 1)
+  for step in steps {
+    match step {
+      :order(order) => traffic.obey(valley, order) catch _ {}
+      :break_down(id) => _ = traffic.break_down(valley, id)
+      :wait(seconds) => for _ in 0..seconds {
+        plans = traffic.plans()
+        traffic.tick(valley)
+        plain.pass_second(valley, traffic.network.equipment.antennas, plans, traffic.now)
+        expect_same_calls(traffic, plain)
+      }
+    }
+
+    plain.drop_silenced(traffic.network.equipment.antennas)
+    expect_same_calls(traffic, plain)
+  }
+
+  plain
+}
+
+test "on a day when all that can happen to a call does, the plain account agrees" {
+  steps: List<Step> = [
+    :order(:fade_out),
+    :wait(200),
+    :order(:tilt(7, 0)),
+    :order(:tilt(4, 0)),
+    :order(:tilt(14, 4)),
+    :wait(200),
+    :break_down(14),
+    :wait(200),
+    :order(:fade_in),
+    :wait(120),
+    :order(:cut_power),
+    :wait(30),
+  ]
+  plain = run_beside_plain(:millbrook, 1, steps)
+  expect Event.all.filter(event => not plain.events.has(event)) == []
+}
+
+test "whatever is done, the plain account agrees" (tower: Tower, seed: Int, steps: [Step; 8]) {
+  set_time_limit(120s)
+  expect run_beside_plain(tower, seed, steps + [:wait(40)]).tally().dialed > 0
 }
