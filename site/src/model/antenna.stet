@@ -29,6 +29,12 @@ pub fn Antenna.is_dead(self) -> Bool { @power == 0 and not @is_switched_on }
 pub fn Antenna.ticked(self, now: Int) -> Antenna {
   claim if @is_dead() { result.is_dead() }
   claim if @health == :working { (result.power - @power).abs() <= 1 }
+  claim result.wanted_tilt == @wanted_tilt and result.is_switched_on == @is_switched_on
+
+  // At each step, the motor gets a degree nearer to the tilt that was asked for, until it's there.
+  spec degrees_left = (@wanted_tilt - @tilt).abs()
+  claim (@wanted_tilt - result.tilt).abs()
+    == (if now % seconds_per_step == 0 { max(degrees_left - 1, 0) } else { degrees_left })
 
   health: Health = match @health {
     :restarting(left) => if left > 1 { :restarting(left - 1) } else { :working }

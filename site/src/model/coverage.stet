@@ -12,6 +12,9 @@ const least_share_of_rest = 0.7
 pub type Service = clear | interference | hole
 
 pub fn service_from(signal: F64, total: F64) -> Service {
+  claim (result == :hole) == (signal < 2.5e-11)
+  claim (result == :interference) == (result != :hole and signal < (total - signal) * 0.7)
+
   if signal < weakest_usable { return :hole }
   if signal < (total - signal) * least_share_of_rest { :interference } else { :clear }
 }
@@ -27,6 +30,18 @@ pub data Reception { strongest: AntennaId = 0, signal: F64 = 0.0, total: F64 = 0
 pub fn Reception.service(self) -> Service { service_from(@signal, @total) }
 
 pub fn reception_at(radio: Radio, settings: [Setting], cell: Cell) -> Reception {
+  require settings.size == antenna_count
+
+  claim never panics
+
+  // The antenna that's picked is really heard, and no other is heard better.
+  claim result.signal == 0.0
+    or result.signal == radio.signal(result.strongest, settings[result.strongest], cell)
+  claim every id in 0..antenna_count { not (radio.signal(id, settings[id], cell) > result.signal) }
+
+  // No ground is ever thought to be served by a silent antenna.
+  claim if result.service() != :hole { settings[result.strongest].power > 0 }
+
   var heard = Reception {}
   for id in 0..antenna_count {
     signal = radio.signal(id, settings[id], cell)
@@ -38,5 +53,11 @@ pub fn reception_at(radio: Radio, settings: [Setting], cell: Cell) -> Reception 
 }
 
 pub fn survey(radio: Radio, settings: [Setting]) -> List<Reception> {
+  require settings.size == antenna_count
+
+  // The map is drawn from this, so it reckons service in the same way as a suggestion or a phone.
+  claim result.size == cell_count
+  claim every cell in 0..cell_count { identical(result[cell], reception_at(radio, settings, cell)) }
+
   List.filled_by(cell_count, cell => reception_at(radio, settings, cell))
 }

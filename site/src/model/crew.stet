@@ -11,11 +11,24 @@ pub data Crew {
 }
 
 // They count as aloft from the order to climb until the last of them is back on the ground.
-pub fn Crew.is_aloft(self) -> Bool { @is_sent_up or @height > 0 }
+pub fn Crew.is_aloft(self) -> Bool {
+  claim (not result) == (@height == 0 and not @is_sent_up)
 
-pub fn Crew.has_finished(self) -> Bool { @seconds_worked == repair_seconds }
+  @is_sent_up or @height > 0
+}
+
+pub fn Crew.has_finished(self) -> Bool {
+  claim (not result) == (@seconds_worked < repair_seconds)
+
+  @seconds_worked == repair_seconds
+}
 
 pub fn Crew.tick(edit self) {
+  // They never set off by themselves, and the repair moves on only while they're at the top.
+  claim if not old @is_aloft() { self == old self }
+  claim @seconds_worked == old @seconds_worked
+    or (@seconds_worked == old @seconds_worked + 1 and @height == climb_seconds)
+
   if @has_finished() { @is_sent_up = false }
 
   if not @is_sent_up {

@@ -34,8 +34,12 @@ pub type Equipment {
   }
   // The same from the climbers' side, without the helpers that the code uses.
   claim every id in 0..antenna_count {
-    if @crew.height > 0 and id / 3 == Int(@tower) { @antennas[id].power == 0 }
+    if (@crew.is_sent_up or @crew.height > 0) and id / 3 == Int(@tower) {
+      @antennas[id].power == 0 and not @antennas[id].is_switched_on
+    }
   }
+  // An antenna that has failed is silent until its restart is over.
+  claim every antenna in @antennas { antenna.health == :working or antenna.power == 0 }
 
 pub fn Equipment.new(tower: Tower) -> Equipment {
   antennas = List.filled_by(antenna_count, id => {
@@ -56,12 +60,25 @@ pub fn Equipment.is_tower_dead(self) -> Bool {
 pub fn Equipment.obey(edit self, order: Order) {
   claim if fails { identical(self, old self) }
   claim @tower == old @tower and @crew.height == old @crew.height
+  claim @crew.seconds_worked == old @crew.seconds_worked
+  claim if succeeds {
+    every id in 0..antenna_count {
+      @antennas[id] == as_ordered(order, id, id / 3 == Int(@tower), (old @antennas)[id])
+    }
+  }
+
+  claim if succeeds {
+    @crew.is_sent_up == (order == :send_crew or (old @crew.is_sent_up and order != :recall_crew))
+  }
 
   // The lockout refuses no more than it has to.
   claim if order == :fade_in { fails == old @crew.is_aloft() }
   claim if order == :send_crew {
     succeeds == (old @is_tower_dead() and not old @crew.has_finished())
   }
+
+  claim if order is :restart(id) { succeeds == ((old @antennas)[id].health == :failed) }
+  claim if order is not :fade_in | :send_crew | :restart(_) { succeeds }
 
   match order {
     :tilt(id, degrees) => @antennas[id].wanted_tilt = degrees
@@ -82,6 +99,19 @@ pub fn Equipment.obey(edit self, order: Order) {
       if @antennas[id].health != :failed { fail Refusal.not_failed }
       @antennas[id].health = :restarting(restart_seconds)
     }
+  }
+}
+
+// What an order that's accepted does to one antenna, which is nothing unless it's meant for it.
+pub spec fn as_ordered(order: Order, id: AntennaId, is_on_tower: Bool, was: Antenna) -> Antenna {
+  match order {
+    :tilt(chosen, degrees) if chosen == id => Antenna { ..was, wanted_tilt: degrees }
+    :restore_tilts => Antenna { ..was, wanted_tilt: usual_tilt_of(id) }
+    :fade_out if is_on_tower => Antenna { ..was, is_switched_on: false }
+    :cut_power if is_on_tower => Antenna { ..was, is_switched_on: false, power: 0 }
+    :fade_in if is_on_tower => Antenna { ..was, is_switched_on: true }
+    :restart(chosen) if chosen == id => Antenna { ..was, health: :restarting(restart_seconds) }
+    else => was
   }
 }
 
@@ -112,6 +142,9 @@ pub fn Equipment.break_down(edit self, id: AntennaId) {
 pub fn Equipment.tick(edit self, now: Int) {
   // The lockout can't be lifted early by losing track of where the crew is.
   claim (@crew.height - old @crew.height).abs() <= 1
+  claim if not old @crew.is_aloft() { @crew == old @crew }
+  claim @tower == old @tower
+  claim every id, antenna in old @antennas { @antennas[id] == antenna.ticked(now) }
 
   @antennas = @antennas.map(antenna => antenna.ticked(now))
   @crew.tick()

@@ -1,6 +1,9 @@
 // The equipment together with the calls that it carries.
+import ./coverage
 import ./equipment { Equipment, Order }
 import ./exchange { Ending, Exchange, PhoneId }
+import ./grid { Cell }
+import ./radio { Radio }
 import ./towers { AntennaId, Tower }
 
 pub type Network { pub readonly equipment: Equipment, pub readonly exchange: Exchange }
@@ -10,6 +13,19 @@ pub type Network { pub readonly equipment: Equipment, pub readonly exchange: Exc
   claim every _, carrier in @exchange.carriers {
     not (@equipment.crew.is_aloft() and carrier / 3 == Int(@equipment.tower))
   }
+
+// The lockout from end to end: while the crew is aloft, nothing from their tower reaches any cell,
+// no ground is served by it, and none of its channels is in use.
+pub proof fn crew_is_safe(network: Network, waves: Radio, id: AntennaId, cell: Cell) {
+  require network.equipment.crew.is_sent_up or network.equipment.crew.height > 0
+  require id / 3 == Int(network.equipment.tower)
+
+  spec settings = radio.settings_of(network.equipment.antennas)
+  spec heard = coverage.reception_at(waves, settings, cell)
+  claim waves.signal(id, settings[id], cell) == 0.0
+  claim heard.service() == :hole or heard.strongest != id
+  claim network.exchange.loads[id] == 0
+}
 
 pub fn Network.new(tower: Tower) -> Network {
   Network { equipment: Equipment(tower), exchange: Exchange() }

@@ -22,7 +22,10 @@ const steepest_angle = 300
 pub data Setting { tilt: Tilt, power: Power }
 
 pub fn settings_of(antennas: [Antenna]) -> List<Setting> {
-  claim every id, antenna in antennas { result[id].power == antenna.power }
+  claim result.size == antennas.size
+  claim every id, antenna in antennas {
+    result[id].power == antenna.power and result[id].tilt == antenna.tilt
+  }
 
   antennas.map(antenna => Setting { tilt: antenna.tilt, power: antenna.power })
 }
@@ -37,10 +40,26 @@ pub type Radio {
   beam_shares: List<F64>,
   power_shares: List<F64>,
 }
+  // The tables have an entry for every antenna, cell, tilt and power, so a lookup can't miss.
+  claim @best_signals.size == antenna_count
+    and every row in @best_signals { row.size == cell_count }
+  claim @angles.size == Tower.all.size and every row in @angles { row.size == cell_count }
+  claim every row in @angles {
+    every angle in row { angle.abs() <= steepest_angle }
+  }
+  claim @beam_shares.size > steepest_angle + towers.steepest_tilt * 10
+  claim @power_shares.size > full_power
 
 pub fn Radio.new(heights: [F64]) -> Radio {
   var best_signals = List<List<F64>>(), angles = List<List<Int>>()
-  for tower in Tower.all {
+  for done, tower in Tower.all {
+    invariant best_signals.size == done * antennas_per_tower and angles.size == done
+    invariant every row in best_signals { row.size == cell_count }
+    invariant every row in angles { row.size == cell_count }
+    invariant every row in angles {
+      every angle in row { angle.abs() <= steepest_angle }
+    }
+
     paths = List.filled_by(cell_count, cell => trace_path(heights, tower, cell))
     angles.push(paths.map(path => path.angle))
     for id in tower.antennas() { best_signals.push(paths.map(path => best_signal(path, id))) }
@@ -61,6 +80,7 @@ pub fn Radio.new(heights: [F64]) -> Radio {
 
 // The milliwatts that reach a cell from one antenna.
 pub fn Radio.signal(self, id: AntennaId, setting: Setting, cell: Cell) -> F64 {
+  claim never panics
   claim if setting.power == 0 { result == 0.0 }
 
   if setting.power == 0 { return 0.0 }
@@ -80,7 +100,7 @@ pub fn surface_at(heights: [F64], at: Point) -> F64 {
 }
 
 // The way from the top of a tower to a cell.
-data SignalPath { bearing: F64, angle: Int, dbm: F64 }
+data SignalPath { bearing: F64, angle: Int where it.abs() <= steepest_angle, dbm: F64 }
 
 fn trace_path(heights: [F64], tower: Tower, cell: Cell) -> SignalPath {
   (from, to) = (position_of(tower), grid.center_of(cell))
