@@ -28,7 +28,7 @@ pub type Exchange {
     @loads[id] == @carriers.values().count(carrier => carrier == id)
   }
   claim @loads.sum() == @carriers.size
-  claim every load in @loads { load <= channels_per_antenna }
+  claim every load in @loads { load <= 36 }
   // No call goes uncounted, and none is counted twice.
   claim @tally.dialed == @carriers.size + @tally.completed + @tally.dropped + @tally.blocked
 
@@ -37,15 +37,32 @@ pub fn Exchange.new() -> Exchange {
 }
 
 pub fn Exchange.has_room(self, antenna: AntennaId) -> Bool {
+  claim result == (@loads[antenna] < 36)
+
   @loads[antenna] < channels_per_antenna
+}
+
+// Whether every phone but this one has the carrier that it had, or still has none.
+pub spec fn Exchange.keeps_others(self, before: Exchange, phone: PhoneId) -> Bool {
+  every other: PhoneId {
+    other == phone or @carriers.get(other) == before.carriers.get(other)
+  }
 }
 
 // The call is blocked if there's no antenna for it, or if that one is full. A phone that's already
 // in a call can't start another.
 pub fn Exchange.dial(edit self, phone: PhoneId, antenna: AntennaId?) {
   claim if (old @carriers).has(phone) { identical(self, old self) }
-  claim if antenna is some(id) and old @has_room(id) and not (old @carriers).has(phone) {
-    @carriers.get(phone) == id
+  claim @keeps_others(old self, phone)
+
+  spec was = old @tally
+  claim if not (old @carriers).has(phone) {
+    if antenna is some(id) and old @has_room(id) {
+      @carriers.get(phone) == id and @tally == Tally { ..was, dialed: was.dialed + 1 }
+    } else {
+      not @carriers.has(phone)
+        and @tally == Tally { ..was, dialed: was.dialed + 1, blocked: was.blocked + 1 }
+    }
   }
 
   if @carriers.has(phone) { return }
@@ -62,7 +79,13 @@ pub fn Exchange.dial(edit self, phone: PhoneId, antenna: AntennaId?) {
 // The call stays where it is if the other antenna is full.
 pub fn Exchange.hand_over(edit self, phone: PhoneId, to: AntennaId) {
   claim @carriers.size == (old @carriers).size
-  claim if (old @carriers).has(phone) and old @has_room(to) { @carriers.get(phone) == to }
+  claim @keeps_others(old self, phone)
+  claim if (old @carriers).get(phone) is some(carrier) and carrier != to and old @has_room(to) {
+    @carriers.get(phone) == to
+      and @tally == Tally { ..old @tally, handovers: old @tally.handovers + 1 }
+  } else {
+    identical(self, old self)
+  }
 
   from = copy @carriers.get(phone) else return
   if from == to or not @has_room(to) { return }
@@ -75,7 +98,14 @@ pub fn Exchange.hand_over(edit self, phone: PhoneId, to: AntennaId) {
 pub type Ending = completed | dropped
 
 pub fn Exchange.end_call(edit self, phone: PhoneId, ending: Ending) {
-  claim not @carriers.has(phone)
+  claim not @carriers.has(phone) and @keeps_others(old self, phone)
+
+  spec was = old @tally
+  claim @tally == match ending {
+    _ if not (old @carriers).has(phone) => was
+    :completed => Tally { ..was, completed: was.completed + 1 }
+    :dropped => Tally { ..was, dropped: was.dropped + 1 }
+  }
 
   carrier = @carriers.swap_remove(phone) else return
   @loads[carrier] -= 1
@@ -86,4 +116,9 @@ pub fn Exchange.end_call(edit self, phone: PhoneId, ending: Ending) {
 }
 
 // Forgets the calls that have ended, so that a job is judged only by its own.
-pub fn Exchange.restart_tally(edit self) { @tally = Tally { dialed: @carriers.size } }
+pub fn Exchange.restart_tally(edit self) {
+  claim identical(@carriers, old @carriers)
+  claim @tally.completed == @tally.dropped == @tally.blocked == @tally.handovers == 0
+
+  @tally = Tally { dialed: @carriers.size }
+}

@@ -1,7 +1,7 @@
 // The equipment together with the calls that it carries.
 import ./coverage
 import ./equipment { Equipment, Order }
-import ./exchange { Ending, Exchange, PhoneId }
+import ./exchange { Ending, Exchange, PhoneId, Tally }
 import ./grid { Cell }
 import ./radio { Radio }
 import ./towers { AntennaId, Tower }
@@ -34,28 +34,52 @@ pub fn Network.new(tower: Tower) -> Network {
 // This and the next two can silence an antenna. Each returns the phones whose calls that dropped.
 pub fn Network.obey(edit self, order: Order) -> List<PhoneId> {
   claim if fails { identical(self, old self) }
+  claim if succeeds {
+    drops_just_the_silenced(old @exchange, @exchange, @equipment)
+  }
 
   @equipment.obey(order)
   drop_stranded_calls(edit @exchange, @equipment)
 }
 
 pub fn Network.break_down(edit self, antenna: AntennaId) -> List<PhoneId> {
+  claim drops_just_the_silenced(old @exchange, @exchange, @equipment)
+
   @equipment.break_down(antenna)
   drop_stranded_calls(edit @exchange, @equipment)
 }
 
 pub fn Network.tick(edit self, now: Int) -> List<PhoneId> {
+  claim drops_just_the_silenced(old @exchange, @exchange, @equipment)
+
   @equipment.tick(now)
   drop_stranded_calls(edit @exchange, @equipment)
 }
 
+// Each call on a silent antenna has ended and is counted as dropped, and the rest are as they were.
+spec fn drops_just_the_silenced(before: Exchange, after: Exchange, equipment: Equipment) -> Bool {
+  (every phone: PhoneId {
+    match before.carriers.get(phone) {
+      some(carrier) if equipment.antennas[carrier].power > 0 => after.carriers.get(phone) == carrier
+      else => not after.carriers.has(phone)
+    }
+  })
+    and after.tally.dropped - before.tally.dropped == before.carriers.size - after.carriers.size
+    and after.tally == Tally { ..before.tally, dropped: after.tally.dropped }
+}
+
 fn drop_stranded_calls(edit exchange: Exchange, equipment: Equipment) -> List<PhoneId> {
   claim every _, carrier in exchange.carriers { equipment.antennas[carrier].power > 0 }
+  claim drops_just_the_silenced(old exchange, exchange, equipment)
 
   var stranded = List<PhoneId>()
   for phone, carrier in exchange.carriers {
     invariant every other, id in exchange.carriers {
       _rest.has(other) or equipment.antennas[id].power > 0 or stranded.has(other)
+    }
+
+    invariant every other in stranded {
+      exchange.carriers.get(other) is some(id) and equipment.antennas[id].power == 0
     }
 
     if not equipment.antennas[carrier].is_transmitting() { stranded.push(phone) }
@@ -65,6 +89,13 @@ fn drop_stranded_calls(edit exchange: Exchange, equipment: Equipment) -> List<Ph
     invariant every other, carrier in exchange.carriers {
       equipment.antennas[carrier].power > 0 or stranded[done..].has(other)
     }
+
+    invariant every other: PhoneId {
+      exchange.carriers.get(other) == (old exchange).carriers.get(other)
+        or (stranded.has(other) and not exchange.carriers.has(other))
+    }
+
+    invariant exchange.tally == Tally { ..(old exchange).tally, dropped: exchange.tally.dropped }
 
     exchange.end_call(phone, :dropped)
   }
