@@ -21,6 +21,8 @@ pub fn service_from(signal: F64, total: F64) -> Service {
 
 // A call that's already up can make do with less than it takes to start one.
 pub fn can_hold_call(signal: F64, total: F64) -> Bool {
+  claim result == (signal >= 1.25e-11 and signal >= (total - signal) * 0.7 / 3.0)
+
   signal >= weakest_usable / 2.0 and signal >= (total - signal) * least_share_of_rest / 3.0
 }
 

@@ -2,8 +2,8 @@
 import random { Rng }
 import ./coverage { Reception }
 import ./equipment { Order }
-import ./exchange { PhoneId }
-import ./grid { Point }
+import ./exchange { PhoneId, Tally }
+import ./grid { Cell, Point }
 import ./network { Network }
 import ./radio { Setting }
 import ./towers { AntennaId, Tower }
@@ -86,7 +86,29 @@ pub fn Traffic.tick(edit self, valley: Valley) {
   }
 }
 
+spec fn Traffic.carrier_of(self, id: PhoneId) -> AntennaId? { @network.exchange.carriers.get(id) }
+
+spec fn Traffic.tally(self) -> Tally { @network.exchange.tally }
+
+spec fn cell_of(valley: Valley, id: PhoneId, now: Int) -> Cell {
+  grid.cell_at(valley.position_of(id, F64(now)))
+}
+
 fn Traffic.dial(edit self, valley: Valley, settings: [Setting], id: PhoneId) {
+  proved require settings == radio.settings_of(@network.equipment.antennas)
+
+  // A call starts exactly when the ground has service and the strongest antenna has a free channel.
+  // Otherwise it's counted as blocked.
+  spec best = coverage.reception_at(valley.radio, settings, cell_of(valley, id, old @now))
+  spec before = old @network.exchange
+  claim if not before.carriers.has(id) {
+    if best.service() == :clear and before.loads[best.strongest] < 36 {
+      @carrier_of(id) == best.strongest and @tally().blocked == before.tally.blocked
+    } else {
+      @carrier_of(id) is none and @tally().blocked == before.tally.blocked + 1
+    }
+  }
+
   at = valley.position_of(id, F64(@now))
   heard = coverage.reception_at(valley.radio, settings, grid.cell_at(at))
   @network.dial(id, if heard.service() == :clear { heard.strongest } else { none })
@@ -100,14 +122,29 @@ fn Traffic.keep_call_up(
   id: PhoneId,
   carrier: AntennaId,
 ) {
+  proved require settings == radio.settings_of(@network.equipment.antennas)
+  proved require @carrier_of(id) == carrier
+
+  spec here = cell_of(valley, id, old @now)
+  spec best = coverage.reception_at(valley.radio, settings, here)
+  spec is_held =
+    coverage.can_hold_call(valley.radio.signal(carrier, settings[carrier], here), best.total)
+  spec seconds_weak = if is_held { 0 } else { (old @phones)[id].seconds_weak + 1 }
+  claim @phones[id].seconds_weak == seconds_weak
+
+  // Unless it moves to another antenna, a call is dropped exactly at its eighth weak second in a
+  // row.
+  claim if seconds_weak < 8 { @carrier_of(id) is not none } else { @carrier_of(id) != carrier }
+  claim if @carrier_of(id) is some(now_on) { now_on == carrier or now_on == best.strongest }
+  claim @tally().dropped == old @tally().dropped + (if @carrier_of(id) is none { 1 } else { 0 })
+
   at = valley.position_of(id, F64(@now))
   cell = grid.cell_at(at)
   heard = coverage.reception_at(valley.radio, settings, cell)
   @phones[id].listen(valley.radio.signal(carrier, settings[carrier], cell), heard)
 
-  if @phones[id].seconds_outshone >= handover_seconds
-      and @network.exchange.has_room(heard.strongest) {
-    @network.hand_over(id, heard.strongest)
+  if @phones[id].seconds_outshone >= handover_seconds { @network.hand_over(id, heard.strongest) }
+  if @network.exchange.carriers.get(id) != carrier {
     @phones[id].seconds_outshone = 0
     @note(:moved, at)
   } else if @phones[id].seconds_weak >= seconds_to_drop {
