@@ -1,12 +1,13 @@
 // One work order, from its start to its close, and the surprise that comes partway through.
 import random
-import ./equipment { Equipment, Order }
+import ./antenna { Antenna }
+import ./equipment { Equipment, Order, as_ordered }
 import ./exchange { Tally }
 import ./history { History, Reading }
 import ./planner
 import ./progress
-import ./suggestion { Move }
-import ./towers { AntennaId, Tower, name_of }
+import ./suggestion { Move, tilt_after }
+import ./towers { AntennaId, Tower, antenna_count, name_of }
 import ./traffic { Traffic }
 import ./valley { Valley }
 
@@ -63,6 +64,12 @@ pub fn Job.reading(self) -> Reading {
 }
 
 pub fn Job.start(edit self) {
+  claim if old @started_at is none {
+    @tally().lost() == 0 and @seconds() == 0
+  } else {
+    @tally() == old @tally()
+  }
+
   if @started_at is not none { return }
   @started_at = @traffic.now
   @traffic.restart_tally()
@@ -71,6 +78,19 @@ pub fn Job.start(edit self) {
 }
 
 pub fn Job.obey(edit self, valley: Valley, order: Order) {
+  // An order reaches the equipment as it was given, and nothing on the way refuses or adds to it.
+  spec was = old @equipment()
+  claim if order == :fade_in { fails == was.crew.is_aloft() }
+  claim if order == :send_crew {
+    succeeds == (was.is_tower_dead() and not was.crew.has_finished())
+  }
+
+  claim if succeeds {
+    every id in 0..antenna_count {
+      @equipment().antennas[id] == as_ordered(order, id, id / 3 == Int(was.tower), was.antennas[id])
+    }
+  }
+
   (before, dropped_before) = (copy @equipment(), @tally().dropped)
   @traffic.obey(valley, order)
   if @equipment() == before { return }
@@ -94,9 +114,21 @@ pub fn Job.obey(edit self, valley: Valley, order: Order) {
 
 // Makes those of the moves that are chosen, which may be none of them.
 pub fn Job.adopt(edit self, valley: Valley, moves: [Move]) {
+  // The motors are sent to just the tilts that the suggestion reported on.
+  claim are_retilted(old @equipment(), @equipment(), moves)
+
   @has_plan = true
-  for move in moves.filter(move => move.is_chosen) {
+  for done, move in moves {
+    invariant are_retilted(old @equipment(), @equipment(), moves[..done])
+
+    if not move.is_chosen { continue }
     @obey(valley, :tilt(move.antenna, move.tilt)) catch _ { panic("a tilt is never refused") }
+  }
+}
+
+spec fn are_retilted(before: Equipment, after: Equipment, moves: [Move]) -> Bool {
+  every id, was in before.antennas {
+    after.antennas[id] == Antenna { ..was, wanted_tilt: tilt_after(moves, id, was.wanted_tilt) }
   }
 }
 

@@ -124,7 +124,7 @@ pub fn tilted(settings: [Setting], moves: [Move]) -> List<Setting> {
 }
 
 // The last chosen move for an antenna decides its tilt.
-spec fn tilt_after(moves: [Move], id: Int, start: Tilt) -> Tilt {
+pub spec fn tilt_after(moves: [Move], id: Int, start: Tilt) -> Tilt {
   last = moves.last() else return start
   if last.is_chosen and last.antenna == id {
     last.tilt
