@@ -135,6 +135,12 @@ fn Equipment.cut_power(edit self) {
 
 // The antenna goes silent at once, and stays so until it's restarted.
 pub fn Equipment.break_down(edit self, id: AntennaId) {
+  claim @crew == old @crew and @tower == old @tower
+  claim every other, was in old @antennas {
+    @antennas[other]
+      == (if other == id { Antenna { ..was, health: :failed, power: 0 } } else { was })
+  }
+
   @antennas[id].health = :failed
   @antennas[id].power = 0
 }

@@ -79,3 +79,13 @@ test "a motor turns a degree every six seconds, and back again" {
   equipment.run(12)
   expect equipment.antennas == Equipment(:quarry).antennas
 }
+
+test "a restart takes the eight minutes that the advice says, in silence" {
+  var equipment = Equipment(:quarry)
+  equipment.break_down(4)
+  equipment.obey(:restart(4))
+  equipment.run(479)
+  expect equipment.antennas[4].health == :restarting(1) and equipment.antennas[4].power == 0
+  equipment.tick(480)
+  expect equipment.antennas[4].health == :working
+}

@@ -1,3 +1,5 @@
+import ./crew
+
 fn Job.run(edit self, valley: Valley, seconds: Int) {
   for _ in 0..seconds { @tick(valley) }
 }
@@ -52,4 +54,37 @@ test "the log tells what changed, and not what was asked twice" {
     "Millbrook is off the air.",
     "The crew is climbing, and the tower is locked out.",
   ]
+}
+
+test "the antenna that fails is one that's first suggested, and the seed decides which" {
+  (valley, tower) = (Valley(), Tower.all[each(0..7)])
+  suggested = planner.suggest(valley, Equipment(tower)).moves.map(move => move.antenna)
+  jobs = List.filled_by(6, seed => Job(valley, tower, seed))
+  expect jobs.all(job => suggested.has(job.victim) and job.fails_after < crew.repair_seconds)
+  expect suggested.size == 1 or jobs.any(job => job.victim != jobs[0].victim)
+
+  again = Job(valley, tower, 5)
+  expect (again.victim, again.fails_after) == (jobs[5].victim, jobs[5].fails_after)
+}
+
+test "a cut and a failure are each blamed for just the calls that were on their antennas" {
+  valley = Valley()
+  var job = started_job(valley)
+  job.obey(valley, :fade_out)
+  job.run(valley, 120)
+  on_tower = job.calls_on(:millbrook)
+  expect job.tally().dropped > 0 and on_tower > 1
+  job.obey(valley, :cut_power)
+  expect job.log.any(entry => entry.text == "The power was cut, which dropped {on_tower} calls.")
+
+  on_victim = copy job.traffic.network.exchange.loads[job.victim]
+  job.spring_surprise(valley)
+  expect job.failure == Failure { antenna: job.victim, second: 120, calls_dropped: on_victim }
+  expect job.reading() == Reading {
+    second: 120,
+    calls_on_tower: 0,
+    dropped: job.tally().dropped,
+    blocked: job.tally().blocked,
+    is_crew_aloft: false,
+  }
 }

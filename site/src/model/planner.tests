@@ -42,3 +42,11 @@ test "it doesn't tilt an antenna that has failed" {
 test "it has nothing to suggest while every antenna is on as usual" {
   expect search(Valley(), radio.settings_of(Equipment(:millbrook).antennas)).is_empty()
 }
+
+test "its report is for the network as it is, and not as it usually is" {
+  valley = Valley()
+  var equipment = Equipment(:millbrook)
+  equipment.break_down(14)
+  offer = suggest(valley, equipment)
+  expect offer == suggestion.assess(valley.radio, equipment, offer.moves)
+}

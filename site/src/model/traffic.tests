@@ -58,6 +58,28 @@ test "each call that's lost is marked once, and the mark fades" {
   expect traffic.incidents.all(it => it.second > start)
 }
 
+test "through a fade and a failure, there's a mark for each call that's moved or lost" {
+  valley = Valley()
+  var traffic = Traffic(valley, :millbrook, 1)
+  traffic.obey(valley, :fade_out)
+  for second in 0..200 {
+    traffic.incidents.clear()
+    traffic.restart_tally()
+    if second == 190 { expect traffic.break_down(valley, 14) > 0 }
+    traffic.tick(valley)
+    (marks, tally) = (traffic.incidents.map(it => it.outcome), traffic.network.exchange.tally)
+    expect marks.count(it => it == :moved) == tally.handovers
+    expect marks.count(it => it == :dropped) == tally.dropped
+    expect marks.count(it => it == :blocked) == tally.blocked
+  }
+}
+
+test "a seed decides who calls when" {
+  valley = Valley()
+  expect Traffic(valley, :millbrook, 7).plans() == Traffic(valley, :quarry, 7).plans()
+  expect Traffic(valley, :millbrook, 7).plans() != Traffic(valley, :millbrook, 8).plans()
+}
+
 type Step = order(Order) | break_down(AntennaId) | wait(u8)
 
 fn Traffic.plans(self) -> List<(Int, Int)> {
