@@ -1,6 +1,7 @@
 import test_tabs { BrowserTab, css, wait }
 import ./driver { cells_of, run_for, run_until, started_console, text_of }
 import ./model/equipment { Equipment, Order }
+import ./model/grid { Cell }
 import ./model/valley { Valley }
 import ./wording { area_text }
 
@@ -19,6 +20,11 @@ fn in_words(change: GroundChange) -> Text {
 fn expect_on_map(tab: BrowserTab, change: GroundChange) {
   expect cells_of(tab, "path.gained") == change.gained
   expect cells_of(tab, "path.lost") == change.lost
+  expect tab.is_visible(css("path.gained")) and tab.is_visible(css("path.lost"))
+}
+
+fn new_trouble(tab: BrowserTab) -> List<List<Cell>> {
+  [cells_of(tab, ".holes"), cells_of(tab, "path.interference")]
 }
 
 test "each tilt and each total shows its loss beside its gain, in figures and on the map" {
@@ -41,12 +47,12 @@ test "each tilt and each total shows its loss beside its gain, in figures and on
 
 test "the forecast comes true once the tilts are made and the tower is off" {
   tab = with_offer_open()
-  promised = [cells_of(tab, ".holes"), cells_of(tab, "path.interference")]
+  promised = new_trouble(tab)
   tab.click("Apply 2 tilts")
   expect tab.count(css("path.lost")) == 0
   tab.click("Cut the power")
   run_for(tab, 70)
-  expect [cells_of(tab, ".holes"), cells_of(tab, "path.interference")] == promised
+  expect new_trouble(tab) == promised
   expect not promised[1].is_empty()
 }
 
@@ -82,7 +88,7 @@ test "the clock is held while a suggestion is open, and going without tilts noth
   expect text_of(tab, "#job-time") != "0:00" and text_of(tab, "#interference") == "0.00 km²"
 }
 
-test "after the failure, all four rows of a long suggestion show their own ground" {
+test "after the failure, each of four tilts shows its own ground, and the forecast comes true" {
   (tab, valley) = (started_console(seed: 2), Valley())
   for button in ["Suggest tilts", "Apply 2 tilts", "Cut the power", "Send the crew up"] {
     tab.click(button)
@@ -99,6 +105,12 @@ test "after the failure, all four rows of a long suggestion show their own groun
   expect text_of(tab, "li .ground span") == expected.each_move.map(in_words).join("|")
   expect tab.count(css(".right_away")) == 0
   expect_on_map(tab, expected.once_off)
+  expect tab.count(css(".alarm, .notice")) == 0
+
+  promised = new_trouble(tab)
+  tab.click("Apply 4 tilts")
+  run_for(tab, 80)
+  expect new_trouble(tab) == promised and tab.count(css(".alarm, .notice")) == 2
 }
 
 test "the forecast for a tower that's still on comes true, though a motor was turning" {
@@ -107,9 +119,45 @@ test "the forecast for a tower that's still on comes true, though a motor was tu
   tab.type("Degrees down", "0")
   tab.click("Suggest tilts")
   tab.click(css(".right_away input"))
-  promised = [cells_of(tab, ".holes"), cells_of(tab, "path.interference")]
+  promised = new_trouble(tab)
   tab.click(css("aside .primary"))
   run_for(tab, 80)
-  expect [cells_of(tab, ".holes"), cells_of(tab, "path.interference")] == promised
+  expect new_trouble(tab) == promised
   expect not promised[1].is_empty()
+}
+
+test "a row that's unticked still shows its loss, and the other rows no longer count on it" {
+  tab = with_offer_open()
+  tab.click("Tilt Quarry NW")
+  one_left_out = [Move { antenna: 7, tilt: 1 }, Move { antenna: 14, tilt: 6, is_chosen: false }]
+  expected = suggestion.assess(Valley().radio, Equipment(:millbrook), one_left_out)
+  expect tab.is_checked("Tilt Beacon Hill SW") and not tab.is_checked("Tilt Quarry NW")
+  expect text_of(tab, "li .ground span") == expected.each_move.map(in_words).join("|")
+  expect_on_map(tab, expected.once_off)
+}
+
+test "a row starts from the tilt that was last asked for, which is what it's compared with" {
+  tab = with_offer_open()
+  tab.type("Degrees down", "5")
+  expect text_of(tab, "li .what small") == "From 5° to 1° down|From 11° to 6° down"
+}
+
+test "partway through a fade, the ground is reported at the power that the tower has left" {
+  (tab, valley) = (started_console(), Valley())
+  tab.click("Fade out")
+  run_for(tab, 30)
+  tab.click("Suggest tilts")
+
+  var equipment = Equipment(:millbrook)
+  equipment.obey(:fade_out)
+  for now in 2..=driver.job_seconds(tab) + 1 { equipment.tick(now) }
+  expected = planner.suggest(valley, equipment)
+  expect expected.right_away != planner.suggest(valley, Equipment(:millbrook)).right_away
+  expect text_of(tab, ".right_away .ground span") == in_words(expected.right_away)
+
+  // Each new suggestion opens on the view with the tower off.
+  tab.click(css(".right_away input"))
+  tab.click("Go without")
+  tab.click("Suggest tilts")
+  expect_on_map(tab, expected.once_off)
 }
