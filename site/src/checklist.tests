@@ -7,6 +7,7 @@ import ./driver {
 import ./model/coverage
 import ./model/grid
 import ./model/radio
+import ./model/towers { Tower }
 import ./model/valley { Valley }
 import ./wording
 
@@ -15,6 +16,10 @@ with test_tabs
 test "the job is at the tower that was chosen, and nothing counts before it starts" {
   tab = open_console()
   tab.click("Quarry")
+
+  // The seed in the address holds for this job too.
+  job = model_job(Valley(), :quarry)
+  expect tab.texts(css(".mast text")) == Tower.all.map(it => "{it.label} {job.calls_on(it)}")
   run_for(tab, 60)
   expect text_of(tab, "#job-time, #handovers") == "0|0:00"
   tab.click("Start the job")
@@ -80,9 +85,12 @@ test "the tower stays locked out until a crew that's called down has landed" {
   tab.click("Call them down")
   tab.click("Fade in")
   expect tab.is_visible("Locked out: the tower can't transmit while its crew is aloft.")
+  expect text_of(tab, "#tower-state, #crew") == "Locked out|Coming down"
+  expect tab.count(css(".cordon.locked")) == 1
   run_until(tab, "#crew", "On the ground")
   run_for(tab, 30)
   expect text_of(tab, "#tower-state, #power") == "Off the air|Off"
+  expect tab.count(css(".cordon.locked")) == 0
   tab.click("Fade in")
   run_until(tab, "#tower-state", "On the air")
   expect number_in(tab, "#tower-calls") > 20
@@ -96,6 +104,7 @@ test "the failure raises an alarm, ends the fast speed, and clears after a resta
   expect becomes_true(20s, () => tab.is_visible("Restart it"))
   expect tab.attribute("Play", "aria-pressed") == "true"
   expect tab.count(css(".petal.broken")) == 1
+  expect text_of(tab, ".alarm p") == "Beacon Hill SW has failed. It dropped 3 calls."
 
   // The crew climbed for 100 seconds, and the repair takes 1,000.
   expect text_of(tab, "#repaired") == "{(job_seconds(tab) - 100) / 10}%"

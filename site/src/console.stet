@@ -25,6 +25,9 @@ pub var valley = Valley()
 pub var job = new_job(:millbrook)
 pub var is_closed = false
 
+// Whatever is pressed, a job is never closed with work left to do, or changed once it's closed.
+tested claim if @is_closed { progress.unfinished_work(@job.equipment()) is none }
+
 // The job as it was when it started, for replays.
 pub var opening: Job? = none
 

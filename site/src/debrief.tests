@@ -1,4 +1,4 @@
-import test_tabs { BrowserTab, becomes_true, css }
+import test_tabs { BrowserTab, becomes_true, css, open_tab }
 import ./driver { model_job, number_in, run_for, run_until, started_console, text_of }
 import ./model/valley { Valley }
 
@@ -71,12 +71,51 @@ test "a whole job, from the first suggestion to the report, and then the same da
   expect number_in(tab, "#calls-now") == calls_at_start and tab.count(css("dialog")) == 0
 }
 
+fn expect_to_stay_open(tab: BrowserTab, reason: Str) {
+  tab.click("Close the job")
+  expect tab.is_visible(reason) and tab.is_visible("Close the job")
+}
+
+test "once the repair is done, the job stays open until the crew is down and the tower is on" {
+  set_time_limit(120s)
+  tab = started_console()
+  tab.click("Cut the power")
+  tab.click("Send the crew up")
+  run_until(tab, ".advice", "A neighbor has failed")
+  tab.click("Restart it")
+  run_until(tab, "#crew", "Coming down")
+  expect_to_stay_open(tab, "The crew is still aloft.")
+  run_until(tab, "#crew", "On the ground")
+  expect_to_stay_open(tab, "Not every antenna is back at full power.")
+}
+
+test "with no seed in the address, each job is a new day, but trying again is the same one" {
+  set_time_limit(120s)
+  tab = open_tab("/")
+  tab.click("Pause")
+  tab.set_frame_rate(4)
+  first_day = driver.path_of(tab, ".idle")
+  tab.click("Quarry")
+  tab.click("Millbrook")
+  tab.click("Pause")
+  expect driver.path_of(tab, ".idle") != first_day
+
+  run_for(tab, 30)
+  tab.click("Start the job")
+  at_start = text_of(tab, ".mast text")
+  repair_with_care(tab)
+  restore_and_close(tab)
+  tab.click("Try the same day again")
+  expect text_of(tab, ".mast text") == at_start
+}
+
 test "a closed job stands still, and the next one starts from its work order" {
   set_time_limit(120s)
   tab = started_console()
   repair_with_care(tab)
   restore_and_close(tab)
   tab.click("Back to the map")
+  expect tab.is_disabled("Degrees down")
   closed_at = text_of(tab, "#job-time, #dropped, #blocked")
   run_for(tab, 60)
   expect text_of(tab, "#job-time, #dropped, #blocked") == closed_at
