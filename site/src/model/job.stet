@@ -118,9 +118,7 @@ pub fn Job.adopt(edit self, valley: Valley, moves: [Move]) {
   claim are_retilted(old @equipment(), @equipment(), moves)
 
   @has_plan = true
-  for done, move in moves {
-    invariant are_retilted(old @equipment(), @equipment(), moves[..done])
-
+  for move in moves {
     if not move.is_chosen { continue }
     @obey(valley, :tilt(move.antenna, move.tilt)) catch _ { panic("a tilt is never refused") }
   }

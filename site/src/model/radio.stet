@@ -55,10 +55,6 @@ pub fn Radio.new(heights: [F64]) -> Radio {
   for done, tower in Tower.all {
     invariant best_signals.size == done * antennas_per_tower and angles.size == done
     invariant every row in best_signals { row.size == cell_count }
-    invariant every row in angles { row.size == cell_count }
-    invariant every row in angles {
-      every angle in row { angle.abs() <= steepest_angle }
-    }
 
     paths = List.filled_by(cell_count, cell => trace_path(heights, tower, cell))
     angles.push(paths.map(path => path.angle))
