@@ -30,26 +30,47 @@ P pauses, F goes fast until there's something to do, and ? opens the help. An ad
 
 **An antenna can't transmit while its crew is aloft.** It's proved that from the order to climb
 until the crew is back on the ground, that tower's three antennas are switched off, at no power and
-carrying no calls, whatever orders, failures and restarts come. An antenna at no power gives no
-signal anywhere. It's also proved that the order to fade in is refused only while the crew is aloft,
+carrying no calls, and that no ground gets a signal from them, whatever orders, failures and
+restarts come. It's also proved that the order to fade in is refused only while the crew is aloft,
 and the order to climb only if the tower isn't both silent and switched off, or is already repaired.
+Each order changes just the antennas that it's meant for, and one that has failed stays silent until
+its restart is over. How long a fade, a climb, the repair and a restart take is only tested.
 
 **Every call is carried by one antenna at most.** A call has room to record only one. It's proved
 that each antenna's count of channels is exactly its own calls and never more than 36, that no call
 is on a silent antenna, and that the calls dialed always equal those in progress, completed, dropped
-and blocked together. Which antenna a phone picks, and when it moves or drops, is only tested.
+and blocked together. These are proved too:
+
+- When an antenna goes silent, its calls are counted as dropped, and no others are touched.
+- A phone that dials gets the strongest antenna if the ground has service and that antenna has a
+  free channel. Otherwise its call is counted as blocked.
+- A weak signal drops a call at its eighth weak second in a row and no sooner, unless the call moves
+  just then. It can move only to the strongest antenna.
+
+The last two are proved of one phone's turn. That every phone gets its turn each second, that each
+call starts with no weak seconds, and when a call moves, are only tested. Those tests compare every
+call, every second, with a plain account of the rules that's written separately.
 
 **A suggested tilt always reports the ground that loses coverage as well as the ground that gains
 it.** A suggestion can't be made without its report. It's proved that the report lists exactly the
 hectares that lose service and those that gain it, each once, by the same reckoning of service that
-the map uses. That holds for each tilt and for the chosen ones together. The reckoning itself is
-only tested, and so is that the forecast comes true when the tilts are made.
+the map and the phones use. That holds for the chosen tilts together, with the tower off and as it
+is now, and for each tilt beside all the other chosen ones, however many there are. A motor that's
+turning counts as being where it will stop. It's also proved that applying a suggestion sends the
+motors to just the chosen tilts.
+
+Of the reckoning, it's proved that it finds the strongest antenna, and never has a silent one serve
+any ground. The rest of it is only tested. So is that the page asks for a report on the network as
+it is and shows all of it, and that the forecast comes true when the tilts are made.
 
 The check for closing a job is proved too. It passes exactly when the repair is done, the crew is
-down, and every antenna is working at full power and at its usual tilt.
+down, and every antenna is working at full power and at its usual tilt. That the page heeds the
+check is only tested, after every event of every page test.
 
-The rest is only tested: the signals, the search for tilts, the advice, the replays, and all that
-the page draws and says. Page tests read back its figures, shapes and charts.
+The rest is only tested: the signals, the search for tilts, the surprise, the seed, the advice, the
+replays, the holding of the clock, and all that the page draws and says. Page tests read back its
+figures, shapes and charts. The proofs are about code that returns, so they don't rule out a panic.
+No rule above rests on a check at run time, and the compiler checks that the page uses no storage.
 
 ## Where the brief was silent
 
@@ -61,7 +82,8 @@ the page draws and says. Page tests read back its figures, shapes and charts.
   calls that any day loses.
 - A suggestion is compared with leaving the tilts alone. It's reported with the tower off, and also
   as things are while the tower is still on. An antenna that's restarting counts as silent.
-- The surprise is the failure of an antenna that the first suggestion leans on.
+- The surprise is the failure of an antenna that the console suggests tilting, if it's asked before
+  anything is changed.
 - The clock is held while a suggestion, the help or a question is open. Nothing is saved.
 - The radio model has distance, the shadows of hills and the shape of a beam, with figures chosen to
   make a good exercise. It's no tool for planning a real network.
@@ -71,6 +93,7 @@ the page draws and says. Page tests read back its figures, shapes and charts.
 `site/src/model/` has the rules and the simulation, with no vars or views. The three rules are in
 `equipment.stet`, `exchange.stet` with `network.stet`, and `suggestion.stet`. In `site/src/`,
 `console.stet` and `offer.stet` hold most of the page's state, and the other files draw it.
+`model/plain_calls.tests` is the plain account of the calls, and mustn't share their code.
 
 The page uses Stet's look, data_table, zoomable, tabs, dialog, toasts, tooltips, shortcuts and icons.
 It leaves out extra/panes, since the map's shape sets the layout, and combobox, since a plain select
