@@ -31,6 +31,10 @@ pub fn Antenna.ticked(self, now: Int) -> Antenna {
   claim if @health == :working { (result.power - @power).abs() <= 1 }
   claim result.wanted_tilt == @wanted_tilt and result.is_switched_on == @is_switched_on
 
+  // Nothing mends by itself, and a restart isn't cut short.
+  claim if @health == :failed { result.health == :failed }
+  claim if @health is :restarting(left) and left > 1 { result.health == :restarting(left - 1) }
+
   // At each step, the motor gets a degree nearer to the tilt that was asked for, until it's there.
   spec degrees_left = (@wanted_tilt - @tilt).abs()
   claim (@wanted_tilt - result.tilt).abs()
