@@ -161,3 +161,43 @@ test "partway through a fade, the ground is reported at the power that the tower
   tab.click("Suggest tilts")
   expect_on_map(tab, expected.once_off)
 }
+
+// The new trouble that the map forecasts for each total in turn.
+fn every_forecast(tab: BrowserTab) -> List<List<List<Cell>>> {
+  var forecasts = List<List<List<Cell>>>()
+  for place in 1..=tab.count(css(".total")) {
+    tab.click(css(".total:nth-of-type({place}) input"))
+    forecasts.push(new_trouble(tab))
+  }
+
+  forecasts
+}
+
+test "tilts that are suggested during a restart show what they lose once it's over" {
+  set_time_limit(120s)
+  tab = started_console()
+  for button in ["Suggest tilts", "Apply 2 tilts", "Cut the power", "Send the crew up"] {
+    tab.click(button)
+  }
+
+  run_until(tab, ".alarm", "Beacon Hill SW has failed.")
+  tab.click("Restart it")
+  tab.click("Suggest tilts")
+  promised = every_forecast(tab)
+  tab.click("Apply 5 tilts")
+  run_until(tab, ".advice", "The crew is down")
+  expect promised.has(new_trouble(tab))
+
+  tab.click("Fade in")
+  run_until(tab, ".advice", "put them back")
+  expect promised.has(new_trouble(tab))
+}
+
+test "tilts that are suggested during a fade in show what they lose at full power" {
+  tab = started_console()
+  for button in ["Cut the power", "Fade in", "Suggest tilts"] { tab.click(button) }
+  promised = every_forecast(tab)
+  tab.click("Apply 2 tilts")
+  run_until(tab, "#power", "Full")
+  expect promised.has(new_trouble(tab))
+}
