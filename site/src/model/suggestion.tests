@@ -1,3 +1,5 @@
+import ./grid
+import ./towers { Tower }
 import ./terrain
 
 const quarry_northwest = 14
@@ -98,4 +100,53 @@ test "while a motor is turning, the report is against where it will stop" {
   equipment.obey(:cut_power)
   expect_to_come_true(suggestion.once_off, valley, equipment, moves)
   expect suggestion.each_move == [suggestion.once_off]
+}
+
+type Seconds = Int where 0 <= it <= 700
+type PowerStep = fade_out | cut_power | fade_in | restart | wait(Seconds)
+
+fn take_steps(edit equipment: Equipment, steps: [PowerStep]) {
+  for step in steps {
+    match step {
+      :fade_out => equipment.obey(:fade_out)
+      :cut_power => equipment.obey(:cut_power)
+      :fade_in => equipment.obey(:fade_in)
+      :restart => for id in 0..antenna_count {
+        equipment.obey(:restart(id)) catch _ {}
+      }
+      :wait(seconds) => for now in 1..=seconds { equipment.tick(now) }
+    }
+  }
+}
+
+// The ground that has service once these steps are taken, and everything has stopped changing.
+fn covered_at_rest(radio: Radio, start: Equipment, steps: [PowerStep]) -> Set<Int> {
+  var equipment = copy start
+  take_steps(edit equipment, steps + [:wait(700)])
+  covered_cells(radio, equipment)
+}
+
+test "whenever it's asked for, and wherever the powers then come to rest, the ground was reported" (
+  tower: Tower,
+  failed: AntennaId?,
+  earlier: [PowerStep; 3],
+  later: [PowerStep; 2],
+) {
+  set_time_limit(120s)
+  valley = Radio(terrain.survey_heights())
+  var equipment = Equipment(tower)
+  if failed is some(id) { equipment.break_down(id) }
+  take_steps(edit equipment, earlier)
+
+  // One antenna on every tower is raised, so that any change of power makes a difference.
+  moves = Tower.all.map(it => Move { antenna: it.antennas()[1], tilt: 1 })
+  suggestion = assess(valley, equipment, moves)
+
+  without = covered_at_rest(valley, equipment, later)
+  for move in moves { equipment.obey(:tilt(move.antenna, move.tilt)) }
+  with_tilts = covered_at_rest(valley, equipment, later)
+  expect [suggestion.once_off, suggestion.right_away].has(GroundChange {
+    gained: grid.cells_where(cell => with_tilts.has(cell) and not without.has(cell)),
+    lost: grid.cells_where(cell => without.has(cell) and not with_tilts.has(cell)),
+  })
 }
