@@ -54,14 +54,16 @@ call, every second, with a plain account of the rules that's written separately.
 **A suggested tilt always reports the ground that loses coverage as well as the ground that gains
 it.** A suggestion can't be made without its report. It's proved that the report lists exactly the
 hectares that lose service and those that gain it, each once, by the same reckoning of service that
-the map and the phones use. That holds for the chosen tilts together, with the tower off and as it
-is now, and for each tilt beside all the other chosen ones, however many there are. A motor that's
-turning counts as being where it will stop. It's also proved that applying a suggestion sends the
-motors to just the chosen tilts.
+the map and the phones use. That holds for the chosen tilts together on five networks: as things are
+now, and with the tower off or at full power, each both before and after a failed antenna's restart.
+Those that are the same are reported once. It also holds for each tilt beside all the other chosen
+ones, with the tower off and before the restart. A motor that's turning counts as being where it will
+stop. It's also proved that applying a suggestion sends the motors to just the chosen tilts.
 
 Of the reckoning, it's proved that it finds the strongest antenna, and never has a silent one serve
 any ground. The rest of it is only tested. So is that the page asks for a report on the network as
-it is and shows all of it, and that the forecast comes true when the tilts are made.
+it is and shows all of it, and that one of its totals comes true wherever the fades and the restart
+come to rest.
 
 The check for closing a job is proved too. It passes exactly when the repair is done, the crew is
 down, and every antenna is working at full power and at its usual tilt. That the page heeds the
@@ -80,8 +82,8 @@ No rule above rests on a check at run time, and the compiler checks that the pag
   hold it. It's *blocked* if it can't start, for want of service or of a free channel on the
   strongest antenna. The counts cover the whole valley from the job's start, so they include the few
   calls that any day loses.
-- A suggestion is compared with leaving the tilts alone. It's reported with the tower off, and also
-  as things are while the tower is still on. An antenna that's restarting counts as silent.
+- A suggestion is compared with leaving the tilts alone. Its tilts are chosen for the time when the
+  tower is off and a failed antenna is still silent. A neighbor that's fading in counts as back.
 - The surprise is the failure of an antenna that the console suggests tilting, if it's asked before
   anything is changed.
 - The clock is held while a suggestion, the help or a question is open. Nothing is saved.

@@ -3,9 +3,7 @@ import ./console
 import ./inspector
 import ./model/planner
 import ./model/radio { Setting }
-import ./model/suggestion { GroundChange, Move }
-
-pub type Outlook = once_off | right_away
+import ./model/suggestion { GroundChange, Move, Outlook }
 
 var moves: List<Move>? = none
 pub var outlook = Outlook.once_off
@@ -20,18 +18,10 @@ pub live shown_change = change_to_show()
 // While a suggestion is open, the map shows what would come of it.
 pub live shown_settings = forecast() else console.settings
 
-fn change_to_show() -> GroundChange? {
-  assessed = try @report
-  if @outlook == :once_off { assessed.once_off } else { assessed.right_away }
-}
+fn change_to_show() -> GroundChange? { (try @report).totals[@outlook] }
 
 fn forecast() -> List<Setting>? {
-  start = match @outlook {
-    :right_away => suggestion.settled(console.equipment)
-    :once_off => suggestion.outage(console.equipment)
-  }
-
-  suggestion.tilted(start, try @moves)
+  suggestion.tilted(suggestion.network_in(console.equipment, @outlook), try @moves)
 }
 
 pub fn open() {

@@ -33,16 +33,16 @@ test "each tilt and each total shows its loss beside its gain, in figures and on
   expect text_of(tab, "li .what b, li .what small")
     == "Beacon Hill SW|From 11° to 1° down|Quarry NW|From 11° to 6° down"
   expect text_of(tab, "li .ground span") == expected.each_move.map(in_words).join("|")
-  expect text_of(tab, ".once_off .ground span") == in_words(expected.once_off)
-  expect text_of(tab, ".right_away .ground span") == in_words(expected.right_away)
-  expect_on_map(tab, expected.once_off)
+  expect text_of(tab, ".once_off .ground span") == in_words(expected.totals[:once_off])
+  expect text_of(tab, ".right_away .ground span") == in_words(expected.totals[:right_away])
+  expect_on_map(tab, expected.totals[:once_off])
 
   tab.click(css(".right_away input"))
-  expect_on_map(tab, expected.right_away)
+  expect_on_map(tab, expected.totals[:right_away])
 
   // With the tower still on, the ground that's lost is all the new trouble that there is.
   trouble = cells_of(tab, ".holes") + cells_of(tab, "path.interference")
-  expect trouble.sorted() == expected.right_away.lost
+  expect trouble.sorted() == expected.totals[:right_away].lost
 }
 
 test "the forecast comes true once the tilts are made and the tower is off" {
@@ -61,7 +61,7 @@ test "a tilt that's left out leaves the total, and isn't made" {
   tab.click("Tilt Beacon Hill SW")
   quarry_alone =
     suggestion.assess(Valley().radio, Equipment(:millbrook), [Move { antenna: 14, tilt: 6 }])
-  expect text_of(tab, ".once_off .ground span") == in_words(quarry_alone.once_off)
+  expect text_of(tab, ".once_off .ground span") == in_words(quarry_alone.totals[:once_off])
   tab.click("Apply 1 tilt")
   tab.click("Suggest tilts")
   expect text_of(tab, "li .what b, li .what small") == "Beacon Hill SW|From 11° to 1° down"
@@ -104,7 +104,7 @@ test "after the failure, each of four tilts shows its own ground, and the foreca
   expect text_of(tab, "li .what b") == "Raven Crag SE|Larch Wood NE|Quarry S|Beacon Hill SW"
   expect text_of(tab, "li .ground span") == expected.each_move.map(in_words).join("|")
   expect tab.count(css(".right_away")) == 0
-  expect_on_map(tab, expected.once_off)
+  expect_on_map(tab, expected.totals[:once_off])
   expect tab.count(css(".alarm, .notice")) == 0
 
   promised = new_trouble(tab)
@@ -133,7 +133,7 @@ test "a row that's unticked still shows its loss, and the other rows no longer c
   expected = suggestion.assess(Valley().radio, Equipment(:millbrook), one_left_out)
   expect tab.is_checked("Tilt Beacon Hill SW") and not tab.is_checked("Tilt Quarry NW")
   expect text_of(tab, "li .ground span") == expected.each_move.map(in_words).join("|")
-  expect_on_map(tab, expected.once_off)
+  expect_on_map(tab, expected.totals[:once_off])
 }
 
 test "a row starts from the tilt that was last asked for, which is what it's compared with" {
@@ -152,14 +152,15 @@ test "partway through a fade, the ground is reported at the power that the tower
   equipment.obey(:fade_out)
   for now in 2..=driver.job_seconds(tab) + 1 { equipment.tick(now) }
   expected = planner.suggest(valley, equipment)
-  expect expected.right_away != planner.suggest(valley, Equipment(:millbrook)).right_away
-  expect text_of(tab, ".right_away .ground span") == in_words(expected.right_away)
+  expect expected.totals[:right_away]
+    != planner.suggest(valley, Equipment(:millbrook)).totals[:right_away]
+  expect text_of(tab, ".right_away .ground span") == in_words(expected.totals[:right_away])
 
   // Each new suggestion opens on the view with the tower off.
   tab.click(css(".right_away input"))
   tab.click("Go without")
   tab.click("Suggest tilts")
-  expect_on_map(tab, expected.once_off)
+  expect_on_map(tab, expected.totals[:once_off])
 }
 
 // The new trouble that the map forecasts for each total in turn.
@@ -200,4 +201,28 @@ test "tilts that are suggested during a fade in show what they lose at full powe
   tab.click("Apply 2 tilts")
   run_until(tab, "#power", "Full")
   expect promised.has(new_trouble(tab))
+}
+
+test "each network that the tilts will meet has one total, in figures and on the map" {
+  (tab, valley) = (started_console(), Valley())
+  tab.click("Suggest tilts")
+  expect text_of(tab, ".total .what") == "With Millbrook off|As things are now"
+  for button in ["Go without", "Cut the power", "Send the crew up"] { tab.click(button) }
+  run_until(tab, ".alarm", "Beacon Hill SW has failed.")
+  tab.click("Suggest tilts")
+  expect tab.texts(css(".total .what")) == [
+    "With Millbrook off",
+    "With Millbrook off, after the restart",
+    "With Millbrook back on",
+    "With every antenna back on",
+  ]
+
+  var equipment = Equipment(:millbrook)
+  equipment.obey(:cut_power)
+  equipment.break_down(7)
+  for outlook, change in planner.suggest(valley, equipment).totals {
+    expect text_of(tab, ".{outlook.name} .ground span") == in_words(change)
+    tab.click(css(".{outlook.name} input"))
+    expect_on_map(tab, change)
+  }
 }

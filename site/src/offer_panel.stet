@@ -1,9 +1,8 @@
 // A suggestion, in which no gain is ever shown without its loss.
 import ./console
-import ./model/progress
-import ./model/suggestion { GroundChange, Move, Suggestion }
-import ./model/towers { name_of, tower_of }
-import ./offer { Outlook }
+import ./model/suggestion { GroundChange, Move, Outlook, Suggestion }
+import ./model/towers { Tower, name_of, tower_of }
+import ./offer
 import ./wording { area_text }
 
 pub view OfferPanel(report: Suggestion) {
@@ -25,10 +24,7 @@ pub view OfferPanel(report: Suggestion) {
         }
       </ul>
       <h3>"Together"</h3>
-      <Total outlook={:once_off} change={report.once_off}>"With {tower.label} off"</Total>
-      if progress.tower_power(console.equipment) > 0 {
-        <Total outlook={:right_away} change={report.right_away}>"While it's still on"</Total>
-      }
+      for outlook, change in report.totals { <Total outlook={outlook} change={change}/> }
       <p class="muted">
         "Ground is lost where a raised beam drowns out another, or passes overhead."
       </p>
@@ -61,7 +57,17 @@ view MoveRow(index: Int, move: Move, change: GroundChange) {
   </li>
 }
 
-view Total(outlook: Outlook, change: GroundChange, children: view()) {
+fn label_of(outlook: Outlook, tower: Tower) -> Text {
+  match outlook {
+    :once_off => "With {tower.label} off"
+    :right_away => "As things are now"
+    :off_and_restarted => "With {tower.label} off, after the restart"
+    :tower_back => "With {tower.label} back on"
+    :all_on => "With every antenna back on"
+  }
+}
+
+view Total(outlook: Outlook, change: GroundChange) {
   <label class="total {outlook.name}">
     <input
       type="radio"
@@ -69,7 +75,7 @@ view Total(outlook: Outlook, change: GroundChange, children: view()) {
       checked={offer.outlook == outlook}
       on.change={offer.look_at(outlook)}
     />
-    <span class="what">children()</span>
+    <span class="what">{label_of(outlook, console.equipment.tower)}</span>
     <Ground change={change}/>
   </label>
 }

@@ -32,7 +32,8 @@ data Spot {
 }
 
 pub fn suggest(valley: Valley, equipment: Equipment) -> Suggestion {
-  suggestion.assess(valley.radio, equipment, search(valley, suggestion.outage(equipment)))
+  moves = search(valley, suggestion.network_in(equipment, :once_off))
+  suggestion.assess(valley.radio, equipment, moves)
 }
 
 // Each round makes the one change of tilt that helps most. The moves are in that order.

@@ -2,7 +2,7 @@ import ./towers { Tower, tower_of }
 
 test "the quick trial of a tilt agrees with a whole new survey" {
   valley = Valley()
-  var settings = suggestion.outage(Equipment(:millbrook))
+  var settings = suggestion.network_in(Equipment(:millbrook), :once_off)
   spots = spots_of(valley, settings)
   antenna: AntennaId = each(4, 14, 18)
   tried = Setting { ..settings[antenna], tilt: 2 }
@@ -28,7 +28,7 @@ test "for any tower, it tilts only neighbors, only upward, and gains more than i
     expect tower_of(move.antenna) != tower and move.tilt < usual_tilt_of(move.antenna)
   }
 
-  expect offer.once_off.gained.size > offer.once_off.lost.size
+  expect offer.totals[:once_off].gained.size > offer.totals[:once_off].lost.size
 }
 
 test "it doesn't tilt an antenna that has failed" {
@@ -49,4 +49,15 @@ test "its report is for the network as it is, and not as it usually is" {
   equipment.break_down(14)
   offer = suggest(valley, equipment)
   expect offer == suggestion.assess(valley.radio, equipment, offer.moves)
+}
+
+test "it doesn't make up for a neighbor that's already fading back in" {
+  valley = Valley()
+  var equipment = Equipment(:millbrook)
+  usual = suggest(valley, equipment)
+  equipment.break_down(14)
+  equipment.obey(:restart(14))
+  for now in 1..=490 { equipment.tick(now) }
+  offer = suggest(valley, equipment)
+  expect offer.moves == usual.moves and offer.each_move == usual.each_move
 }

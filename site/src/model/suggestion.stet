@@ -1,4 +1,5 @@
 // A set of tilts to try, together with the ground that they would gain and lose.
+import ./antenna { Power, full_power }
 import ./coverage
 import ./equipment { Equipment }
 import ./grid { Cell, cell_count }
@@ -10,12 +11,17 @@ pub data Move { antenna: AntennaId, tilt: Tilt, is_chosen: Bool = true }
 
 pub type GroundChange { pub readonly gained: List<Cell>, pub readonly lost: List<Cell> }
 
+// The tilts stay while the tower goes off and comes back, and while a failed antenna restarts, and
+// they lose different ground each time. `right_away` has the powers as they are, and the other four
+// are where those can come to rest.
+pub type Outlook = once_off | right_away | off_and_restarted | tower_back | all_on
+
 // Only `assess` can make one of these, so no tilt is suggested without its report.
 pub type Suggestion {
   pub readonly moves: List<Move>,
-  // What the chosen moves do together once the tower is off, and at the power it has now.
-  pub readonly once_off: GroundChange,
-  pub readonly right_away: GroundChange,
+  // What the chosen moves do together. Of outlooks that have the same network, only the first is
+  // here.
+  pub readonly totals: Map<Outlook, GroundChange>,
   // What each move adds to the other chosen ones, once the tower is off.
   pub readonly each_move: List<GroundChange>,
 }
@@ -23,8 +29,19 @@ pub type Suggestion {
 
 pub fn assess(radio: Radio, equipment: Equipment, moves: [Move]) -> Suggestion {
   claim result.moves == moves
-  claim tells_all(result.once_off, radio, outage(equipment), tilted(outage(equipment), moves))
-  claim tells_all(result.right_away, radio, settled(equipment), tilted(settled(equipment), moves))
+  claim every outlook, change in result.totals {
+    tells_all(
+      change,
+      radio,
+      network_in(equipment, outlook),
+      tilted(network_in(equipment, outlook), moves),
+    )
+  }
+
+  // No outlook goes unreported, and the one that a suggestion opens on is there by name.
+  claim result.totals.has(:once_off)
+  claim every outlook: Outlook { is_reported(result.totals, equipment, outlook) }
+
   claim every i, move in moves {
     tells_all(
       result.each_move[i],
@@ -34,15 +51,34 @@ pub fn assess(radio: Radio, equipment: Equipment, moves: [Move]) -> Suggestion {
     )
   }
 
+  var totals = Map<Outlook, GroundChange>()
+  for done, outlook in Outlook.all {
+    invariant every earlier in Outlook.all[..done] { is_reported(totals, equipment, earlier) }
+    invariant if done == 0 { totals.is_empty() } else { totals.has(:once_off) }
+
+    before = network_in(equipment, outlook)
+    if totals.any((reported, _) => network_in(equipment, reported) == before) { continue }
+    totals[outlook] = compare(radio, before, tilted(before, moves))
+  }
+
   Suggestion {
     moves,
-    once_off: compare(radio, outage(equipment), tilted(outage(equipment), moves)),
-    right_away: compare(radio, settled(equipment), tilted(settled(equipment), moves)),
+    totals,
     each_move: moves.map(move => {
       before =
         with_others(equipment, moves, move.antenna, equipment.antennas[move.antenna].wanted_tilt)
       compare(radio, before, with_others(equipment, moves, move.antenna, move.tilt))
     }),
+  }
+}
+
+spec fn is_reported(
+  totals: Map<Outlook, GroundChange>,
+  equipment: Equipment,
+  outlook: Outlook,
+) -> Bool {
+  any reported, _ in totals {
+    network_in(equipment, reported) == network_in(equipment, outlook)
   }
 }
 
@@ -81,30 +117,33 @@ fn compare(radio: Radio, before: [Setting], after: [Setting]) -> GroundChange {
   GroundChange { gained, lost }
 }
 
-// The network as it will be when its motors have stopped turning.
-pub fn settled(equipment: Equipment) -> List<Setting> {
+// The network in one outlook, once its motors have stopped turning.
+pub fn network_in(equipment: Equipment, outlook: Outlook) -> List<Setting> {
   claim result.size == antenna_count
+  claim every id, antenna in equipment.antennas { result[id].tilt == antenna.wanted_tilt }
+
+  spec is_tower_on = outlook is :tower_back | :all_on
+  spec is_restarted = outlook is :off_and_restarted | :all_on
   claim every id, antenna in equipment.antennas {
-    result[id].tilt == antenna.wanted_tilt and result[id].power == antenna.power
-  }
-
-  equipment.antennas.map(antenna => Setting { tilt: antenna.wanted_tilt, power: antenna.power })
-}
-
-// The same, with the tower under repair switched off.
-pub fn outage(equipment: Equipment) -> List<Setting> {
-  claim result.size == antenna_count
-  claim every id in 0..antenna_count {
-    result[id].tilt == equipment.antennas[id].wanted_tilt
-      and result[id].power
-        == (if tower_of(id) == equipment.tower { 0 } else { equipment.antennas[id].power })
+    is_on = (is_tower_on or id / 3 != Int(equipment.tower))
+      and (is_restarted or antenna.health == :working)
+    result[id].power
+      == (if outlook == :right_away { antenna.power } else if is_on { 30 } else { 0 })
   }
 
   List.filled_by(antenna_count, id => {
     antenna = equipment.antennas[id]
-    power = if tower_of(id) == equipment.tower { 0 } else { antenna.power }
+    power =
+      power_in(outlook, tower_of(id) == equipment.tower, antenna.health == :working, antenna.power)
     Setting { tilt: antenna.wanted_tilt, power }
   })
+}
+
+table power_in(outlook: Outlook, is_on_tower: Bool, is_working: Bool, power_now: Power) -> Power {
+  :right_away                     | _    | _     | _ => power_now
+  :once_off or :off_and_restarted | true | _     | _ => 0
+  :once_off or :tower_back        | _    | false | _ => 0
+  _                               | _    | _     | _ => full_power
 }
 
 pub fn tilted(settings: [Setting], moves: [Move]) -> List<Setting> {
@@ -133,7 +172,8 @@ pub spec fn tilt_after(moves: [Move], id: Int, start: Tilt) -> Tilt {
   }
 }
 
-// The outage with all the chosen moves made, except that one antenna has the given tilt.
+// The network with the tower off and all the chosen moves made, except that one antenna has the
+// given tilt.
 fn with_others(equipment: Equipment, moves: [Move], id: AntennaId, tilt: Tilt) -> List<Setting> {
   claim result.size == antenna_count
   claim every other, antenna in equipment.antennas {
@@ -142,10 +182,11 @@ fn with_others(equipment: Equipment, moves: [Move], id: AntennaId, tilt: Tilt) -
   }
 
   claim every other, antenna in equipment.antennas {
-    result[other].power == (if other / 3 == Int(equipment.tower) { 0 } else { antenna.power })
+    result[other].power
+      == (if other / 3 == Int(equipment.tower) or antenna.health != :working { 0 } else { 30 })
   }
 
-  var settings = tilted(outage(equipment), moves)
+  var settings = tilted(network_in(equipment, :once_off), moves)
   settings[id].tilt = tilt
   settings
 }

@@ -48,10 +48,10 @@ test "the reported ground is what really changes when the tilts are made" {
   ]
   var equipment = Equipment(:millbrook)
   suggestion = assess(valley, equipment, moves)
-  expect_to_come_true(suggestion.right_away, valley, equipment, moves)
+  expect_to_come_true(suggestion.totals[:right_away], valley, equipment, moves)
 
   equipment.obey(:cut_power)
-  expect_to_come_true(suggestion.once_off, valley, equipment, moves)
+  expect_to_come_true(suggestion.totals[:once_off], valley, equipment, moves)
 
   equipment.obey(:tilt(quarry_northwest, 4))
   for now in 1..100 { equipment.tick(now) }
@@ -64,8 +64,8 @@ test "a move that's left out has its own report, and no part in the total" {
   chosen = assess(valley, equipment, [Move { antenna: quarry_northwest, tilt: 4 }])
   left_out =
     assess(valley, equipment, [Move { antenna: quarry_northwest, tilt: 4, is_chosen: false }])
-  expect left_out.once_off.gained.is_empty() and left_out.once_off.lost.is_empty()
-  expect left_out.each_move == [chosen.once_off]
+  expect left_out.totals[:once_off].gained.is_empty() and left_out.totals[:once_off].lost.is_empty()
+  expect left_out.each_move == [chosen.totals[:once_off]]
 }
 
 // These are the tilts that are offered after the failure at Millbrook, with seed 2.
@@ -95,11 +95,11 @@ test "while a motor is turning, the report is against where it will stop" {
   equipment.obey(:tilt(quarry_northwest, 8))
   moves = [Move { antenna: quarry_northwest, tilt: 4 }]
   suggestion = assess(valley, equipment, moves)
-  expect_to_come_true(suggestion.right_away, valley, equipment, moves)
+  expect_to_come_true(suggestion.totals[:right_away], valley, equipment, moves)
 
   equipment.obey(:cut_power)
-  expect_to_come_true(suggestion.once_off, valley, equipment, moves)
-  expect suggestion.each_move == [suggestion.once_off]
+  expect_to_come_true(suggestion.totals[:once_off], valley, equipment, moves)
+  expect suggestion.each_move == [suggestion.totals[:once_off]]
 }
 
 type Seconds = Int where 0 <= it <= 700
@@ -145,7 +145,7 @@ test "whenever it's asked for, and wherever the powers then come to rest, the gr
   without = covered_at_rest(valley, equipment, later)
   for move in moves { equipment.obey(:tilt(move.antenna, move.tilt)) }
   with_tilts = covered_at_rest(valley, equipment, later)
-  expect [suggestion.once_off, suggestion.right_away].has(GroundChange {
+  expect suggestion.totals.values().has(GroundChange {
     gained: grid.cells_where(cell => with_tilts.has(cell) and not without.has(cell)),
     lost: grid.cells_where(cell => without.has(cell) and not with_tilts.has(cell)),
   })
