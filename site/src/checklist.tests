@@ -125,3 +125,11 @@ test "a step is ticked once it's done, and the advised button stands out" {
   expect text_of(tab, ".done h3") == "Cover the gap|Take the tower off the air"
   expect text_of(tab, ".current h3, aside .primary") == "Repair it|Send the crew up"
 }
+
+test "the fast speed ends when the tower is silent, though no suggestion was asked for" {
+  tab = started_console()
+  tab.click("Fade out")
+  tab.click("Fast")
+  expect becomes_true(5s, () => text_of(tab, "#tower-state") == "Off the air")
+  expect tab.attribute("Play", "aria-pressed") == "true"
+}
