@@ -1,4 +1,4 @@
-import test_tabs { becomes_true, css, role }
+import test_tabs { BrowserTab, becomes_true, css, role }
 import ./drawings { pieces_of }
 import ./driver {
   cells_of, job_seconds, model_job, number_in, open_console, path_of, run_for, run_until,
@@ -132,4 +132,37 @@ test "the fast speed ends when the tower is silent, though no suggestion was ask
   tab.click("Fast")
   expect becomes_true(5s, () => text_of(tab, "#tower-state") == "Off the air")
   expect tab.attribute("Play", "aria-pressed") == "true"
+}
+
+// Goes fast until the console slows down by itself, and returns the log's newest line.
+fn news_after_waiting(tab: BrowserTab) -> Text {
+  tab.click("Fast")
+  expect becomes_true(20s, () => tab.attribute("Play", "aria-pressed") == "true")
+  tab.click("Pause")
+  tab.texts(css(".log span"))[0]
+}
+
+fn press_if(tab: BrowserTab, is_heeded: Bool, buttons: [Str]) {
+  if not is_heeded { return }
+  for button in buttons { tab.click(button) }
+}
+
+test "whichever advice is ignored, the fast speed ends just when the next order is due" {
+  set_time_limit(120s)
+  tab = started_console()
+  press_if(tab, each(true, false), ["Suggest tilts", "Go without"])
+  tab.type("Degrees down", "5")
+  tab.click("Fade out")
+  expect news_after_waiting(tab) == "Millbrook is off the air."
+  tab.click("Send the crew up")
+  expect news_after_waiting(tab).starts_with("Beacon Hill SW failed")
+
+  press_if(tab, each(true, false), ["Restart it"])
+  press_if(tab, each(true, false), ["Suggest tilts", "Go without"])
+  tab.click("Call them down")
+  expect news_after_waiting(tab).starts_with("The crew is on the ground")
+  tab.click("Send the crew up")
+  expect news_after_waiting(tab).starts_with("The crew is on the ground")
+  tab.click("Fade in")
+  expect news_after_waiting(tab) == "Millbrook is at full power."
 }
