@@ -23,7 +23,7 @@ to do next, but you can give the orders in any sequence, and the equipment refus
    calls, beside two replays of the same day: one that follows all the advice, and one that just
    cuts the power.
 
-P pauses, F goes fast until there's something to do, and ? opens the help. An address such as
+P pauses, F goes fast until there's something new to do, and ? opens the help. An address such as
 `/?seed=7` gives the same callers and the same failure every time.
 
 ## The rules, and what's proved

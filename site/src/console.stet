@@ -103,10 +103,9 @@ pub fn adopt(moves: [Move]) { @job.adopt(@valley, moves) }
 
 // The fast speed is for waiting, so it ends when there's something new to do.
 fn tick() {
-  before = playbook.advise(@job)
+  before = playbook.things_to_do(@job)
   @job.tick(@valley)
-  after = playbook.advise(@job)
-  if @speed == :fast and after != before and not after.is_to_wait() {
+  if @speed == :fast and playbook.things_to_do(@job).any(advice => not before.has(advice)) {
     (@speed, @spare_time) = (:normal, 0.0)
   }
 }

@@ -29,21 +29,30 @@ pub table Advice | step: Step | words: Str {
   close          | :close     | "Everything is as it was. Close the job to see how you did."
 }
 
-pub fn Advice.is_to_wait(self) -> Bool {
+fn Advice.is_to_wait(self) -> Bool {
   self is :watch_tilts | :watch_fade | :watch_crew | :watch_return | :watch_settling
 }
 
-pub fn advise(job: Job) -> Advice {
-  equipment = job.equipment()
-  if progress.failed_antenna(equipment) is not none { return :restart }
-  if equipment.crew.has_finished() { return advise_after_repair(job) }
+pub fn advise(job: Job) -> Advice { all_advice(job)[0] }
 
-  tower = progress.tower_state(equipment)
+// Everything that could be done now. A step that's been skipped doesn't hide those that follow it.
+pub fn things_to_do(job: Job) -> List<Advice> {
+  all_advice(job).filter(advice => not advice.is_to_wait())
+}
+
+// The most pressing comes first.
+fn all_advice(job: Job) -> List<Advice> {
+  equipment = job.equipment()
+  var advice = List<Advice>()
+  if progress.failed_antenna(equipment) is not none { advice.push(:restart) }
+  if equipment.crew.has_finished() { return advice + [advise_after_repair(job)] }
+
   if not job.has_plan {
-    return if job.failure is none and tower == :on_air { :plan } else { :replan }
+    is_untouched = job.failure is none and progress.tower_state(equipment) == :on_air
+    advice.push(if is_untouched { :plan } else { :replan })
   }
 
-  advise_on_repair(job)
+  advice + [advise_on_repair(job)]
 }
 
 fn advise_on_repair(job: Job) -> Advice {
