@@ -1,5 +1,5 @@
 import test_tabs { css, open_tab, role, wait }
-import ./driver { job_seconds, number_in, started_console, text_of }
+import ./driver { job_seconds, number_in, open_console, started_console, text_of }
 
 with test_tabs
 
@@ -53,6 +53,16 @@ test "a double click on a suggestion's button gives no order to the panel that c
   tab.double_click("Apply 2 tilts")
   expect text_of(tab, "#tower-state") == "On the air" and tab.count(css(".log li")) == 3
   expect tab.count(css(".toast")) == 0
+}
+
+test "on every screen, whatever has a tooltip can be reached by Tab" {
+  tab = open_console()
+  for target in ["Timeline", "Antennas", "Side view", "Start the job", "Suggest tilts", "Help"] {
+    tab.click(target)
+    expect tab.count(css("[data-tip]"))
+      == tab.count(css(`button[data-tip], [data-tip][tabindex="0"]`))
+      > 0
+  }
 }
 
 test "it fits a phone" {
