@@ -9,22 +9,31 @@ pub view Legend(holes: Int, interference: Int) {
       <li><i class="key-gained"></i>"Gained"</li>
       <li><i class="key-lost"></i>"Lost"</li>
     } else {
-      <li data-tip="A call has the color of its tower."><i class="key-call"></i>"In a call"</li>
-      <li data-tip="A call was cut off partway."><i class="key-dropped">"✕"</i>"Dropped"</li>
-      <li data-tip="A call couldn't start, for want of a clear signal or a free channel.">
+      <Explained tip="A call has the color of its tower.">
+        <i class="key-call"></i>"In a call"
+      </Explained>
+      <Explained tip="A call was cut off partway.">
+        <i class="key-dropped">"✕"</i>"Dropped"
+      </Explained>
+      <Explained tip="A call couldn't start, for want of a clear signal or a free channel.">
         <i class="key-blocked">"⊘"</i>"Blocked"
-      </li>
-      <li data-tip="This has no service on an ordinary day either.">
+      </Explained>
+      <Explained tip="This has no service on an ordinary day either.">
         <i class="key-usual"></i>"Usual gaps"
-      </li>
+      </Explained>
     }
-    <li class="end" data-tip="This usually has service, but now no antenna is strong enough.">
+    <Explained class="end" tip="This usually has service, but now no antenna is strong enough.">
       <i class="key-hole"></i>"New holes" <b id="holes">{area_text(holes)}</b>
-    </li>
-    <li data-tip="This usually has service, but now the antennas drown each other out.">
+    </Explained>
+    <Explained tip="This usually has service, but now the antennas drown each other out.">
       <i class="key-interference"></i>
       "New interference"
       <b id="interference">{area_text(interference)}</b>
-    </li>
+    </Explained>
   </ul>
+}
+
+// It takes the focus, so that a keyboard can bring up the tooltip too.
+view Explained(tip: Str, children: view(), ...li) {
+  <li tabindex="0" data-tip={tip} ...>children()</li>
 }
