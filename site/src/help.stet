@@ -19,6 +19,7 @@ pub fn open() { @is_open = true }
 
 pub fn press(key: KeyEvent) {
   pressed = @listener.press(key, commands) else return
+  if key.repeat { return }
   match pressed {
     :pause => console.set_speed(if console.speed == :paused { :normal } else { :paused })
     :fast => console.set_speed(:fast)
