@@ -31,6 +31,10 @@ pub fn Antenna.ticked(self, now: Int) -> Antenna {
   claim if @health == :working { (result.power - @power).abs() <= 1 }
   claim result.wanted_tilt == @wanted_tilt and result.is_switched_on == @is_switched_on
 
+  // Time alone never weakens an antenna that's on and working, or strengthens one that's off.
+  claim if @is_switched_on and @health == :working { result.power >= @power }
+  claim if not @is_switched_on { result.power <= @power }
+
   // Nothing mends by itself, and a restart isn't cut short.
   claim if @health == :failed { result.health == :failed }
   claim if @health is :restarting(left) and left > 1 { result.health == :restarting(left - 1) }

@@ -29,6 +29,11 @@ pub fn Crew.tick(edit self) {
   claim @seconds_worked == old @seconds_worked
     or (@seconds_worked == old @seconds_worked + 1 and @height == climb_seconds)
 
+  // A crew that's been called down, or has finished, gets nearer to the ground every second.
+  claim if not old @is_sent_up or old @has_finished() {
+    not @is_sent_up and @height == max(old @height - 1, 0)
+  }
+
   if @has_finished() { @is_sent_up = false }
 
   if not @is_sent_up {

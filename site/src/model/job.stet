@@ -1,6 +1,7 @@
 // One work order, from its start to its close, and the surprise that comes partway through.
 import random
 import ./antenna { Antenna }
+import ./crew { Crew }
 import ./equipment { Equipment, Order, as_ordered }
 import ./exchange { Tally }
 import ./history { History, Reading }
@@ -64,6 +65,7 @@ pub fn Job.reading(self) -> Reading {
 }
 
 pub fn Job.start(edit self) {
+  claim @started_at is not none
   claim if old @started_at is none {
     @tally().lost() == 0 and @seconds() == 0
   } else {
@@ -83,6 +85,14 @@ pub fn Job.obey(edit self, valley: Valley, order: Order) {
   claim if order == :fade_in { fails == was.crew.is_aloft() }
   claim if order == :send_crew {
     succeeds == (was.is_tower_dead() and not was.crew.has_finished())
+  }
+
+  claim if order is :restart(id) { succeeds == (was.antennas[id].health == :failed) }
+  claim if order is not :fade_in | :send_crew | :restart(_) { succeeds }
+  claim if fails { @equipment() == was }
+  claim if succeeds {
+    is_sent_up = order == :send_crew or (was.crew.is_sent_up and order != :recall_crew)
+    @equipment().crew == Crew { ..was.crew, is_sent_up }
   }
 
   claim if succeeds {

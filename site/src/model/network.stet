@@ -44,6 +44,9 @@ pub fn Network.obey(edit self, order: Order) -> List<PhoneId> {
 
 pub fn Network.break_down(edit self, antenna: AntennaId) -> List<PhoneId> {
   claim drops_just_the_silenced(old @exchange, @exchange, @equipment)
+  claim every id, was in old @equipment.antennas {
+    @equipment.antennas[id].power == (if id == antenna { 0 } else { was.power })
+  }
 
   @equipment.break_down(antenna)
   drop_stranded_calls(edit @exchange, @equipment)
@@ -51,6 +54,7 @@ pub fn Network.break_down(edit self, antenna: AntennaId) -> List<PhoneId> {
 
 pub fn Network.tick(edit self, now: Int) -> List<PhoneId> {
   claim drops_just_the_silenced(old @exchange, @exchange, @equipment)
+  claim every id, was in old @equipment.antennas { @equipment.antennas[id] == was.ticked(now) }
 
   @equipment.tick(now)
   drop_stranded_calls(edit @exchange, @equipment)
