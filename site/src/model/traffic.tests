@@ -74,6 +74,22 @@ test "through a fade and a failure, there's a mark for each call that's moved or
   }
 }
 
+test "a call that's still on the tower at a fade's last step is dropped and marked" {
+  valley = Valley()
+  var traffic = Traffic(valley, :millbrook, 1)
+  traffic.obey(valley, :fade_out)
+  traffic.run(valley, 178)
+
+  // No phone would choose so faint an antenna, so an idle one is put there by hand.
+  idle = traffic.phones.find_where(phone => phone.dials_at > 180) else panic("someone is idle")
+  traffic.network.dial(idle, 0)
+  expect traffic.calls_on_tower() == 1
+  traffic.tick(valley)
+  expect traffic.calls_on_tower() == 0
+  at = valley.position_of(idle, 180.0)
+  expect traffic.incidents.has(Incident { outcome: :dropped, at, second: 180 })
+}
+
 test "a seed decides who calls when" {
   valley = Valley()
   expect Traffic(valley, :millbrook, 7).plans() == Traffic(valley, :quarry, 7).plans()
