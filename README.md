@@ -10,6 +10,20 @@ down again, and lose as few calls as you can.
 
 It's written in Stet, whose pages are experimental. It has been tried only in Chromium.
 
+## Questions for the owner
+
+- **Should a suggestion report ground that's lost only in passing?** It reports where motors and
+  fades stop. In the minute that the motors take, up to about 0.5 km² more can be without service
+  at once. Partway through a fade, the loss isn't reported either.
+- **Should each row have figures for after the restart, and for the tower back on?** Only the totals
+  do. To see one tilt's share of those, untick it.
+- **Should the tilts be restored while a neighbor is still restarting?** That comes up only after a
+  late restart. The advice is to restore them, and says that they "only cause interference", though
+  some still cover for the neighbor. Waiting saves calls at some towers and costs them at others.
+- **Should the surprise hit an antenna that you really lean on?** It's picked beforehand, from the
+  suggestion for an untouched network, so that the replays have the same failure. If you untick
+  that tilt or make your own, it may hardly matter.
+
 ## How to use it
 
 Choose a tower and start the job, which takes two or three minutes. The panel on the right says what
@@ -23,8 +37,9 @@ to do next, but you can give the orders in any sequence, and the equipment refus
    calls, beside two replays of the same day: one that follows all the advice, and one that just
    cuts the power.
 
-P pauses, F goes fast until there's something new to do, and ? opens the help. An address such as
-`/?seed=7` gives the same callers and the same failure every time.
+P pauses, F goes fast until there's something new to do, and ? opens the help, except while the
+focus is in the list of antennas or a dialog. An address such as `/?seed=7` gives the same day of
+calls and the same failure every time. That day is already running while you read the work order.
 
 ## The rules, and what's proved
 
@@ -33,8 +48,9 @@ until the crew is back on the ground, that tower's three antennas are switched o
 carrying no calls, and that no ground gets a signal from them, whatever orders, failures and
 restarts come. It's also proved that the order to fade in is refused only while the crew is aloft,
 and the order to climb only if the tower isn't both silent and switched off, or is already repaired.
-Each order changes just the antennas that it's meant for, and one that has failed stays silent until
-its restart is over. How long a fade, a climb, the repair and a restart take is only tested.
+A cut, a fade out, a tilt and the order to come down are never refused. Each order changes just the
+antennas that it's meant for, and one that has failed stays silent until its restart is over. How
+long a fade, a climb, the repair and a restart take is only tested.
 
 **Every call is carried by one antenna at most.** A call has room to record only one. It's proved
 that each antenna's count of channels is exactly its own calls and never more than 36, that no call
@@ -57,8 +73,8 @@ hectares that lose service and those that gain it, each once, by the same reckon
 the map and the phones use. That holds for the chosen tilts together on five networks: as things are
 now, and with the tower off or at full power, each both before and after a failed antenna's restart.
 Those that are the same are reported once. It also holds for each tilt beside all the other chosen
-ones, with the tower off and before the restart. A motor that's turning counts as being where it will
-stop. It's also proved that applying a suggestion sends the motors to just the chosen tilts.
+ones, with the tower off and before the restart. A motor that's turning counts as being where it
+will stop. It's also proved that applying a suggestion sends the motors to just the chosen tilts.
 
 Of the reckoning, it's proved that it finds the strongest antenna, and never has a silent one serve
 any ground. The rest of it is only tested. So is that the page asks for a report on the network as
@@ -84,8 +100,7 @@ No rule above rests on a check at run time, and the compiler checks that the pag
   calls that any day loses.
 - A suggestion is compared with leaving the tilts alone. Its tilts are chosen for the time when the
   tower is off and a failed antenna is still silent. A neighbor that's fading in counts as back.
-- The surprise is the failure of an antenna that the console suggests tilting, if it's asked before
-  anything is changed.
+- The surprise is the failure of one neighboring antenna, partway through the repair.
 - The clock is held while a suggestion, the help or a question is open. Nothing is saved.
 - The radio model has distance, the shadows of hills and the shape of a beam, with figures chosen to
   make a good exercise. It's no tool for planning a real network.

@@ -25,7 +25,7 @@ pub var valley = Valley()
 pub var job = new_job(:millbrook)
 pub var is_closed = false
 
-// Whatever is pressed, a job is never closed with work left to do, or changed once it's closed.
+// Whatever is pressed, a job that's closed has no work left to do.
 tested claim if @is_closed { progress.unfinished_work(@job.equipment()) is none }
 
 // The job as it was when it started, for replays.

@@ -29,7 +29,7 @@ pub type Job {
   fails_after: Int,
 }
 
-// The antenna that fails is one that the console would lean on, so that the plan has to change.
+// The antenna that fails is one that the console would lean on, so that its loss is felt.
 pub fn Job.new(valley: Valley, tower: Tower, seed: Int) -> Job {
   var rng = random.stream(seed, 1)
   helpers = planner.suggest(valley, Equipment(tower)).moves
