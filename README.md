@@ -10,27 +10,13 @@ down again, and lose as few calls as you can.
 
 It's written in Stet, whose pages are experimental. It has been tried only in Chromium.
 
-## Questions for the owner
-
-- **Should a suggestion report ground that's lost only in passing?** It reports where motors and
-  fades stop. In the minute that the motors take, up to about 0.5 km² more can be without service
-  at once. Partway through a fade, the loss isn't reported either.
-- **Should each row have figures for after the restart, and for the tower back on?** Only the totals
-  do. To see one tilt's share of those, untick it.
-- **Should the tilts be restored while a neighbor is still restarting?** That comes up only after a
-  late restart. The advice is to restore them, and says that they "only cause interference", though
-  some still cover for the neighbor. Waiting saves calls at some towers and costs them at others.
-- **Should the surprise hit an antenna that you really lean on?** It's picked beforehand, from the
-  suggestion for an untouched network, so that the replays have the same failure. If you untick
-  that tilt or make your own, it may hardly matter.
-
 ## How to use it
 
 Choose a tower and start the job, which takes two or three minutes. The panel on the right says what
 to do next, but you can give the orders in any sequence, and the equipment refuses what's unsafe.
 
-1. **Suggest tilts.** The map shows the ground that they'd gain and lose. Untick any that you don't
-   want, or click an antenna and tilt it yourself.
+1. **Suggest tilts.** That opens a plan, with the ground and the people that it would gain and lose.
+   Change it as you like, and then apply it.
 2. **Fade the tower out,** and watch its calls move. Or cut the power, and watch them drop.
 3. **Send the crew up.** While they work, something else will go wrong.
 4. **Fade in, restore the tilts and close the job.** The report counts the dropped and blocked
@@ -40,6 +26,33 @@ to do next, but you can give the orders in any sequence, and the equipment refus
 P pauses, F goes fast until there's something new to do, and ? opens the help, except while the
 focus is in the list of antennas or a dialog. An address such as `/?seed=7` gives the same day of
 calls and the same failure every time. That day is already running while you read the work order.
+
+## Plans
+
+No motor is sent anywhere but to its usual tilt, unless you apply a plan that showed the ground and
+the people that it loses as well as gains. Opening, editing or cancelling one changes nothing in the
+network.
+
+- **Rows.** You can add a row for any antenna that has none, set its tilt from 0° to 12°, untick it
+  or remove it. A new row is ticked, at the tilt that its motor is heading for. Apply counts the
+  ticked rows that change a tilt, and answers the advice to ask for tilts.
+- **The side view's slider** sets and ticks that antenna's row. If no plan is open, it opens one
+  with that row alone, which has Cancel in place of "Go without". Cancel leaves the advice as it was.
+- **Totals.** There's one for each network that the tilts will meet. The rows, the map and the
+  crowding are for the one that's selected, and each row is judged beside the other ticked rows. A
+  plan opens on the tower being off or, once the repair is done, on every antenna being on.
+- **People** are counted as they're spread on average. A forecast counts each of the 488 once, under
+  the strongest antenna where there's service, and otherwise as having none. A figure between 0 and
+  1 shows as "under 1", and any other as the nearest whole. A gain is never netted against a loss.
+- **Crowding.** The plan says how many people have no service before and after it, and the Antennas
+  tab how many each antenna serves. One that shows more than 90 afterwards is crowded, so the plan
+  names it and the map marks it. That's a warning, and you can still apply the plan.
+- **A plan goes stale** when the failed antenna has faded back in to −30 dB. Unless the repair is
+  done, the advice then asks once for a new one, and Fast stops.
+
+A plan reports where motors and fades stop, and not ground that's lost only in passing. In the minute
+that the motors take, up to about 0.5 km² more can be without service at once. Partway through a
+fade, the loss isn't reported either.
 
 ## The rules, and what's proved
 
@@ -100,8 +113,10 @@ No rule above rests on a check at run time, and the compiler checks that the pag
   calls that any day loses.
 - A suggestion is compared with leaving the tilts alone. Its tilts are chosen for the time when the
   tower is off and a failed antenna is still silent. A neighbor that's fading in counts as back.
-- The surprise is the failure of one neighboring antenna, partway through the repair.
-- The clock is held while a suggestion, the help or a question is open. Nothing is saved.
+- The surprise is the failure of one neighboring antenna, partway through the repair. It's picked
+  beforehand, from the suggestion for an untouched network, so that the replays have the same one.
+- The advice to restore the tilts doesn't wait for a late restart.
+- The clock is held while a plan, the help or a question is open. Nothing is saved.
 - The radio model has distance, the shadows of hills and the shape of a beam, with figures chosen to
   make a good exercise. It's no tool for planning a real network.
 
