@@ -9,8 +9,7 @@ var moves: List<Move>? = none
 pub var outlook = Outlook.once_off
 
 // The report is never stored, so it can't fall behind a tilt that's changed by hand.
-pub live report =
-  @moves.map(moves => suggestion.assess(console.valley.radio, console.equipment, moves))
+pub live report = @moves.map(moves => suggestion.assess(console.valley, console.equipment, moves))
 
 pub live is_open = @moves is not none
 pub live shown_change = change_to_show()

@@ -3,7 +3,7 @@ import ./driver { cells_of, run_for, run_until, started_console, text_of }
 import ./model/equipment { Equipment, Order }
 import ./model/grid { Cell }
 import ./model/valley { Valley }
-import ./wording { area_text }
+import ./wording { area_text, people_text }
 
 with test_tabs
 
@@ -14,7 +14,8 @@ fn with_offer_open() -> BrowserTab {
 }
 
 fn in_words(change: GroundChange) -> Text {
-  "Gains {area_text(change.gained.size)}|Loses {area_text(change.lost.size)}"
+  "Gains {area_text(change.gained.size)}, {people_text(change.people_gained)}|"
+    + "Loses {area_text(change.lost.size)}, {people_text(change.people_lost)}"
 }
 
 fn expect_on_map(tab: BrowserTab, change: GroundChange) {
@@ -59,8 +60,7 @@ test "the forecast comes true once the tilts are made and the tower is off" {
 test "a tilt that's left out leaves the total, and isn't made" {
   tab = with_offer_open()
   tab.click("Tilt Beacon Hill SW")
-  quarry_alone =
-    suggestion.assess(Valley().radio, Equipment(:millbrook), [Move { antenna: 14, tilt: 6 }])
+  quarry_alone = suggestion.assess(Valley(), Equipment(:millbrook), [Move { antenna: 14, tilt: 6 }])
   expect text_of(tab, ".once_off .ground span") == in_words(quarry_alone.totals[:once_off])
   tab.click("Apply 1 tilt")
   tab.click("Suggest tilts")
@@ -130,7 +130,7 @@ test "a row that's unticked still shows its loss, and the other rows no longer c
   tab = with_offer_open()
   tab.click("Tilt Quarry NW")
   one_left_out = [Move { antenna: 7, tilt: 1 }, Move { antenna: 14, tilt: 6, is_chosen: false }]
-  expected = suggestion.assess(Valley().radio, Equipment(:millbrook), one_left_out)
+  expected = suggestion.assess(Valley(), Equipment(:millbrook), one_left_out)
   expect tab.is_checked("Tilt Beacon Hill SW") and not tab.is_checked("Tilt Quarry NW")
   expect text_of(tab, "li .ground span") == expected.each_move.map(in_words).join("|")
   expect_on_map(tab, expected.totals[:once_off])

@@ -3,7 +3,7 @@ import ./console
 import ./model/suggestion { GroundChange, Move, Outlook, Suggestion }
 import ./model/towers { Tower, name_of, tower_of }
 import ./offer
-import ./wording { area_text }
+import ./wording { area_text, people_text }
 
 pub view OfferPanel(report: Suggestion) {
   tower = console.equipment.tower
@@ -82,7 +82,11 @@ view Total(outlook: Outlook, change: GroundChange) {
 
 view Ground(change: GroundChange) {
   <span class="ground">
-    <span class="gain">"Gains {area_text(change.gained.size)}"</span>
-    <span class="loss">"Loses {area_text(change.lost.size)}"</span>
+    <span class="gain">
+      "Gains {area_text(change.gained.size)}, {people_text(change.people_gained)}"
+    </span>
+    <span class="loss">
+      "Loses {area_text(change.lost.size)}, {people_text(change.people_lost)}"
+    </span>
   </span>
 }

@@ -40,16 +40,3 @@ pub fn Journey.position(self, roads: [Road], seconds: F64) -> Point {
     }
   }
 }
-
-// How many people are in each cell, on average.
-pub fn density(everyone: [Journey], roads: [Road]) -> List<F64> {
-  samples = 50
-  var people = List.filled(grid.cell_count, 0.0)
-  for journey in everyone {
-    for sample in 0..samples {
-      people[grid.cell_at(journey.position(roads, F64(sample * 37)))] += 1.0 / F64(samples)
-    }
-  }
-
-  people
-}

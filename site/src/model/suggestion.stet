@@ -1,15 +1,22 @@
-// A set of tilts to try, together with the ground that they would gain and lose.
+// A set of tilts to try, together with the ground and the people that they would gain and lose.
 import ./antenna { Power, full_power }
+import ./census { Headcount }
 import ./coverage
 import ./equipment { Equipment }
 import ./grid { Cell, cell_count }
 import ./radio { Radio, Setting }
 import ./towers { AntennaId, Tilt, antenna_count, tower_of }
+import ./valley { Valley }
 
 // The technician can leave any move out, and still sees what it would do.
 pub data Move { antenna: AntennaId, tilt: Tilt, is_chosen: Bool = true }
 
-pub type GroundChange { pub readonly gained: List<Cell>, pub readonly lost: List<Cell> }
+pub type GroundChange {
+  pub readonly gained: List<Cell>,
+  pub readonly lost: List<Cell>,
+  pub readonly people_gained: Headcount,
+  pub readonly people_lost: Headcount,
+}
 
 // The tilts stay while the tower goes off and comes back, and while a failed antenna restarts, and
 // they lose different ground each time. `right_away` has the powers as they are, and the other four
@@ -27,12 +34,12 @@ pub type Suggestion {
 }
   claim @each_move.size == @moves.size
 
-pub fn assess(radio: Radio, equipment: Equipment, moves: [Move]) -> Suggestion {
+pub fn assess(valley: Valley, equipment: Equipment, moves: [Move]) -> Suggestion {
   claim result.moves == moves
   claim every outlook, change in result.totals {
     tells_all(
       change,
-      radio,
+      valley,
       network_in(equipment, outlook),
       tilted(network_in(equipment, outlook), moves),
     )
@@ -45,7 +52,7 @@ pub fn assess(radio: Radio, equipment: Equipment, moves: [Move]) -> Suggestion {
   claim every i, move in moves {
     tells_all(
       result.each_move[i],
-      radio,
+      valley,
       with_others(equipment, moves, move.antenna, equipment.antennas[move.antenna].wanted_tilt),
       with_others(equipment, moves, move.antenna, move.tilt),
     )
@@ -58,7 +65,7 @@ pub fn assess(radio: Radio, equipment: Equipment, moves: [Move]) -> Suggestion {
 
     before = network_in(equipment, outlook)
     if totals.any((reported, _) => network_in(equipment, reported) == before) { continue }
-    totals[outlook] = compare(radio, before, tilted(before, moves))
+    totals[outlook] = compare(valley, before, tilted(before, moves))
   }
 
   Suggestion {
@@ -67,7 +74,7 @@ pub fn assess(radio: Radio, equipment: Equipment, moves: [Move]) -> Suggestion {
     each_move: moves.map(move => {
       before =
         with_others(equipment, moves, move.antenna, equipment.antennas[move.antenna].wanted_tilt)
-      compare(radio, before, with_others(equipment, moves, move.antenna, move.tilt))
+      compare(valley, before, with_others(equipment, moves, move.antenna, move.tilt))
     }),
   }
 }
@@ -86,8 +93,15 @@ spec fn can_call(radio: Radio, settings: [Setting], cell: Cell) -> Bool {
   coverage.reception_at(radio, settings, cell).service() == :clear
 }
 
-// Each list has exactly the cells that change its way, and none of them twice.
-spec fn tells_all(change: GroundChange, radio: Radio, before: [Setting], after: [Setting]) -> Bool {
+// Each list has exactly the cells that change its way, and none of them twice. Each count has just
+// the people in its own list's cells.
+spec fn tells_all(
+  change: GroundChange,
+  valley: Valley,
+  before: [Setting],
+  after: [Setting],
+) -> Bool {
+  radio = valley.radio
   (every cell in 0..cell_count {
     change.lost.has(cell) == (can_call(radio, before, cell) and not can_call(radio, after, cell))
   })
@@ -97,24 +111,31 @@ spec fn tells_all(change: GroundChange, radio: Radio, before: [Setting], after: 
     })
     and is_rising(change.lost)
     and is_rising(change.gained)
+    and change.people_lost == change.lost.sum(cell => valley.census.in_cell[cell])
+    and change.people_gained == change.gained.sum(cell => valley.census.in_cell[cell])
 }
 
 spec fn is_rising(cells: [Cell]) -> Bool {
   every i in 1..cells.size { cells[i - 1] < cells[i] }
 }
 
-fn compare(radio: Radio, before: [Setting], after: [Setting]) -> GroundChange {
-  claim tells_all(result, radio, before, after)
+fn compare(valley: Valley, before: [Setting], after: [Setting]) -> GroundChange {
+  claim tells_all(result, valley, before, after)
 
   var gained = List<Cell>(), lost = List<Cell>()
   for cell in 0..cell_count {
-    was_covered = coverage.reception_at(radio, before, cell).service() == :clear
-    is_covered = coverage.reception_at(radio, after, cell).service() == :clear
+    was_covered = coverage.reception_at(valley.radio, before, cell).service() == :clear
+    is_covered = coverage.reception_at(valley.radio, after, cell).service() == :clear
     if is_covered and not was_covered { gained.push(cell) }
     if was_covered and not is_covered { lost.push(cell) }
   }
 
-  GroundChange { gained, lost }
+  GroundChange {
+    people_gained: valley.census.in_cells(gained),
+    people_lost: valley.census.in_cells(lost),
+    gained,
+    lost,
+  }
 }
 
 // The network in one outlook, once its motors have stopped turning.

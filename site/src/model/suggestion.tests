@@ -1,12 +1,11 @@
 import ./grid
 import ./towers { Tower }
-import ./terrain
 
 const quarry_northwest = 14
 const beacon_hill_southwest = 7
 
-fn covered_cells(radio: Radio, equipment: Equipment) -> Set<Int> {
-  heard = coverage.survey(radio, radio_settings(equipment))
+fn covered_cells(valley: Valley, equipment: Equipment) -> Set<Int> {
+  heard = coverage.survey(valley.radio, radio_settings(equipment))
   var covered = Set<Int>()
   for cell, reception in heard {
     if reception.service() == :clear { covered.add(cell) }
@@ -30,18 +29,33 @@ fn after_making(start: Equipment, moves: [Move]) -> Equipment {
   equipment
 }
 
+// Looks for each person at each of the census's moments, and counts those on the given ground.
+fn sightings_in(valley: Valley, cells: [Cell]) -> Int {
+  ground = Set.of(cells)
+  var count = 0
+  for phone in 0..488 {
+    for moment in 0..50 {
+      if ground.has(grid.cell_at(valley.position_of(phone, F64(moment * 37)))) { count += 1 }
+    }
+  }
+
+  count
+}
+
 // Checks a report against the difference between making the moves and leaving the tilts alone.
-fn expect_to_come_true(change: GroundChange, radio: Radio, start: Equipment, moves: [Move]) {
-  before = covered_cells(radio, after_making(start, []))
-  after = covered_cells(radio, after_making(start, moves))
+fn expect_to_come_true(change: GroundChange, valley: Valley, start: Equipment, moves: [Move]) {
+  before = covered_cells(valley, after_making(start, []))
+  after = covered_cells(valley, after_making(start, moves))
   expect change.lost.all(cell => before.has(cell) and not after.has(cell))
   expect change.gained.all(cell => after.has(cell) and not before.has(cell))
   expect after.size == before.size + change.gained.size - change.lost.size
   expect change.lost.size > 0 and change.gained.size > 0
+  expect change.people_gained == sightings_in(valley, change.gained)
+  expect change.people_lost == sightings_in(valley, change.lost)
 }
 
 test "the reported ground is what really changes when the tilts are made" {
-  valley = Radio(terrain.survey_heights())
+  valley = Valley()
   moves = [
     Move { antenna: quarry_northwest, tilt: 4 },
     Move { antenna: beacon_hill_southwest, tilt: 3 },
@@ -59,7 +73,7 @@ test "the reported ground is what really changes when the tilts are made" {
 }
 
 test "a move that's left out has its own report, and no part in the total" {
-  valley = Radio(terrain.survey_heights())
+  valley = Valley()
   equipment = Equipment(:millbrook)
   chosen = assess(valley, equipment, [Move { antenna: quarry_northwest, tilt: 4 }])
   left_out =
@@ -70,7 +84,7 @@ test "a move that's left out has its own report, and no part in the total" {
 
 // These are the tilts that are offered after the failure at Millbrook, with seed 2.
 test "each row of a long suggestion is what its tilt adds to all the others" {
-  valley = Radio(terrain.survey_heights())
+  valley = Valley()
   moves = [
     Move { antenna: 4, tilt: 7 },
     Move { antenna: 15, tilt: 0 },
@@ -89,7 +103,7 @@ test "each row of a long suggestion is what its tilt adds to all the others" {
 }
 
 test "while a motor is turning, the report is against where it will stop" {
-  valley = Radio(terrain.survey_heights())
+  valley = Valley()
   var equipment = Equipment(:millbrook)
   equipment.obey(:tilt(beacon_hill_southwest, 0))
   equipment.obey(:tilt(quarry_northwest, 8))
@@ -120,10 +134,10 @@ fn take_steps(edit equipment: Equipment, steps: [PowerStep]) {
 }
 
 // The ground that has service once these steps are taken, and everything has stopped changing.
-fn covered_at_rest(radio: Radio, start: Equipment, steps: [PowerStep]) -> Set<Int> {
+fn covered_at_rest(valley: Valley, start: Equipment, steps: [PowerStep]) -> Set<Int> {
   var equipment = copy start
   take_steps(edit equipment, steps + [:wait(700)])
-  covered_cells(radio, equipment)
+  covered_cells(valley, equipment)
 }
 
 test "whenever it's asked for, and wherever the powers then come to rest, the ground was reported" (
@@ -133,7 +147,7 @@ test "whenever it's asked for, and wherever the powers then come to rest, the gr
   later: [PowerStep; 2],
 ) {
   set_time_limit(120s)
-  valley = Radio(terrain.survey_heights())
+  valley = Valley()
   var equipment = Equipment(tower)
   if failed is some(id) { equipment.break_down(id) }
   take_steps(edit equipment, earlier)
@@ -145,8 +159,8 @@ test "whenever it's asked for, and wherever the powers then come to rest, the gr
   without = covered_at_rest(valley, equipment, later)
   for move in moves { equipment.obey(:tilt(move.antenna, move.tilt)) }
   with_tilts = covered_at_rest(valley, equipment, later)
-  expect suggestion.totals.values().has(GroundChange {
-    gained: grid.cells_where(cell => with_tilts.has(cell) and not without.has(cell)),
-    lost: grid.cells_where(cell => without.has(cell) and not with_tilts.has(cell)),
-  })
+  gained = grid.cells_where(cell => with_tilts.has(cell) and not without.has(cell))
+  lost = grid.cells_where(cell => without.has(cell) and not with_tilts.has(cell))
+  (people_gained, people_lost) = (sightings_in(valley, gained), sightings_in(valley, lost))
+  expect suggestion.totals.values().has(GroundChange { gained, lost, people_gained, people_lost })
 }

@@ -1,5 +1,6 @@
 // All that's the same from one job to the next. It takes a moment to work out, so that's done once.
 import ./antenna { full_power }
+import ./census { Census }
 import ./coverage { Service }
 import ./exchange { PhoneId }
 import ./grid { Point }
@@ -14,6 +15,7 @@ pub data Valley {
   radio: Radio,
   roads: List<Road>,
   journeys: List<Journey>,
+  census: Census,
   // For each cell, how many people are there on average, and its service on an ordinary day.
   people: List<F64>,
   usual_service: List<Service>,
@@ -24,8 +26,10 @@ pub fn Valley.new() -> Valley {
   (radio, journeys) = (Radio(heights), people.journeys(roads))
   usual =
     List.filled_by(antenna_count, id => Setting { tilt: usual_tilt_of(id), power: full_power })
+  everyone = Census(journeys, roads)
   Valley {
-    people: people.density(journeys, roads),
+    people: everyone.density(),
+    census: everyone,
     usual_service: coverage.survey(radio, usual).map(heard => heard.service()),
     heights,
     radio,
