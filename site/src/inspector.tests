@@ -51,7 +51,7 @@ test "an open suggestion is worked out again when another antenna is tilted by h
   var equipment = Equipment(:millbrook)
   equipment.obey(:tilt(4, 0))
   moves = [suggestion.Move { antenna: 7, tilt: 1 }, suggestion.Move { antenna: 14, tilt: 6 }]
-  expected = suggestion.assess(Valley(), equipment, moves).totals[:once_off]
+  expected = suggestion.assess(Valley(), equipment, moves, :once_off).totals[:once_off]
   expect text_of(tab, ".once_off .loss")
     == "Loses {wording.area_text(expected.lost.size)}, {wording.people_text(expected.people_lost)}"
   expect driver.cells_of(tab, "path.lost") == expected.lost

@@ -9,7 +9,8 @@ var moves: List<Move>? = none
 pub var outlook = Outlook.once_off
 
 // The report is never stored, so it can't fall behind a tilt that's changed by hand.
-pub live report = @moves.map(moves => suggestion.assess(console.valley, console.equipment, moves))
+pub live report =
+  @moves.map(moves => suggestion.assess(console.valley, console.equipment, moves, @outlook))
 
 pub live is_open = @moves is not none
 pub live shown_change = change_to_show()
@@ -26,7 +27,7 @@ fn forecast() -> List<Setting>? {
 pub fn open() {
   suggested = planner.suggest(console.valley, console.equipment).moves
   if suggested.first() is some(move) { inspector.select(move.antenna) }
-  (@moves, @outlook) = (suggested, :once_off)
+  (@moves, @outlook) = (suggested, suggestion.opening_outlook(console.equipment))
 }
 
 pub fn choose(index: Int, is_chosen: Bool) {

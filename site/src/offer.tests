@@ -60,7 +60,8 @@ test "the forecast comes true once the tilts are made and the tower is off" {
 test "a tilt that's left out leaves the total, and isn't made" {
   tab = with_offer_open()
   tab.click("Tilt Beacon Hill SW")
-  quarry_alone = suggestion.assess(Valley(), Equipment(:millbrook), [Move { antenna: 14, tilt: 6 }])
+  quarry_alone =
+    suggestion.assess(Valley(), Equipment(:millbrook), [Move { antenna: 14, tilt: 6 }], :once_off)
   expect text_of(tab, ".once_off .ground span") == in_words(quarry_alone.totals[:once_off])
   tab.click("Apply 1 tilt")
   tab.click("Suggest tilts")
@@ -130,7 +131,7 @@ test "a row that's unticked still shows its loss, and the other rows no longer c
   tab = with_offer_open()
   tab.click("Tilt Quarry NW")
   one_left_out = [Move { antenna: 7, tilt: 1 }, Move { antenna: 14, tilt: 6, is_chosen: false }]
-  expected = suggestion.assess(Valley(), Equipment(:millbrook), one_left_out)
+  expected = suggestion.assess(Valley(), Equipment(:millbrook), one_left_out, :once_off)
   expect tab.is_checked("Tilt Beacon Hill SW") and not tab.is_checked("Tilt Quarry NW")
   expect text_of(tab, "li .ground span") == expected.each_move.map(in_words).join("|")
   expect_on_map(tab, expected.totals[:once_off])

@@ -6,7 +6,6 @@ import ./offer
 import ./wording { area_text, people_text }
 
 pub view OfferPanel(report: Suggestion) {
-  tower = console.equipment.tower
   chosen = report.moves.count(move => move.is_chosen)
 
   <section aria-label="Suggested tilts">
@@ -16,7 +15,7 @@ pub view OfferPanel(report: Suggestion) {
       <button class="primary" autofocus on.click={offer.decline()}>"Carry on"</button>
     } else {
       <p class="muted">
-        "Each row shows what its tilt adds to the others, with {tower.label} off."
+        "Each row shows what its tilt adds to the others, for the total that's selected."
       </p>
       <ul>
         for i, move in report.moves key i {

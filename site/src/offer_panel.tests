@@ -19,3 +19,11 @@ test "gains and losses give people beside km²" {
   expect figures(tab, "li.tower-quarry")
     == "Gains 1.10 km², 32 people|Loses 0.60 km², under 1 person"
 }
+
+test "the rows follow the total that's selected" {
+  tab = with_suggestion()
+  tab.click(css(".right_away input"))
+  expect figures(tab, "li.tower-quarry") == "Gains 0.59 km², 0 people|Loses 0.94 km², 2 people"
+  tab.click(css(".once_off input"))
+  expect figures(tab, "li.tower-quarry").starts_with("Gains 1.10 km², 32 people")
+}

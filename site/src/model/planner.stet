@@ -33,7 +33,7 @@ data Spot {
 
 pub fn suggest(valley: Valley, equipment: Equipment) -> Suggestion {
   moves = search(valley, suggestion.network_in(equipment, :once_off))
-  suggestion.assess(valley, equipment, moves)
+  suggestion.assess(valley, equipment, moves, :once_off)
 }
 
 // Each round makes the one change of tilt that helps most. The moves are in that order.

@@ -48,7 +48,7 @@ test "its report is for the network as it is, and not as it usually is" {
   var equipment = Equipment(:millbrook)
   equipment.break_down(14)
   offer = suggest(valley, equipment)
-  expect offer == suggestion.assess(valley, equipment, offer.moves)
+  expect offer == suggestion.assess(valley, equipment, offer.moves, :once_off)
 }
 
 test "it doesn't make up for a neighbor that's already fading back in" {

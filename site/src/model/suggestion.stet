@@ -26,15 +26,25 @@ pub type Outlook = once_off | right_away | off_and_restarted | tower_back | all_
 // Only `assess` can make one of these, so no tilt is suggested without its report.
 pub type Suggestion {
   pub readonly moves: List<Move>,
-  // What the chosen moves do together. Of outlooks that have the same network, only the first is
-  // here.
+  // What the chosen moves do together, starting with the opening outlook. Of outlooks that have the
+  // same network, only the first is here.
   pub readonly totals: Map<Outlook, GroundChange>,
-  // What each move adds to the other chosen ones, once the tower is off.
+  // What each move adds to the other chosen ones, in the selected outlook.
   pub readonly each_move: List<GroundChange>,
 }
   claim @each_move.size == @moves.size
 
-pub fn assess(valley: Valley, equipment: Equipment, moves: [Move]) -> Suggestion {
+// Tilts are for the tower's time off the air, until the repair is done.
+pub fn opening_outlook(equipment: Equipment) -> Outlook {
+  if equipment.crew.has_finished() { :all_on } else { :once_off }
+}
+
+pub fn assess(
+  valley: Valley,
+  equipment: Equipment,
+  moves: [Move],
+  selected: Outlook,
+) -> Suggestion {
   claim result.moves == moves
   claim every outlook, change in result.totals {
     tells_all(
@@ -46,37 +56,43 @@ pub fn assess(valley: Valley, equipment: Equipment, moves: [Move]) -> Suggestion
   }
 
   // No outlook goes unreported, and the one that a suggestion opens on is there by name.
-  claim result.totals.has(:once_off)
+  claim result.totals.has(opening_outlook(equipment))
   claim every outlook: Outlook { is_reported(result.totals, equipment, outlook) }
 
   claim every i, move in moves {
+    network = network_in(equipment, selected)
     tells_all(
       result.each_move[i],
       valley,
-      with_others(equipment, moves, move.antenna, equipment.antennas[move.antenna].wanted_tilt),
-      with_others(equipment, moves, move.antenna, move.tilt),
+      with_others(network, moves, move.antenna, network[move.antenna].tilt),
+      with_others(network, moves, move.antenna, move.tilt),
     )
   }
 
+  start = network_in(equipment, selected)
+  Suggestion {
+    moves,
+    totals: totals_of(valley, equipment, moves),
+    each_move: moves.map(move => {
+      before = with_others(start, moves, move.antenna, start[move.antenna].tilt)
+      compare(valley, before, with_others(start, moves, move.antenna, move.tilt))
+    }),
+  }
+}
+
+fn totals_of(valley: Valley, equipment: Equipment, moves: [Move]) -> Map<Outlook, GroundChange> {
   var totals = Map<Outlook, GroundChange>()
-  for done, outlook in Outlook.all {
-    invariant every earlier in Outlook.all[..done] { is_reported(totals, equipment, earlier) }
-    invariant if done == 0 { totals.is_empty() } else { totals.has(:once_off) }
+  outlooks: List<Outlook> = [opening_outlook(equipment)] + Outlook.all[..]
+  for done, outlook in outlooks {
+    invariant every earlier in outlooks[..done] { is_reported(totals, equipment, earlier) }
+    invariant if done == 0 { totals.is_empty() } else { totals.has(opening_outlook(equipment)) }
 
     before = network_in(equipment, outlook)
     if totals.any((reported, _) => network_in(equipment, reported) == before) { continue }
     totals[outlook] = compare(valley, before, tilted(before, moves))
   }
 
-  Suggestion {
-    moves,
-    totals,
-    each_move: moves.map(move => {
-      before =
-        with_others(equipment, moves, move.antenna, equipment.antennas[move.antenna].wanted_tilt)
-      compare(valley, before, with_others(equipment, moves, move.antenna, move.tilt))
-    }),
-  }
+  totals
 }
 
 spec fn is_reported(
@@ -193,21 +209,18 @@ pub spec fn tilt_after(moves: [Move], id: Int, start: Tilt) -> Tilt {
   }
 }
 
-// The network with the tower off and all the chosen moves made, except that one antenna has the
-// given tilt.
-fn with_others(equipment: Equipment, moves: [Move], id: AntennaId, tilt: Tilt) -> List<Setting> {
+// The network with all the chosen moves made, except that one antenna has the given tilt.
+fn with_others(network: [Setting], moves: [Move], id: AntennaId, tilt: Tilt) -> List<Setting> {
+  require network.size == antenna_count
+
   claim result.size == antenna_count
-  claim every other, antenna in equipment.antennas {
-    result[other].tilt
-      == (if other == id { tilt } else { tilt_after(moves, other, antenna.wanted_tilt) })
+  claim every other, setting in network {
+    result[other].power == setting.power
+      and result[other].tilt
+        == (if other == id { tilt } else { tilt_after(moves, other, setting.tilt) })
   }
 
-  claim every other, antenna in equipment.antennas {
-    result[other].power
-      == (if other / 3 == Int(equipment.tower) or antenna.health != :working { 0 } else { 30 })
-  }
-
-  var settings = tilted(network_in(equipment, :once_off), moves)
+  var settings = tilted(network, moves)
   settings[id].tilt = tilt
   settings
 }

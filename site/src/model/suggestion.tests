@@ -61,7 +61,7 @@ test "the reported ground is what really changes when the tilts are made" {
     Move { antenna: beacon_hill_southwest, tilt: 3 },
   ]
   var equipment = Equipment(:millbrook)
-  suggestion = assess(valley, equipment, moves)
+  suggestion = assess(valley, equipment, moves, :once_off)
   expect_to_come_true(suggestion.totals[:right_away], valley, equipment, moves)
 
   equipment.obey(:cut_power)
@@ -75,9 +75,13 @@ test "the reported ground is what really changes when the tilts are made" {
 test "a move that's left out has its own report, and no part in the total" {
   valley = Valley()
   equipment = Equipment(:millbrook)
-  chosen = assess(valley, equipment, [Move { antenna: quarry_northwest, tilt: 4 }])
-  left_out =
-    assess(valley, equipment, [Move { antenna: quarry_northwest, tilt: 4, is_chosen: false }])
+  chosen = assess(valley, equipment, [Move { antenna: quarry_northwest, tilt: 4 }], :once_off)
+  left_out = assess(
+    valley,
+    equipment,
+    [Move { antenna: quarry_northwest, tilt: 4, is_chosen: false }],
+    :once_off,
+  )
   expect left_out.totals[:once_off].gained.is_empty() and left_out.totals[:once_off].lost.is_empty()
   expect left_out.each_move == [chosen.totals[:once_off]]
 }
@@ -93,7 +97,7 @@ test "each row of a long suggestion is what its tilt adds to all the others" {
   ]
   var equipment = Equipment(:millbrook)
   equipment.break_down(quarry_northwest)
-  suggestion = assess(valley, equipment, moves)
+  suggestion = assess(valley, equipment, moves, :once_off)
 
   equipment.obey(:cut_power)
   for i, move in moves {
@@ -102,13 +106,55 @@ test "each row of a long suggestion is what its tilt adds to all the others" {
   }
 }
 
+// Quarry NW has failed and the tower is fading, so that no two outlooks have the same network.
+fn in_five_networks() -> Equipment {
+  var equipment = Equipment(:millbrook)
+  equipment.break_down(quarry_northwest)
+  take_steps(edit equipment, [:fade_out, :wait(30)])
+  equipment
+}
+
+test "a row is for the selected outlook, beside the other chosen rows" {
+  (valley, equipment) = (Valley(), in_five_networks())
+  (steps, selected): (List<PowerStep>, Outlook) = each(
+    ([:cut_power], :once_off),
+    ([:restart, :wait(700)], :off_and_restarted),
+    ([:fade_in, :wait(700)], :tower_back),
+    ([:restart, :fade_in, :wait(700)], :all_on),
+  )
+  (raven_crag, beacon_hill) = (Move { antenna: 4, tilt: 2 }, Move { antenna: 7, tilt: 1 })
+  left_out = Move { antenna: 15, tilt: 0, is_chosen: false }
+  rows = assess(valley, equipment, [raven_crag, beacon_hill, left_out], selected).each_move
+
+  var later = copy equipment
+  take_steps(edit later, steps)
+  expect_to_come_true(rows[1], valley, after_making(later, [raven_crag]), [beacon_hill])
+  expect_to_come_true(rows[2], valley, after_making(later, [raven_crag, beacon_hill]), [left_out])
+}
+
+test "the totals start with the tower off, or once the repair is done, with every antenna on" {
+  (valley, moves) = (Valley(), [Move { antenna: 4, tilt: 2 }])
+  var equipment = in_five_networks()
+  expect assess(valley, equipment, moves, :all_on).totals.keys() == Outlook.all
+
+  equipment.obey(:cut_power)
+  equipment.obey(:send_crew)
+  take_steps(edit equipment, [:restart, :wait(700), :wait(399)])
+  expect opening_outlook(equipment) == :once_off
+  take_steps(edit equipment, [:wait(1)])
+  expect opening_outlook(equipment) == :all_on
+
+  // With nothing broken, the tower being back is the same network, and doesn't take its place.
+  expect assess(valley, equipment, moves, :all_on).totals.keys() == [:all_on, :once_off]
+}
+
 test "while a motor is turning, the report is against where it will stop" {
   valley = Valley()
   var equipment = Equipment(:millbrook)
   equipment.obey(:tilt(beacon_hill_southwest, 0))
   equipment.obey(:tilt(quarry_northwest, 8))
   moves = [Move { antenna: quarry_northwest, tilt: 4 }]
-  suggestion = assess(valley, equipment, moves)
+  suggestion = assess(valley, equipment, moves, :once_off)
   expect_to_come_true(suggestion.totals[:right_away], valley, equipment, moves)
 
   equipment.obey(:cut_power)
@@ -154,7 +200,7 @@ test "whenever it's asked for, and wherever the powers then come to rest, the gr
 
   // One antenna on every tower is raised, so that any change of power makes a difference.
   moves = Tower.all.map(it => Move { antenna: it.antennas()[1], tilt: 1 })
-  suggestion = assess(valley, equipment, moves)
+  suggestion = assess(valley, equipment, moves, :once_off)
 
   without = covered_at_rest(valley, equipment, later)
   for move in moves { equipment.obey(:tilt(move.antenna, move.tilt)) }
