@@ -10,6 +10,7 @@
   --blocked: #ff9ecf;
   --gain: #4be39a;
   --loss: #ff8a4d;
+  --crowded: #ffe14d;
   --lockout: #ffb020;
   --background: light-dark(white, #0a1013);
   --card: light-dark(white, #111a1e);

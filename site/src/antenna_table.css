@@ -1,6 +1,7 @@
 .antennas { max-height: 100%; --row-background: var(--card); }
 .antennas :global(td), .antennas :global(th) { height: auto; padding-block: 2px; }
 button { color: var(--tower); }
+.crowded { color: var(--crowded); font-weight: 700; }
 
 .load {
   display: inline-grid;

@@ -3,11 +3,24 @@ import fields
 import extra/data_table
 import ./console
 import ./inspector
+import ./model/census { Headcount }
 import ./model/exchange { channels_per_antenna }
 import ./model/towers { AntennaId, antenna_count, name_of, tower_of, usual_tilt_of }
-import ./wording { power_text }
+import ./offer
+import ./wording { headcount_text, power_text }
 
-data Line { id: AntennaId, name: Text, calls: Int, tilt: Int, usual_tilt: Int, power: Int }
+data Line {
+  id: AntennaId,
+  name: Text,
+  // The people that it serves, while a plan is open.
+  before: Headcount?,
+  after: Headcount?,
+  calls: Int,
+  tilt: Int,
+  usual_tilt: Int,
+  power: Int,
+}
+
 Line is fields.Fields
 
 fn line_for(id: AntennaId) -> Line {
@@ -15,6 +28,8 @@ fn line_for(id: AntennaId) -> Line {
   Line {
     id,
     name: name_of(id),
+    before: offer.report.map(report => report.before.served[id]),
+    after: offer.report.map(report => report.after.served[id]),
     calls: console.loads[id],
     tilt: antenna.tilt,
     usual_tilt: usual_tilt_of(id),
@@ -25,6 +40,8 @@ fn line_for(id: AntennaId) -> Line {
 pub view AntennaTable() {
   live columns = [
     data_table.column("name", "Antenna"),
+    data_table.column("before", "People before", hidden: not offer.is_open, numeric: true),
+    data_table.column("after", "People after", hidden: not offer.is_open, numeric: true),
     data_table.column("calls", "Channels in use"),
     data_table.column("tilt", "Tilt"),
     data_table.column("usual_tilt", "Usual tilt"),
@@ -42,6 +59,10 @@ pub view AntennaTable() {
         >
           {line.name}
         </button>
+        "before" => if line.before is some(count) { "{headcount_text(count)}" }
+        "after" => if line.after is some(count) {
+          <span class.crowded={offer.is_crowded(line.id)}>{headcount_text(count)}</span>
+        }
         "calls" => <span class="load tower-{tower_of(line.id).name}">
           <span class="bar">
             <span style.width="{line.calls * 100 / channels_per_antenna}%"></span>

@@ -28,6 +28,7 @@ i {
 }
 .key-gained { background: var(--gain); }
 .key-lost { background: var(--loss); }
+.key-crowded { background: var(--crowded); clip-path: polygon(50% 0, 100% 100%, 0 100%); }
 
 @media (width < 900px) {
   ul { font-size: 0.75rem; column-gap: 12px; }

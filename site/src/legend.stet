@@ -8,6 +8,7 @@ pub view Legend(holes: Int, interference: Int) {
       <li><b>"Forecast, with the clock held"</b></li>
       <li><i class="key-gained"></i>"Gained"</li>
       <li><i class="key-lost"></i>"Lost"</li>
+      <li><i class="key-crowded"></i>"Crowded"</li>
     } else {
       <Explained tip="A call has the color of its tower.">
         <i class="key-call"></i>"In a call"

@@ -8,6 +8,14 @@
 .petal:hover, .petal.selected { stroke: white; stroke-width: 5; }
 .petal.broken { stroke: var(--hole); stroke-width: 6; animation: throb 1s infinite; }
 .hub { fill: #081013; stroke: var(--tower); stroke-width: 24; }
+.crowd-mark path {
+  fill: var(--crowded);
+  stroke: #081013;
+  stroke-width: 26;
+  stroke-linecap: round;
+  stroke-linejoin: round;
+  pointer-events: none;
+}
 
 .cordon {
   fill: #081013;
@@ -34,4 +42,5 @@ tspan { fill: var(--tower); }
 
 @media (width < 600px) {
   text { font-size: 320px; }
+  .crowd-mark path { scale: 1.8; }
 }

@@ -2,7 +2,7 @@
 import ./console
 import ./inspector
 import ./model/antenna { full_power }
-import ./model/towers { AntennaId, Tower, bearing_of, steepest_tilt }
+import ./model/towers { AntennaId, Tower, bearing_of, name_of, steepest_tilt }
 import ./offer
 
 pub view Mast(tower: Tower) {
@@ -31,6 +31,7 @@ fn label_bearing(tower: Tower) -> F64 {
 // For a keyboard, the side view has a list of the same antennas.
 view Petal(id: AntennaId) {
   live setting = offer.shown_settings[id]
+  live scale = 2.6 + 0.28 * F64(steepest_tilt - @setting.tilt)
 
   <path
     class="petal"
@@ -40,7 +41,21 @@ view Petal(id: AntennaId) {
     on.click={inspector.inspect(id)}
     d="M0 0C-34-26-36-88 0-100C36-88 34-26 0 0Z"
     style.rotate="{bearing_of(id)}deg"
-    style.scale={2.6 + 0.28 * F64(steepest_tilt - @setting.tilt)}
+    style.scale={@scale}
     style.fill-opacity={0.75 * F64(@setting.power) / F64(full_power)}
   />
+  if offer.is_crowded(id) { <CrowdMark id={id} meters={@scale * 70.0}/> }
+}
+
+// A warning sign. It stands on the petal, so as to hide little of the ground.
+view CrowdMark(id: AntennaId, meters: F64) {
+  bearing = F64(bearing_of(id)).to_radians()
+
+  <g
+    class="crowd-mark"
+    data-antenna={name_of(id)}
+    transform="translate({bearing.sin() * meters} {-bearing.cos() * meters})"
+  >
+    <path d="M0-135L135 100H-135ZM0-45V25M0 62v1"/>
+  </g>
 }

@@ -4,6 +4,7 @@ import ./inspector
 import ./model/planner
 import ./model/radio { Setting }
 import ./model/suggestion { GroundChange, Move, Outlook }
+import ./model/towers { AntennaId }
 
 var moves: List<Move>? = none
 pub var outlook = Outlook.once_off
@@ -23,6 +24,8 @@ fn change_to_show() -> GroundChange? { (try @report).totals[@outlook] }
 fn forecast() -> List<Setting>? {
   suggestion.tilted(suggestion.network_in(console.equipment, @outlook), try @moves)
 }
+
+pub fn is_crowded(id: AntennaId) -> Bool { @report is some(shown) and shown.after.is_crowded(id) }
 
 pub fn open() {
   suggested = planner.suggest(console.valley, console.equipment).moves

@@ -15,7 +15,7 @@ label {
 label:hover { background: #ffffff08; }
 .total:has(:checked) { border-color: var(--primary); }
 .what { flex: 1; display: grid; line-height: 1.3; }
-b { color: var(--tower); }
+li b { color: var(--tower); }
 
 .ground {
   display: grid;
@@ -26,3 +26,6 @@ b { color: var(--tower); }
 }
 .gain { color: var(--gain); }
 .loss { color: var(--loss); }
+
+#unserved { margin-block: 4px 0; }
+.crowding { display: flex; align-items: center; gap: 6px; margin: 2px 0 0; color: var(--crowded); }

@@ -1,9 +1,10 @@
 // A suggestion, in which no gain is ever shown without its loss.
+import icons { Icon }
 import ./console
 import ./model/suggestion { GroundChange, Move, Outlook, Suggestion }
-import ./model/towers { Tower, name_of, tower_of }
+import ./model/towers { Tower, antenna_count, name_of, tower_of }
 import ./offer
-import ./wording { area_text, people_text }
+import ./wording { area_text, headcount_text, people_text }
 
 pub view OfferPanel(report: Suggestion) {
   chosen = report.moves.count(move => move.is_chosen)
@@ -24,6 +25,7 @@ pub view OfferPanel(report: Suggestion) {
       </ul>
       <h3>"Together"</h3>
       for outlook, change in report.totals { <Total outlook={outlook} change={change}/> }
+      <People report={report}/>
       <p class="muted">
         "Ground is lost where a raised beam drowns out another, or passes overhead."
       </p>
@@ -77,6 +79,22 @@ view Total(outlook: Outlook, change: GroundChange) {
     <span class="what">{label_of(outlook, console.equipment.tower)}</span>
     <Ground change={change}/>
   </label>
+}
+
+view People(report: Suggestion) {
+  <div role="status">
+    <p id="unserved">
+      "People with no service go from " <b>{headcount_text(report.before.unserved)}</b>
+      " to " <b>{headcount_text(report.after.unserved)}</b> "."
+    </p>
+    for id in 0..antenna_count {
+      if not report.after.is_crowded(id) { continue }
+      <p class="crowding">
+        <Icon name={icons.triangle_alert}/>
+        "{name_of(id)} would be crowded, with {people_text(report.after.served[id])}."
+      </p>
+    }
+  </div>
 }
 
 view Ground(change: GroundChange) {

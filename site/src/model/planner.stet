@@ -1,8 +1,8 @@
 // Searches for tilts that make up for the tower being off. It only proposes them, and what they'd
 // really do is worked out afresh, in suggestion.stet.
 import ./coverage
+import ./crowds { people_per_antenna }
 import ./equipment { Equipment }
-import ./exchange { channels_per_antenna }
 import ./grid { Cell }
 import ./radio { Radio, Setting }
 import ./suggestion { Move, Suggestion }
@@ -16,9 +16,6 @@ const hectares_per_person = 25.0
 const least_worth = 25.0
 
 const most_rounds = 7
-
-// About three in ten people are in a call, so an antenna with more than this many starts to fill.
-const people_per_antenna = F64(channels_per_antenna) * 2.5
 
 data Heard { antenna: AntennaId = 0, signal: F64 = 0.0 }
 
@@ -93,15 +90,15 @@ fn spots_of(valley: Valley, settings: [Setting]) -> List<Spot> {
 // The ground and the people that are served once one antenna's setting has changed. Those for whom
 // an antenna has no room don't count, which spreads the load over several neighbors.
 fn worth_covered(radio: Radio, spots: [Spot], id: AntennaId, from: Setting, to: Setting) -> F64 {
-  var hectares = 0.0, crowds = List.filled(antenna_count, 0.0)
+  var hectares = 0.0, loads = List.filled(antenna_count, 0.0)
   for spot in spots {
     signal = radio.signal(id, to, spot.cell)
     rival = if spot.strongest.antenna == id { spot.runner_up } else { spot.strongest }
     total = spot.total - radio.signal(id, from, spot.cell) + signal
     if coverage.service_from(max(signal, rival.signal), total) != :clear { continue }
     hectares += 1.0
-    crowds[if signal > rival.signal { id } else { rival.antenna }] += spot.people
+    loads[if signal > rival.signal { id } else { rival.antenna }] += spot.people
   }
 
-  hectares + crowds.sum(crowd => min(crowd, people_per_antenna)) * hectares_per_person
+  hectares + loads.sum(load => min(load, F64(people_per_antenna))) * hectares_per_person
 }

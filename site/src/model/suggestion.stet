@@ -2,6 +2,7 @@
 import ./antenna { Power, full_power }
 import ./census { Headcount }
 import ./coverage
+import ./crowds { Crowds }
 import ./equipment { Equipment }
 import ./grid { Cell, cell_count }
 import ./radio { Radio, Setting }
@@ -31,6 +32,9 @@ pub type Suggestion {
   pub readonly totals: Map<Outlook, GroundChange>,
   // What each move adds to the other chosen ones, in the selected outlook.
   pub readonly each_move: List<GroundChange>,
+  // Who serves everyone in the selected outlook, without the chosen moves and with them.
+  pub readonly before: Crowds,
+  pub readonly after: Crowds,
 }
   claim @each_move.size == @moves.size
 
@@ -77,6 +81,8 @@ pub fn assess(
       before = with_others(start, moves, move.antenna, start[move.antenna].tilt)
       compare(valley, before, with_others(start, moves, move.antenna, move.tilt))
     }),
+    before: Crowds(valley, start),
+    after: Crowds(valley, tilted(start, moves)),
   }
 }
 

@@ -1,0 +1,38 @@
+// Who serves everyone in the valley, on one network.
+import ./census { Headcount }
+import ./coverage
+import ./exchange { channels_per_antenna }
+import ./grid { cell_count }
+import ./radio { Setting }
+import ./towers { AntennaId, antenna_count }
+import ./valley { Valley }
+
+// About three in ten people are in a call, so an antenna with more than this many starts to fill.
+pub const people_per_antenna = channels_per_antenna * 5 / 2
+
+pub type Crowds { pub readonly served: List<Headcount>, pub readonly unserved: Headcount }
+  claim @served.size == antenna_count
+
+pub fn Crowds.new(valley: Valley, settings: [Setting]) -> Crowds {
+  require settings.size == antenna_count
+
+  // Everyone is counted once, and nobody under an antenna that's silent.
+  claim result.served.sum() + result.unserved == valley.census.in_cell.sum()
+  claim every id, count in result.served { count == 0 or (count > 0 and settings[id].power > 0) }
+
+  var served = List.filled(antenna_count, 0), unserved = 0
+  for cell in 0..cell_count {
+    heard = coverage.reception_at(valley.radio, settings, cell)
+    count = valley.census.in_cell[cell]
+    if heard.service() == :clear { served[heard.strongest] += count } else { unserved += count }
+  }
+
+  Crowds { served, unserved }
+}
+
+// This goes by the figure that's shown, so 90.3 people aren't a crowd.
+pub fn Crowds.is_crowded(self, id: AntennaId) -> Bool {
+  claim result == (@served[id] * 2 >= 181 * 50)
+
+  census.whole_people(@served[id]) > people_per_antenna
+}
