@@ -46,12 +46,16 @@ test "starting over asks first, and then leaves nothing of the old job behind" {
 
 test "a double click on a suggestion's button gives no order to the panel that comes next" {
   tab = started_console()
+  tab.click("Cut the power")
   tab.click("Suggest tilts")
 
-  // This corner of the button is where "Send the crew up" then appears.
-  tab.point_at("Apply 2 tilts", 80.0, 3.0)
+  // This corner of the button is where "Fade in" then appears.
+  apply = tab.bounding_box("Apply 2 tilts")
+  tab.point_at("Apply 2 tilts", 80.0, 28.0)
   tab.double_click("Apply 2 tilts")
-  expect text_of(tab, "#tower-state") == "On the air" and tab.count(css(".log li")) == 3
+  next = tab.bounding_box("Fade in")
+  expect 0.0 < apply.x + 80.0 - next.x < next.width and 0.0 < apply.y + 28.0 - next.y < next.height
+  expect text_of(tab, "#tower-state") == "Off the air" and tab.count(css(".log li")) == 5
   expect tab.count(css(".toast")) == 0
 }
 

@@ -54,3 +54,11 @@ pub fn path_of(tab: BrowserTab, selector: Str) -> Text {
 pub fn cells_of(tab: BrowserTab, selector: Str) -> List<Cell> {
   drawings.cells_inside(path_of(tab, selector))
 }
+
+// Each row's name, and the tilts that it goes from and to.
+pub fn rows_in(tab: BrowserTab) -> List<Text> {
+  (names, starts) = (tab.texts(css("li .what b")), tab.texts(css("li small")))
+  List.filled_by(names.size, i => {
+    "{names[i]}: {starts[i]} {tab.value("Degrees down for {names[i]}")}°"
+  })
+}

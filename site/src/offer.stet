@@ -1,48 +1,65 @@
-// The suggestion that's being looked at, if there is one. The clock is held meanwhile.
+// The plan that's being looked at, if there is one. The clock is held meanwhile.
 import ./console
 import ./inspector
+import ./model/plan { Plan }
 import ./model/planner
 import ./model/radio { Setting }
 import ./model/suggestion { GroundChange, Move, Outlook }
 import ./model/towers { AntennaId }
 
-var moves: List<Move>? = none
+// How the plan came to be open.
+pub type Origin = suggested | nothing_to_suggest
+
+var draft: Plan? = none
+pub var origin = Origin.suggested
 pub var outlook = Outlook.once_off
 
-// The report is never stored, so it can't fall behind a tilt that's changed by hand.
+// The report is never stored, so it can't fall behind an edit.
 pub live report =
-  @moves.map(moves => suggestion.assess(console.valley, console.equipment, moves, @outlook))
+  @draft.map(rows => suggestion.assess(console.valley, console.equipment, rows.moves, @outlook))
 
-pub live is_open = @moves is not none
+pub live is_open = @draft is not none
+pub live change_count = @draft?.change_count(console.equipment) else 0
 pub live shown_change = change_to_show()
 
-// While a suggestion is open, the map shows what would come of it.
+// While a plan is open, the map shows what would come of it.
 pub live shown_settings = forecast() else console.settings
 
 fn change_to_show() -> GroundChange? { (try @report).totals[@outlook] }
 
 fn forecast() -> List<Setting>? {
-  suggestion.tilted(suggestion.network_in(console.equipment, @outlook), try @moves)
+  suggestion.tilted(suggestion.network_in(console.equipment, @outlook), (try @draft).moves)
 }
+
+pub fn row_for(id: AntennaId) -> Move? { (try @draft).row_for(id) }
 
 pub fn is_crowded(id: AntennaId) -> Bool { @report is some(shown) and shown.after.is_crowded(id) }
 
 pub fn open() {
   suggested = planner.suggest(console.valley, console.equipment).moves
   if suggested.first() is some(move) { inspector.select(move.antenna) }
-  (@moves, @outlook) = (suggested, suggestion.opening_outlook(console.equipment))
+  @origin = if suggested.is_empty() { :nothing_to_suggest } else { :suggested }
+  (@draft, @outlook) = (Plan(suggested), suggestion.opening_outlook(console.equipment))
 }
 
-pub fn choose(index: Int, is_chosen: Bool) {
-  if edit @moves is some(list) { list[index].is_chosen = is_chosen }
+pub fn put(move: Move) {
+  if edit @draft is some(rows) { rows.put(move) }
+}
+
+pub fn add(id: AntennaId) {
+  put(Move { antenna: id, tilt: console.equipment.antennas[id].wanted_tilt })
+}
+
+pub fn remove(id: AntennaId) {
+  if edit @draft is some(rows) { rows.remove(id) }
 }
 
 pub fn look_at(chosen: Outlook) { @outlook = chosen }
 
-pub fn accept() { console.adopt(@moves.take() else return) }
+pub fn accept() { console.adopt((@draft.take() else return).moves) }
 
-pub fn discard() { @moves = none }
+pub fn discard() { @draft = none }
 
 pub fn decline() {
-  if @moves.take() is not none { console.adopt([]) }
+  if @draft.take() is not none { console.adopt([]) }
 }

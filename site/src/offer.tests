@@ -1,5 +1,5 @@
 import test_tabs { BrowserTab, css, wait }
-import ./driver { cells_of, run_for, run_until, started_console, text_of }
+import ./driver { cells_of, rows_in, run_for, run_until, started_console, text_of }
 import ./model/equipment { Equipment, Order }
 import ./model/grid { Cell }
 import ./model/valley { Valley }
@@ -31,8 +31,7 @@ fn new_trouble(tab: BrowserTab) -> List<List<Cell>> {
 test "each tilt and each total shows its loss beside its gain, in figures and on the map" {
   tab = with_offer_open()
   expected = planner.suggest(Valley(), Equipment(:millbrook))
-  expect text_of(tab, "li .what b, li .what small")
-    == "Beacon Hill SW|From 11° to 1° down|Quarry NW|From 11° to 6° down"
+  expect rows_in(tab) == ["Beacon Hill SW: From 11° to 1°", "Quarry NW: From 11° to 6°"]
   expect text_of(tab, "li .ground span") == expected.each_move.map(in_words).join("|")
   expect text_of(tab, ".once_off .ground span") == in_words(expected.totals[:once_off])
   expect text_of(tab, ".right_away .ground span") == in_words(expected.totals[:right_away])
@@ -65,7 +64,7 @@ test "a tilt that's left out leaves the total, and isn't made" {
   expect text_of(tab, ".once_off .ground span") == in_words(quarry_alone.totals[:once_off])
   tab.click("Apply 1 tilt")
   tab.click("Suggest tilts")
-  expect text_of(tab, "li .what b, li .what small") == "Beacon Hill SW|From 11° to 1° down"
+  expect rows_in(tab) == ["Beacon Hill SW: From 11° to 1°"]
   tab.click("Tilt Beacon Hill SW")
   expect tab.is_disabled("Apply 0 tilts")
 }
@@ -140,7 +139,7 @@ test "a row that's unticked still shows its loss, and the other rows no longer c
 test "a row starts from the tilt that was last asked for, which is what it's compared with" {
   tab = with_offer_open()
   tab.type("Degrees down", "5")
-  expect text_of(tab, "li .what small") == "From 5° to 1° down|From 11° to 6° down"
+  expect rows_in(tab) == ["Beacon Hill SW: From 5° to 1°", "Quarry NW: From 11° to 6°"]
 }
 
 test "partway through a fade, the ground is reported at the power that the tower has left" {

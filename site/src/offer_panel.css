@@ -1,31 +1,77 @@
-section, ul { display: grid; gap: 5px; margin: 0; padding: 0; list-style: none; }
-h3 { margin: 4px 0 0; font-size: 1rem; }
-li, p { margin: 0; }
-p { margin-block: 2px 6px; }
-
-label {
+section {
+  container-type: inline-size;
+  flex: 1;
   display: flex;
+  flex-direction: column;
+  gap: 5px;
+  margin: 0;
+  padding: 0;
+}
+h3 { margin: 4px 0 0; font-size: 1rem; }
+p { margin: 0; margin-block: 2px; }
+
+/* The rows scroll in the height that's left, so that the totals and the buttons stay in view. */
+ul {
+  flex: 1 1 0;
+  display: grid;
+  align-content: start;
+  gap: 5px;
+  min-height: calc(min(var(--rows), 3) * 3.8em);
+  max-height: max-content;
+  margin: 0;
+  padding: 0;
+  overflow-y: auto;
+  scroll-padding-block: 3.5em;
+  list-style: none;
+}
+
+li, .total {
+  display: grid;
+  grid-template-columns: minmax(0, 1fr) auto;
   align-items: center;
-  gap: 10px;
-  padding: 5px 10px;
+  gap: 0 6px;
+  margin: 0;
+  padding: 3px 8px;
   border: 1px solid var(--border);
   border-radius: 8px;
-  cursor: pointer;
 }
-label:hover { background: #ffffff08; }
+.total { grid-template-columns: auto minmax(0, 1fr) auto; }
+.total:hover { background: #ffffff08; }
 .total:has(:checked) { border-color: var(--primary); }
-.what { flex: 1; display: grid; line-height: 1.3; }
+label { cursor: pointer; }
+.what { line-height: 1.3; }
+
+li label, .tilt, form { display: flex; align-items: center; gap: 6px; margin: 0; }
 li b { color: var(--tower); }
+.tilt { gap: 4px; white-space: nowrap; }
+.tilt small { margin: 0; }
+.tilt select { flex: none; width: 4.3em; padding-inline-start: 6px; }
+form select { flex: 1; min-width: 0; }
 
 .ground {
+  grid-area: 1 / -2 / span 2;
   display: grid;
-  line-height: 1.3;
+  font-size: 0.92em;
+  line-height: 1.4;
   font-weight: 600;
   font-variant-numeric: tabular-nums;
   text-align: end;
 }
+.total .ground { grid-row: 1; }
 .gain { color: var(--gain); }
 .loss { color: var(--loss); }
 
 #unserved { margin-block: 4px 0; }
 .crowding { display: flex; align-items: center; gap: 6px; margin: 2px 0 0; color: var(--crowded); }
+
+@container (width < 380px) {
+  li .ground, .total .ground { grid-area: 2 / 1 / auto / -1; text-align: start; }
+}
+
+@media (pointer: fine) {
+  select { min-height: 0; padding-block: 2px; }
+}
+
+@media (width < 900px) {
+  ul { flex: none; max-height: 36dvh; }
+}

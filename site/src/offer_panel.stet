@@ -1,61 +1,116 @@
-// A suggestion, in which no gain is ever shown without its loss.
+// A plan to edit and judge, in which no gain is ever shown without its loss.
 import icons { Icon }
 import ./console
 import ./model/suggestion { GroundChange, Move, Outlook, Suggestion }
-import ./model/towers { Tower, antenna_count, name_of, tower_of }
+import ./model/towers { AntennaId, Tower, antenna_count, name_of, steepest_tilt, tower_of }
 import ./offer
 import ./wording { area_text, headcount_text, people_text }
 
 pub view OfferPanel(report: Suggestion) {
-  chosen = report.moves.count(move => move.is_chosen)
+  is_carrying_on = offer.origin == :nothing_to_suggest and report.moves.is_empty()
 
   <section aria-label="Suggested tilts">
     <h3>"Suggested tilts"</h3>
-    if report.moves.is_empty() {
+    if is_carrying_on {
       <p>"No tilt would win back enough to be worth it. Carry on as you are."</p>
-      <button class="primary" autofocus on.click={offer.decline()}>"Carry on"</button>
+    } else if report.moves.is_empty() {
+      <p class="muted">"This plan has no rows. Add an antenna to try a tilt."</p>
     } else {
-      <p class="muted">
-        "Each row shows what its tilt adds to the others, for the total that's selected."
-      </p>
-      <ul>
-        for i, move in report.moves key i {
-          <MoveRow index={i} move={move} change={report.each_move[i]}/>
+      <p class="muted">"Each row shows what it adds to the selected total."</p>
+      <ul style.--rows={report.moves.size}>
+        for i, move in report.moves key move.antenna {
+          <MoveRow move={move} change={report.each_move[i]}/>
         }
       </ul>
-      <h3>"Together"</h3>
-      for outlook, change in report.totals { <Total outlook={outlook} change={change}/> }
-      <People report={report}/>
-      <p class="muted">
-        "Ground is lost where a raised beam drowns out another, or passes overhead."
-      </p>
-      <div class="row">
-        <button class="primary" autofocus disabled={chosen == 0} on.click={offer.accept()}>
-          "Apply {chosen.with_noun("tilt", "tilts")}"
-        </button>
-        <button on.click={offer.decline()}>"Go without"</button>
-      </div>
     }
+    <AddRow/>
+    <h3>"Together"</h3>
+    for outlook, change in report.totals { <Total outlook={outlook} change={change}/> }
+    <People report={report}/>
+    <p class="muted">
+      "Ground is lost where a raised beam drowns out another, or passes overhead."
+    </p>
+    <div class="row">
+      <button
+        class.primary={not is_carrying_on}
+        autofocus={offer.origin == :suggested}
+        disabled={offer.change_count == 0}
+        on.click={offer.accept()}
+      >
+        "Apply {offer.change_count.with_noun("tilt", "tilts")}"
+      </button>
+      <button
+        class.primary={is_carrying_on}
+        autofocus={offer.origin == :nothing_to_suggest}
+        on.click={offer.decline()}
+      >
+        if is_carrying_on { "Carry on" } else { "Go without" }
+      </button>
+    </div>
   </section>
 }
 
-view MoveRow(index: Int, move: Move, change: GroundChange) {
-  from = console.equipment.antennas[move.antenna].wanted_tilt
+view MoveRow(move: Move, change: GroundChange) {
+  name = name_of(move.antenna)
 
   <li class="tower-{tower_of(move.antenna).name}">
     <label>
       <input
         type="checkbox"
-        aria-label="Tilt {name_of(move.antenna)}"
+        aria-label="Tilt {name}"
         checked={move.is_chosen}
-        on.change={offer.choose(index, checked)}
+        on.change={offer.put(Move { ..move, is_chosen: checked })}
       />
-      <span class="what">
-        <b>{name_of(move.antenna)}</b> <small>"From {from}° to {move.tilt}° down"</small>
-      </span>
-      <Ground change={change}/>
+      <span class="what"><b>{name}</b></span>
     </label>
+    <div class="tilt">
+      <small>"From {console.equipment.antennas[move.antenna].wanted_tilt}° to"</small>
+      <select
+        id="row-tilt-{move.antenna}"
+        aria-label="Degrees down for {name}"
+        value={move.tilt}
+        on.change={offer.put(Move { ..move, tilt: value })}
+      >
+        for degrees in 0..=steepest_tilt { <option value="{degrees}">"{degrees}°"</option> }
+      </select>
+      <button class="ghost icon small" aria-label="Remove {name}" on.click={remove(move.antenna)}>
+        <Icon name={icons.x}/>
+      </button>
+    </div>
+    <Ground change={change}/>
   </li>
+}
+
+// The focus goes on to whatever came after the row.
+fn remove(id: AntennaId) {
+  moves = copy (offer.report else return).moves
+  place = moves.find_where(move => move.antenna == id) else return
+  offer.remove(id)
+  match moves.get(place + 1) {
+    some(next) => Window.focus("row-tilt-{next.antenna}")
+    none => Window.focus("antenna-to-add")
+  }
+}
+
+// Picking doesn't add by itself, or the arrow keys would add each antenna that they pass.
+view AddRow() {
+  var picked: AntennaId? = none
+
+  fn add() {
+    id = @picked.take() else return
+    offer.add(id)
+    Window.focus("row-tilt-{id}")
+  }
+
+  <form on.submit={add()}>
+    <select id="antenna-to-add" aria-label="Antenna to add" value={edit @picked}>
+      <option value="">"Choose an antenna…"</option>
+      for id in 0..antenna_count {
+        if offer.row_for(id) is none { <option value="{id}">{name_of(id)}</option> }
+      }
+    </select>
+    <button class="small" disabled={@picked is none}>"Add a row"</button>
+  </form>
 }
 
 fn label_of(outlook: Outlook, tower: Tower) -> Text {
