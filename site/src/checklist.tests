@@ -151,7 +151,6 @@ test "whichever advice is ignored, the fast speed ends just when the next order 
   set_time_limit(120s)
   tab = started_console()
   press_if(tab, each(true, false), ["Suggest tilts", "Go without"])
-  tab.type("Degrees down", "5")
   tab.click("Fade out")
   expect news_after_waiting(tab) == "Millbrook is off the air."
   tab.click("Send the crew up")
@@ -163,6 +162,7 @@ test "whichever advice is ignored, the fast speed ends just when the next order 
   expect news_after_waiting(tab).starts_with("The crew is on the ground")
   tab.click("Send the crew up")
   expect news_after_waiting(tab).starts_with("The crew is on the ground")
+  driver.tilt_by_hand(tab, 5)
   tab.click("Fade in")
   expect news_after_waiting(tab) == "Millbrook is at full power."
 }

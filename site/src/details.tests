@@ -46,6 +46,7 @@ test "the timeline draws the calls, the losses, the climb and the failure where 
 test "the log has the newest first, and one line for a slider that's dragged" {
   tab = started_console()
   for degrees in ["9", "7", "5"] { tab.type("Degrees down", degrees) }
+  tab.click("Apply 1 tilt")
   calls = number_in(tab, "#tower-calls")
   tab.click("Cut the power")
   expect tab.texts(css(".log span")) == [

@@ -62,3 +62,9 @@ pub fn rows_in(tab: BrowserTab) -> List<Text> {
     "{names[i]}: {starts[i]} {tab.value("Degrees down for {names[i]}")}°"
   })
 }
+
+// Slides the selected antenna to a new tilt, and applies the plan that opens.
+pub fn tilt_by_hand(tab: BrowserTab, degrees: Int) {
+  tab.type("Degrees down", "{degrees}")
+  tab.click("Apply 1 tilt")
+}

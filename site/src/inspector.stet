@@ -1,8 +1,9 @@
-// The antenna that's been picked out, and the slider that tilts it by hand.
+// The antenna that's been picked out, and the slider that plans a tilt for it.
 import ./console
 import ./details
 import ./model/exchange { channels_per_antenna }
 import ./model/towers { AntennaId, Tilt, Tower, name_of, steepest_tilt, usual_tilt_of }
+import ./offer
 import ./side_view { SideView }
 import ./wording { power_text }
 
@@ -18,6 +19,7 @@ pub fn inspect(id: AntennaId) {
 
 pub view Inspector() {
   live antenna = console.equipment.antennas[@selected]
+  live planned_tilt: Tilt = offer.row_for(@selected)?.tilt else @antenna.wanted_tilt
   live is_job_open = console.opening is not none and not console.is_closed
 
   <div class="inspector">
@@ -41,11 +43,15 @@ pub view Inspector() {
         min="0"
         max={steepest_tilt}
         disabled={not @is_job_open}
-        value={@antenna.wanted_tilt}
-        on.input={console.give(:tilt(@selected, value))}
+        value={@planned_tilt}
+        on.input={offer.slide(@selected, value)}
       />
       <small class="muted">
-        if @is_job_open { "Slide left to reach farther." } else { "You can tilt it during a job." }
+        if @is_job_open {
+          "Slide left to plan more reach."
+        } else {
+          "You can tilt it during a job."
+        }
       </small>
       <p id="antenna-load">
         "{console.loads[@selected]} of {channels_per_antenna} channels in use"

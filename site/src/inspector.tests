@@ -1,6 +1,8 @@
 import test_tabs { BrowserTab, css, role }
 import ./drawings { pieces_of }
-import ./driver { model_job, open_console, path_of, run_for, started_console, text_of }
+import ./driver {
+  model_job, open_console, path_of, run_for, started_console, text_of, tilt_by_hand,
+}
 import ./model/coverage
 import ./model/equipment { Equipment }
 import ./model/radio
@@ -29,7 +31,7 @@ test "an antenna is picked on the map or by name, and shows its own figures" {
 test "tilting up by hand takes time, reaches farther, and is undone by restoring the tilts" {
   tab = started_console()
   (reach, served) = (beam_reach(tab), tab.count(css(".patch.own.clear")))
-  tab.type("Degrees down", "2")
+  tilt_by_hand(tab, 2)
   expect text_of(tab, "#antenna-tilt") == "11° down, turning to 2°"
   run_for(tab, 60)
   expect text_of(tab, "#antenna-tilt") == "2° down, usually 11°"
@@ -42,16 +44,14 @@ test "tilting up by hand takes time, reaches farther, and is undone by restoring
   expect beam_reach(tab) == reach and text_of(tab, "#interference") == "0.00 km²"
 }
 
-test "an open suggestion is worked out again when another antenna is tilted by hand" {
+test "an open suggestion is worked out again when the slider adds a row for another antenna" {
   tab = started_console()
   tab.click("Suggest tilts")
   tab.type("Antenna", "Raven Crag SE")
   tab.type("Degrees down", "0")
 
-  var equipment = Equipment(:millbrook)
-  equipment.obey(:tilt(4, 0))
-  moves = [suggestion.Move { antenna: 7, tilt: 1 }, suggestion.Move { antenna: 14, tilt: 6 }]
-  expected = suggestion.assess(Valley(), equipment, moves, :once_off).totals[:once_off]
+  moves = [(7, 1), (14, 6), (4, 0)].map(((antenna, tilt)) => suggestion.Move { antenna, tilt })
+  expected = suggestion.assess(Valley(), Equipment(:millbrook), moves, :once_off).totals[:once_off]
   expect text_of(tab, ".once_off .loss")
     == "Loses {wording.area_text(expected.lost.size)}, {wording.people_text(expected.people_lost)}"
   expect driver.cells_of(tab, "path.lost") == expected.lost
@@ -82,7 +82,7 @@ test "an antenna's petal grows as it tilts up" {
   tab.set_reduced_motion(true)
   usual = petal_length(tab)
   tab.type("Antenna", "Westmere E")
-  tab.type("Degrees down", "0")
+  tilt_by_hand(tab, 0)
   run_for(tab, 60)
   expect petal_length(tab) > usual * 1.4
 }

@@ -5,10 +5,10 @@ import ./model/plan { Plan }
 import ./model/planner
 import ./model/radio { Setting }
 import ./model/suggestion { GroundChange, Move, Outlook }
-import ./model/towers { AntennaId }
+import ./model/towers { AntennaId, Tilt }
 
 // How the plan came to be open.
-pub type Origin = suggested | nothing_to_suggest
+pub type Origin = suggested | nothing_to_suggest | slider
 
 var draft: Plan? = none
 pub var origin = Origin.suggested
@@ -38,8 +38,17 @@ pub fn is_crowded(id: AntennaId) -> Bool { @report is some(shown) and shown.afte
 pub fn open() {
   suggested = planner.suggest(console.valley, console.equipment).moves
   if suggested.first() is some(move) { inspector.select(move.antenna) }
-  @origin = if suggested.is_empty() { :nothing_to_suggest } else { :suggested }
-  (@draft, @outlook) = (Plan(suggested), suggestion.opening_outlook(console.equipment))
+  begin(suggested, if suggested.is_empty() { :nothing_to_suggest } else { :suggested })
+}
+
+// Sets and ticks the antenna's row, in a new plan if none is open.
+pub fn slide(id: AntennaId, tilt: Tilt) {
+  if not @is_open { begin([], :slider) }
+  put(Move { antenna: id, tilt, is_chosen: true })
+}
+
+fn begin(moves: [Move], how: Origin) {
+  (@draft, @origin, @outlook) = (Plan(moves), how, suggestion.opening_outlook(console.equipment))
 }
 
 pub fn put(move: Move) {

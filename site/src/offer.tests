@@ -116,7 +116,7 @@ test "after the failure, each of four tilts shows its own ground, and the foreca
 test "the forecast for a tower that's still on comes true, though a motor was turning" {
   tab = started_console()
   tab.type("Antenna", "Raven Crag SE")
-  tab.type("Degrees down", "0")
+  driver.tilt_by_hand(tab, 0)
   tab.click("Suggest tilts")
   tab.click(css(".right_away input"))
   promised = new_trouble(tab)
@@ -137,8 +137,11 @@ test "a row that's unticked still shows its loss, and the other rows no longer c
 }
 
 test "a row starts from the tilt that was last asked for, which is what it's compared with" {
-  tab = with_offer_open()
-  tab.type("Degrees down", "5")
+  tab = started_console()
+  driver.tilt_by_hand(tab, 5)
+  tab.type("Degrees down", "1")
+  tab.type("Antenna", "Quarry NW")
+  tab.type("Degrees down", "6")
   expect rows_in(tab) == ["Beacon Hill SW: From 5° to 1°", "Quarry NW: From 11° to 6°"]
 }
 

@@ -8,9 +8,10 @@ import ./wording { area_text, headcount_text, people_text }
 
 pub view OfferPanel(report: Suggestion) {
   is_carrying_on = offer.origin == :nothing_to_suggest and report.moves.is_empty()
+  title = if offer.origin == :slider { "Your tilts" } else { "Suggested tilts" }
 
-  <section aria-label="Suggested tilts">
-    <h3>"Suggested tilts"</h3>
+  <section aria-label={title}>
+    <h3>{title}</h3>
     if is_carrying_on {
       <p>"No tilt would win back enough to be worth it. Carry on as you are."</p>
     } else if report.moves.is_empty() {
@@ -30,6 +31,7 @@ pub view OfferPanel(report: Suggestion) {
     <p class="muted">
       "Ground is lost where a raised beam drowns out another, or passes overhead."
     </p>
+    // A plan that the slider opened leaves the focus there, so that it can go on sliding.
     <div class="row">
       <button
         class.primary={not is_carrying_on}
@@ -39,13 +41,17 @@ pub view OfferPanel(report: Suggestion) {
       >
         "Apply {offer.change_count.with_noun("tilt", "tilts")}"
       </button>
-      <button
-        class.primary={is_carrying_on}
-        autofocus={offer.origin == :nothing_to_suggest}
-        on.click={offer.decline()}
-      >
-        if is_carrying_on { "Carry on" } else { "Go without" }
-      </button>
+      if offer.origin == :slider {
+        <button on.click={offer.discard()}>"Cancel"</button>
+      } else {
+        <button
+          class.primary={is_carrying_on}
+          autofocus={offer.origin == :nothing_to_suggest}
+          on.click={offer.decline()}
+        >
+          if is_carrying_on { "Carry on" } else { "Go without" }
+        </button>
+      }
     </div>
   </section>
 }

@@ -1,6 +1,6 @@
 // The figures here are the owner's, for Millbrook with seed 2.
 import test_tabs { BrowserTab, css }
-import ./driver { cells_of, rows_in, started_console, text_of }
+import ./driver { cells_of, rows_in, run_for, started_console, text_of, tilt_by_hand }
 import ./model/crowds { Crowds }
 import ./model/equipment { Equipment }
 import ./model/radio
@@ -163,4 +163,64 @@ test "with 21 rows, the totals and Apply stay on a desk's screen, and it fits a 
   tab.click("Tilt Beacon Hill SW")
   tab.click("Apply 1 tilt")
   expect tab.texts(css(".log span"))[0] == "Quarry NW is tilting to 6°."
+}
+
+fn slide(tab: BrowserTab, name: Str, degrees: Int) {
+  tab.type("Antenna", name)
+  tab.type("Degrees down", "{degrees}")
+}
+
+test "the slider sets and ticks a suggested row, and 90.3 people aren't a crowd" {
+  tab = with_suggestion()
+  expect tab.value("Degrees down") == "1"
+  if each(false, true) { tab.click("Tilt Quarry NW") }
+  slide(tab, "Quarry NW", 0)
+  expect rows_in(tab) == ["Beacon Hill SW: From 11° to 1°", "Quarry NW: From 11° to 0°"]
+  expect figures(tab, ".once_off") == "Gains 5.45 km², 133 people|Loses 1.58 km², 4 people"
+  expect tab.is_visible("Go without") and text_of(tab, "#antenna-tilt") == "11° down, usually 11°"
+  tab.click("Antennas")
+  expect people_under(tab, 14) == "Quarry NW|23|90"
+  expect tab.count(css(".crowding, .crowd-mark, .crowded")) == 0
+}
+
+test "the slider opens a plan of one row, and Cancel leaves everything as it was" {
+  tab = started_console(seed: 2)
+  before = tab.screen()
+  slide(tab, "Beacon Hill N", 12)
+  expect rows_in(tab) == ["Beacon Hill N: From 4° to 12°"] and not tab.is_visible("Go without")
+  expect figures(tab, "li") == "Gains 0.05 km², 0 people|Loses 2.81 km², 0 people"
+  tab.click("Cancel")
+  expect text_of(tab, "#antenna-tilt") == "4° down, usually 4°" and tab.value("Degrees down") == "4"
+  expect text_of(tab, ".log span") == "The job at Millbrook has started."
+  expect text_of(tab, "aside .primary") == "Suggest tilts"
+  tab.type("Antenna", "Beacon Hill SW")
+  expect tab.screen() == before
+}
+
+test "a tilt on the tower itself matters only while it's on" {
+  tab = started_console(seed: 2)
+  slide(tab, "Millbrook NE", 0)
+  expect figures(tab, "li") == "Gains 0.00 km², 0 people|Loses 0.00 km², 0 people"
+  tab.click(css(".right_away input"))
+  expect figures(tab, "li") == "Gains 0.46 km², 0 people|Loses 0.28 km², under 1 person"
+
+  // Sliding again keeps the total that was selected.
+  tab.type("Degrees down", "1")
+  expect tab.is_checked(css(".right_away input"))
+}
+
+test "the slider keeps the keys and holds the clock, and applying its plan answers the advice" {
+  tab = started_console(seed: 2)
+  tab.press_in("Degrees down", "left")
+  tab.press("left")
+  expect tab.is_focused("Degrees down") and rows_in(tab) == ["Beacon Hill SW: From 11° to 9°"]
+  run_for(tab, 30)
+  expect text_of(tab, "#job-time, #antenna-tilt") == "0:00|11° down, usually 11°"
+  tab.click("Apply 1 tilt")
+  expect text_of(tab, ".advice").starts_with("The motors are turning.")
+
+  // Each plan that's applied has its own line.
+  tilt_by_hand(tab, 7)
+  expect tab.texts(css(".log span"))[..2]
+    == ["Beacon Hill SW is tilting to 7°.", "Beacon Hill SW is tilting to 9°."]
 }

@@ -106,7 +106,7 @@ pub fn Job.obey(edit self, valley: Valley, order: Order) {
   if @equipment() == before { return }
 
   match order {
-    :tilt(id, degrees) => @write_tilt(id, degrees)
+    :tilt(id, degrees) => @write("{name_of(id)} is tilting to {degrees}°.")
     :restore_tilts => @write("The antennas are going back to their usual tilts.")
     :restart(id) => @write("{name_of(id)} is restarting.")
     :cut_power => {
@@ -173,18 +173,6 @@ fn Job.write_changes_since(edit self, before: Equipment) {
       and before.antennas[@victim].health != :working {
     @write("{name_of(@victim)} is working again, and fading in.")
   }
-}
-
-// A slider that's dragged gives many orders in a row, and only the last of them is worth a line.
-fn Job.write_tilt(edit self, id: AntennaId, degrees: Int) {
-  opening = "{name_of(id)} is tilting to"
-  if @log.last() is some(last)
-      and last.text.starts_with(opening)
-      and last.second > @seconds() - 30 {
-    _ = @log.pop()
-  }
-
-  @write("{opening} {degrees}°.")
 }
 
 fn Job.write(edit self, text: Str, is_alarm: Bool = false) {
