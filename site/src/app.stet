@@ -10,9 +10,14 @@ import ./header { Header }
 import ./help { Help }
 import ./logbook { Logbook }
 import ./map { ValleyMap }
+import ./model/job { Job }
+import ./model/playbook
 import ./offer
 import ./offer_panel { OfferPanel }
 import ./worksite { Worksite }
+
+// Only Apply makes a plan's tilts, apart from the replays, which have a job of their own.
+claim never uses Job.adopt except [offer.accept, playbook.replay_each_way]
 
 view Page() {
   <main class="console dark" on.keydown={help.press(event)}>

@@ -3,7 +3,7 @@
 import icons { Icon }
 import ./console
 import ./debrief
-import ./model/equipment { Order }
+import ./model/job { DirectOrder }
 import ./model/playbook { Advice, Step }
 import ./offer
 
@@ -61,7 +61,7 @@ view Item(step: Step, is_done: Bool, children: view()) {
 
 // The button stands out while it's the one that's advised.
 view OrderButton(
-  order: Order,
+  order: DirectOrder,
   advice: Advice? = none,
   is_disabled: Bool = false,
   children: view(),

@@ -4,12 +4,11 @@ import widgets/dialog
 import widgets/toasts
 import ./help
 import ./model/coverage
-import ./model/equipment { Order }
-import ./model/job { Job }
+import ./model/job { DirectOrder, Job }
 import ./model/playbook
 import ./model/progress
 import ./model/radio
-import ./model/suggestion { Move }
+import ./model/suggestion { Suggestion }
 import ./model/towers { Tower }
 import ./model/valley { Valley }
 import ./offer
@@ -95,11 +94,13 @@ pub action start_over() {
   }
 }
 
-pub fn give(order: Order) {
+pub fn give(order: DirectOrder) {
   @job.obey(@valley, order) catch refusal { toasts.show(refusal.reason, kind: :warning) }
 }
 
-pub fn adopt(moves: [Move]) { @job.adopt(@valley, moves) }
+pub fn adopt(report: Suggestion) { @job.adopt(@valley, report) }
+
+pub fn go_without_tilts() { @job.go_without_tilts() }
 
 // The fast speed is for waiting, so it ends when there's something new to do.
 fn tick() {

@@ -65,10 +65,14 @@ pub fn remove(id: AntennaId) {
 
 pub fn look_at(chosen: Outlook) { @outlook = chosen }
 
-pub fn accept() { console.adopt((@draft.take() else return).moves) }
+// What's applied is the very report that's on the screen.
+pub fn accept() {
+  console.adopt(@report else return)
+  discard()
+}
 
 pub fn discard() { @draft = none }
 
 pub fn decline() {
-  if @draft.take() is not none { console.adopt([]) }
+  if @draft.take() is not none { console.go_without_tilts() }
 }

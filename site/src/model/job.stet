@@ -7,8 +7,8 @@ import ./exchange { Tally }
 import ./history { History, Reading }
 import ./planner
 import ./progress
-import ./suggestion { Move, tilt_after }
-import ./towers { AntennaId, Tower, antenna_count, name_of }
+import ./suggestion { Move, Suggestion, tilt_after }
+import ./towers { AntennaId, Tower, antenna_count, name_of, usual_tilt_of }
 import ./traffic { Traffic }
 import ./valley { Valley }
 
@@ -16,11 +16,14 @@ pub data Entry { second: Int, text: Text, is_alarm: Bool = false }
 
 pub data Failure { antenna: AntennaId, second: Int, calls_dropped: Int }
 
+// Any order but a tilt, which only a plan can give.
+pub type DirectOrder = Order where it is not :tilt(_, _)
+
 pub type Job {
   pub readonly traffic: Traffic,
   pub readonly started_at: Int? = none,
   pub readonly failure: Failure? = none,
-  // Whether the technician has answered a suggestion since the start, or since the failure.
+  // Whether the technician has answered the advice to plan since the start, or since the failure.
   pub readonly has_plan: Bool = false,
   pub readonly log: List<Entry> = [],
   pub readonly history: History = History(),
@@ -79,7 +82,13 @@ pub fn Job.start(edit self) {
   @write("The job at {@equipment().tower.label} has started.")
 }
 
-pub fn Job.obey(edit self, valley: Valley, order: Order) {
+pub fn Job.obey(edit self, valley: Valley, order: DirectOrder) {
+  // Without a plan, no motor is sent anywhere but to its usual tilt.
+  claim every id, antenna in @equipment().antennas {
+    antenna.wanted_tilt == (old @equipment()).antennas[id].wanted_tilt
+      or antenna.wanted_tilt == usual_tilt_of(id)
+  }
+
   // An order reaches the equipment as it was given, and nothing on the way refuses or adds to it.
   spec was = old @equipment()
   claim if order == :fade_in { fails == was.crew.is_aloft() }
@@ -101,6 +110,10 @@ pub fn Job.obey(edit self, valley: Valley, order: Order) {
     }
   }
 
+  @carry_out(valley, order)
+}
+
+fn Job.carry_out(edit self, valley: Valley, order: Order) {
   (before, dropped_before) = (copy @equipment(), @tally().dropped)
   @traffic.obey(valley, order)
   if @equipment() == before { return }
@@ -122,16 +135,23 @@ pub fn Job.obey(edit self, valley: Valley, order: Order) {
   @write_changes_since(before)
 }
 
-// Makes those of the moves that are chosen, which may be none of them.
-pub fn Job.adopt(edit self, valley: Valley, moves: [Move]) {
+// Makes a plan's chosen moves. It takes their report, so that none is made without one.
+pub fn Job.adopt(edit self, valley: Valley, report: Suggestion) {
   // The motors are sent to just the tilts that the suggestion reported on.
-  claim are_retilted(old @equipment(), @equipment(), moves)
+  claim are_retilted(old @equipment(), @equipment(), report.moves)
+  claim @has_plan
 
   @has_plan = true
-  for move in moves {
+  for move in report.moves {
     if not move.is_chosen { continue }
-    @obey(valley, :tilt(move.antenna, move.tilt)) catch _ { panic("a tilt is never refused") }
+    @carry_out(valley, :tilt(move.antenna, move.tilt)) catch _ { panic("a tilt is never refused") }
   }
+}
+
+pub fn Job.go_without_tilts(edit self) {
+  claim identical(self, Job { ..old self, has_plan: true })
+
+  @has_plan = true
 }
 
 spec fn are_retilted(before: Equipment, after: Equipment, moves: [Move]) -> Bool {
@@ -141,6 +161,11 @@ spec fn are_retilted(before: Equipment, after: Equipment, moves: [Move]) -> Bool
 }
 
 pub fn Job.tick(edit self, valley: Valley) {
+  // Neither time nor the failure sends a motor anywhere.
+  claim every id, was in (old @equipment()).antennas {
+    @equipment().antennas[id].wanted_tilt == was.wanted_tilt
+  }
+
   before = copy @equipment()
   @traffic.tick(valley)
   @write_changes_since(before)

@@ -43,7 +43,8 @@ test "one neighbor fails, once, and only while the crew is working" {
 test "the log tells what changed, and not what was asked twice" {
   valley = Valley()
   var job = started_job(valley)
-  job.adopt(valley, [Move { antenna: 4, tilt: 3 }, Move { antenna: 14, tilt: 3, is_chosen: false }])
+  moves = [Move { antenna: 4, tilt: 3 }, Move { antenna: 14, tilt: 3, is_chosen: false }]
+  job.adopt(valley, suggestion.assess(valley, job.equipment(), moves, :once_off))
   for _ in 0..2 { job.obey(valley, :fade_out) }
   job.run(valley, 180)
   for _ in 0..2 { job.obey(valley, :send_crew) }

@@ -101,9 +101,8 @@ pub fn replay_each_way(valley: Valley, job: Job) -> List<Result> {
 fn follow(edit job: Job, valley: Valley, method: Method) {
   is_careful = method == :by_the_book
   match advise(job) {
-    :plan | :replan if is_careful =>
-      job.adopt(valley, planner.suggest(valley, job.equipment()).moves)
-    :plan | :replan => job.adopt(valley, [])
+    :plan | :replan if is_careful => job.adopt(valley, planner.suggest(valley, job.equipment()))
+    :plan | :replan => job.go_without_tilts()
     :restart => job.obey(valley, :restart(progress.failed_antenna(job.equipment()) else return))
     :fade_out => job.obey(valley, if is_careful { :fade_out } else { :cut_power })
     :send_crew => job.obey(valley, :send_crew)

@@ -1,6 +1,7 @@
 import ./towers { Tower }
 import ./equipment
 import ./crew
+import ./suggestion
 
 fn started_job(valley: Valley, tower: Tower) -> Job {
   var job = Job(valley, tower, 1)
@@ -94,6 +95,10 @@ test "whatever has been done, the advice still gets the job closed" (steps: [Med
   var job = started_job(valley, :millbrook)
   for step in steps {
     match step {
+      :order(:tilt(antenna, tilt)) => {
+        moves = [suggestion.Move { antenna, tilt }]
+        job.adopt(valley, suggestion.assess(valley, job.equipment(), moves, :once_off))
+      }
       :order(order) => job.obey(valley, order) catch _ {}
       :wait(seconds) => for _ in 0..seconds { job.tick(valley) }
     }
