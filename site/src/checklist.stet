@@ -13,7 +13,7 @@ pub view Checklist() {
     <Item step={:cover} is_done={console.job.has_plan}>
       <button
         class="small"
-        class.primary={console.advice is :plan | :replan}
+        class.primary={console.advice is :plan | :replan | :renew_plan}
         disabled={console.equipment.crew.has_finished()}
         on.click={offer.open()}
       >

@@ -156,11 +156,17 @@ test "whichever advice is ignored, the fast speed ends just when the next order 
   tab.click("Send the crew up")
   expect news_after_waiting(tab).starts_with("Beacon Hill SW failed")
 
-  press_if(tab, each(true, false), ["Restart it"])
+  is_restarted = each(true, false)
+  press_if(tab, is_restarted, ["Restart it"])
   press_if(tab, each(true, false), ["Suggest tilts", "Go without"])
   tab.click("Call them down")
   expect news_after_waiting(tab).starts_with("The crew is on the ground")
   tab.click("Send the crew up")
+  if is_restarted {
+    expect news_after_waiting(tab) == "Beacon Hill SW is working again, and fading in."
+    expect text_of(tab, ".advice").ends_with("Ask for a new plan.")
+  }
+
   expect news_after_waiting(tab).starts_with("The crew is on the ground")
   driver.tilt_by_hand(tab, 5)
   tab.click("Fade in")

@@ -9,16 +9,26 @@ fn apply_suggestion(tab: BrowserTab) {
   tab.click(css("aside .primary"))
 }
 
-// Does all that's advised, except for putting the tilts back.
-fn repair_with_care(tab: BrowserTab) {
+fn work_until_failure(tab: BrowserTab) {
   apply_suggestion(tab)
   run_until(tab, ".advice", "Fade the tower")
   tab.click("Fade out")
   run_until(tab, ".advice", "safe to climb")
   tab.click("Send the crew up")
   run_until(tab, ".advice", "A neighbor has failed")
+}
+
+// Does all that's advised, except for putting the tilts back.
+fn repair_with_care(tab: BrowserTab) {
+  work_until_failure(tab)
   tab.click("Restart it")
   apply_suggestion(tab)
+  run_until(tab, ".advice", "Ask for a new plan")
+  apply_suggestion(tab)
+  finish_repair(tab)
+}
+
+fn finish_repair(tab: BrowserTab) {
   run_until(tab, ".advice", "The crew is down")
   tab.click("Fade in")
   run_until(tab, ".advice", "put them back")
@@ -69,6 +79,57 @@ test "a whole job, from the first suggestion to the report, and then the same da
   tab.click("Try the same day again")
   expect text_of(tab, "#dropped, #job-time, #repaired") == "0|0:00|0%"
   expect number_in(tab, "#calls-now") == calls_at_start and tab.count(css("dialog")) == 0
+}
+
+test "the plan goes stale when Quarry NW is back, and a new one saves calls" {
+  set_time_limit(120s)
+  tab = started_console(seed: 2)
+  work_until_failure(tab)
+  expect text_of(tab, "#job-time, .alarm b") == "10:14|Quarry NW has failed."
+  tab.click("Restart it")
+  apply_suggestion(tab)
+
+  tab.click("Fast")
+  expect becomes_true(20s, () => tab.attribute("Play", "aria-pressed") == "true")
+  tab.click("Pause")
+  expect text_of(tab, ".log li:first-child > *")
+    == "18:14|Quarry NW is working again, and fading in."
+  expect text_of(tab, "#job-time, aside .primary") == "19:41|Suggest tilts"
+  expect text_of(tab, ".advice").ends_with("will jam its callers. Ask for a new plan.")
+  tab.click("Suggest tilts")
+  expect driver.rows_in(tab) == [
+    "Larch Wood NE: From 0° to 11°",
+    "Beacon Hill SW: From 2° to 6°",
+    "Raven Crag SE: From 7° to 6°",
+  ]
+
+  tab.click("Apply 3 tilts")
+  finish_repair(tab)
+  restore_and_close(tab)
+  expect text_of(tab, "dialog h2") == "You lost 73 of 2,635 calls"
+  expect tab.texts(css("dialog tbody td"))[..13].join("|")
+    == "You|33|40|73|27:29|Following all the advice|33|40|73|27:29|Just cutting the power|117|554"
+}
+
+test "a restart after the repair brings no advice to plan, and a plan opens with every antenna on" {
+  set_time_limit(120s)
+  tab = started_console(seed: 2)
+  work_until_failure(tab)
+  apply_suggestion(tab)
+  run_until(tab, "#repaired", "100%")
+  tab.click("Restart it")
+  tab.type("Degrees down", "12")
+  expect text_of(tab, ".total:has(:checked) .what") == "With every antenna back on"
+  tab.click("Cancel")
+
+  finish_repair(tab)
+  tab.click("Restore the tilts")
+  always(
+    () => not text_of(tab, ".advice").contains("Ask"),
+    () => { run_until(tab, ".advice", "Everything is as it was") },
+  )
+
+  expect text_of(tab, ".done h3").starts_with("Cover the gap")
 }
 
 fn expect_to_stay_open(tab: BrowserTab, reason: Str) {

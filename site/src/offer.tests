@@ -189,6 +189,8 @@ test "tilts that are suggested during a restart show what they lose once it's ov
   tab.click("Suggest tilts")
   promised = every_forecast(tab)
   tab.click("Apply 5 tilts")
+  run_until(tab, ".advice", "Ask for a new plan")
+  for button in ["Suggest tilts", "Go without"] { tab.click(button) }
   run_until(tab, ".advice", "The crew is down")
   expect promised.has(new_trouble(tab))
 

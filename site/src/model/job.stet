@@ -1,6 +1,6 @@
 // One work order, from its start to its close, and the surprise that comes partway through.
 import random
-import ./antenna { Antenna }
+import ./antenna { Antenna, decibels_per_step, full_power }
 import ./crew { Crew }
 import ./equipment { Equipment, Order, as_ordered }
 import ./exchange { Tally }
@@ -11,6 +11,9 @@ import ./suggestion { Move, Suggestion, tilt_after }
 import ./towers { AntennaId, Tower, antenna_count, name_of, usual_tilt_of }
 import ./traffic { Traffic }
 import ./valley { Valley }
+
+// Once the failed antenna has faded back in to −30 dB, the tilts that covered for it do harm.
+const back_power = full_power - 30 / decibels_per_step
 
 pub data Entry { second: Int, text: Text, is_alarm: Bool = false }
 
@@ -23,7 +26,8 @@ pub type Job {
   pub readonly traffic: Traffic,
   pub readonly started_at: Int? = none,
   pub readonly failure: Failure? = none,
-  // Whether the technician has answered the advice to plan since the start, or since the failure.
+  // Whether the technician has answered the advice to plan. The failure asks again, and so does
+  // that antenna's return.
   pub readonly has_plan: Bool = false,
   pub readonly log: List<Entry> = [],
   pub readonly history: History = History(),
@@ -52,6 +56,10 @@ pub fn Job.tally(self) -> Tally {
 }
 
 pub fn Job.seconds(self) -> Int { @traffic.now - (@started_at else @traffic.now) }
+
+pub fn Job.is_victim_back(self) -> Bool {
+  @failure is not none and @equipment().antennas[@victim].power >= back_power
+}
 
 pub fn Job.calls_on(self, tower: Tower) -> Int {
   tower.antennas().sum(id => @traffic.network.exchange.loads[id])
@@ -166,9 +174,13 @@ pub fn Job.tick(edit self, valley: Valley) {
     @equipment().antennas[id].wanted_tilt == was.wanted_tilt
   }
 
-  before = copy @equipment()
+  (before, was_victim_back) = (copy @equipment(), @is_victim_back())
   @traffic.tick(valley)
   @write_changes_since(before)
+  if @is_victim_back() and not was_victim_back and not @equipment().crew.has_finished() {
+    @has_plan = false
+  }
+
   if @failure is none and @equipment().crew.seconds_worked >= @fails_after {
     @spring_surprise(valley)
   }

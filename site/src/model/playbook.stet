@@ -17,6 +17,7 @@ pub table Advice | step: Step | words: Str {
   plan           | :cover     | "Neighbors can tilt upward to reach this tower's callers. Ask what that would gain and lose."
   restart        | :cover     | "A neighbor has failed. Restart it now, since that takes eight minutes."
   replan         | :cover     | "Ask for tilts that make up for the antennas that are down."
+  renew_plan     | :cover     | "The failed antenna is coming back, and tilts that covered for it will jam its callers. Ask for a new plan."
   watch_tilts    | :cover     | "The motors are turning. Watch the neighbors reach in."
   fade_out       | :fade      | "Fade the tower, so that its calls have time to move. A cut drops them all."
   watch_fade     | :fade      | "As the signal sinks, each phone moves to a neighbor."
@@ -47,12 +48,14 @@ fn all_advice(job: Job) -> List<Advice> {
   if progress.failed_antenna(equipment) is not none { advice.push(:restart) }
   if equipment.crew.has_finished() { return advice + [advise_after_repair(job)] }
 
-  if not job.has_plan {
-    is_untouched = job.failure is none and progress.tower_state(equipment) == :on_air
-    advice.push(if is_untouched { :plan } else { :replan })
-  }
-
+  if not job.has_plan { advice.push(advise_on_plan(job)) }
   advice + [advise_on_repair(job)]
+}
+
+fn advise_on_plan(job: Job) -> Advice {
+  if job.is_victim_back() { return :renew_plan }
+  is_untouched = job.failure is none and progress.tower_state(job.equipment()) == :on_air
+  if is_untouched { :plan } else { :replan }
 }
 
 fn advise_on_repair(job: Job) -> Advice {
@@ -101,8 +104,9 @@ pub fn replay_each_way(valley: Valley, job: Job) -> List<Result> {
 fn follow(edit job: Job, valley: Valley, method: Method) {
   is_careful = method == :by_the_book
   match advise(job) {
-    :plan | :replan if is_careful => job.adopt(valley, planner.suggest(valley, job.equipment()))
-    :plan | :replan => job.go_without_tilts()
+    :plan | :replan | :renew_plan if is_careful =>
+      job.adopt(valley, planner.suggest(valley, job.equipment()))
+    :plan | :replan | :renew_plan => job.go_without_tilts()
     :restart => job.obey(valley, :restart(progress.failed_antenna(job.equipment()) else return))
     :fade_out => job.obey(valley, if is_careful { :fade_out } else { :cut_power })
     :send_crew => job.obey(valley, :send_crew)

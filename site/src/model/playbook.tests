@@ -19,7 +19,8 @@ test "the advice leads through the whole job, in order" {
 
   expect given == [
     :plan, :watch_tilts, :fade_out, :watch_fade, :send_crew, :watch_crew, :restart, :replan,
-    :watch_crew, :fade_in, :watch_return, :restore_tilts, :watch_settling, :close,
+    :watch_crew, :renew_plan, :watch_crew, :fade_in, :watch_return, :restore_tilts, :watch_settling,
+    :close,
   ]
 }
 
@@ -48,7 +49,7 @@ fn log_of(method: Method) -> List<Text> {
   lines
 }
 
-test "following all the advice tilts before the fade, and again after the failure" {
+test "following all the advice tilts before the fade, after the failure and after the return" {
   expect log_of(:by_the_book) == [
     "The job at Millbrook has started.",
     "Tilts",
@@ -60,6 +61,7 @@ test "following all the advice tilts before the fade, and again after the failur
     "Beacon Hill SW is restarting.",
     "Tilts",
     "Beacon Hill SW is working again",
+    "Tilts",
     "The repair is done.",
     "The crew is coming down.",
     "The crew is on the ground",
@@ -85,6 +87,27 @@ test "just cutting the power neither fades the tower out nor tilts anything" {
     "Millbrook is fading in.",
     "Millbrook is at full power.",
   ]
+}
+
+test "a new plan is asked for once, at −30 dB, unless the repair is done by then" {
+  valley = Valley()
+  var job = Job(valley, :millbrook, 2)
+  job.start()
+  while advise(job) != :restart { follow(edit job, valley, :by_the_book) }
+
+  // The restart and the fade take about 567 seconds, so the later two fall on either side of the
+  // repair's end.
+  (restart_at, is_in_time) = each((0, true), (425, true), (440, false))
+  while job.equipment().crew.seconds_worked < restart_at { job.tick(valley) }
+
+  var asked_at = List<Int>()
+  while advise(job) != :close {
+    if advise(job) == :renew_plan { asked_at.push(job.equipment().antennas[14].power) }
+    if job.equipment().crew.has_finished() { expect job.has_plan }
+    follow(edit job, valley, :by_the_book)
+  }
+
+  expect asked_at.map(power => (power - 30) * 2) == (if is_in_time { [-30][..] } else { [] })
 }
 
 type Meddling = order(equipment.Order) | wait(u8)
