@@ -10,19 +10,15 @@ section {
 h3 { margin: 4px 0 0; font-size: 1rem; }
 p { margin: 0; margin-block: 2px; }
 
-/* The rows scroll in the height that's left, so that the totals and the buttons stay in view. */
-ul {
+ul { display: grid; align-content: start; gap: 5px; margin: 0; padding: 0; list-style: none; }
+
+/* Many rows scroll in the height that's left, so that the totals and the buttons stay in view. */
+.long {
   flex: 1 1 0;
-  display: grid;
-  align-content: start;
-  gap: 5px;
-  min-height: calc(min(var(--rows), 3) * 3.8em);
+  min-height: 13em;
   max-height: max-content;
-  margin: 0;
-  padding: 0;
   overflow-y: auto;
   scroll-padding-block: 3.5em;
-  list-style: none;
 }
 
 li, .total {
@@ -61,6 +57,7 @@ form select { flex: 1; min-width: 0; }
 .gain { color: var(--gain); }
 .loss { color: var(--loss); }
 
+.row { margin-top: 8px; }
 #unserved { margin-block: 4px 0; }
 .crowding { display: flex; align-items: center; gap: 6px; margin: 2px 0 0; color: var(--crowded); }
 
@@ -73,5 +70,5 @@ form select { flex: 1; min-width: 0; }
 }
 
 @media (width < 900px) {
-  ul { flex: none; max-height: 36dvh; }
+  .long { flex: none; max-height: 36dvh; }
 }

@@ -6,8 +6,12 @@ import ./model/towers { AntennaId, Tower, antenna_count, name_of, steepest_tilt,
 import ./offer
 import ./wording { area_text, headcount_text, people_text }
 
+// No suggestion has more, so none of its rows starts out hidden.
+const most_rows_unscrolled = 7
+
 pub view OfferPanel(report: Suggestion) {
   is_carrying_on = offer.origin == :nothing_to_suggest and report.moves.is_empty()
+  is_long = report.moves.size > most_rows_unscrolled
   title = if offer.origin == :slider { "Your tilts" } else { "Suggested tilts" }
 
   <section aria-label={title}>
@@ -17,8 +21,12 @@ pub view OfferPanel(report: Suggestion) {
     } else if report.moves.is_empty() {
       <p class="muted">"This plan has no rows. Add an antenna to try a tilt."</p>
     } else {
-      <p class="muted">"Each row shows what it adds to the selected total."</p>
-      <ul style.--rows={report.moves.size}>
+      <p class="muted">
+        if is_long { "There are {report.moves.size} rows. " }
+        "Each row shows what it adds to the selected total. "
+        "Ground is lost where a raised beam drowns out another, or passes overhead."
+      </p>
+      <ul class.long={is_long}>
         for i, move in report.moves key move.antenna {
           <MoveRow move={move} change={report.each_move[i]}/>
         }
@@ -28,9 +36,6 @@ pub view OfferPanel(report: Suggestion) {
     <h3>"Together"</h3>
     for outlook, change in report.totals { <Total outlook={outlook} change={change}/> }
     <People report={report}/>
-    <p class="muted">
-      "Ground is lost where a raised beam drowns out another, or passes overhead."
-    </p>
     // A plan that the slider opened leaves the focus there, so that it can go on sliding.
     <div class="row">
       <button

@@ -224,3 +224,19 @@ test "the slider keeps the keys and holds the clock, and applying its plan answe
   expect tab.texts(css(".log span"))[..2]
     == ["Beacon Hill SW is tilting to 7°.", "Beacon Hill SW is tilting to 9°."]
 }
+
+test "on a phone, the slider stays under the finger as its plan opens" {
+  tab = started_console(seed: 2)
+  tab.resize(360, 740)
+  tab.focus("Degrees down")
+  slider = tab.bounding_box("Degrees down")
+  tab.point_at("Degrees down", slider.width * 0.9, slider.height / 2.0)
+  tab.pointer_down()
+  for along in [0.6, 0.1] {
+    tab.point_at("Degrees down", slider.width * along, slider.height / 2.0)
+  }
+
+  tab.pointer_up()
+  expect rows_in(tab) == ["Beacon Hill SW: From 11° to 1°"]
+  expect tab.bounding_box("Degrees down").y.is_near(slider.y, 1.0)
+}
