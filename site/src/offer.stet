@@ -35,7 +35,10 @@ pub fn row_for(id: AntennaId) -> Move? { (try @draft).row_for(id) }
 
 pub fn is_crowded(id: AntennaId) -> Bool { @report is some(shown) and shown.after.is_crowded(id) }
 
+// Opening, editing or cancelling a plan changes nothing in the job, as each of these claims.
 pub fn open() {
+  claim identical(console.job, old console.job)
+
   suggested = planner.suggest(console.valley, console.equipment).moves
   if suggested.first() is some(move) { inspector.select(move.antenna) }
   begin(suggested, if suggested.is_empty() { :nothing_to_suggest } else { :suggested })
@@ -43,6 +46,8 @@ pub fn open() {
 
 // Sets and ticks the antenna's row, in a new plan if none is open.
 pub fn slide(id: AntennaId, tilt: Tilt) {
+  claim identical(console.job, old console.job)
+
   if not @is_open { begin([], :slider) }
   put(Move { antenna: id, tilt, is_chosen: true })
 }
@@ -52,26 +57,40 @@ fn begin(moves: [Move], how: Origin) {
 }
 
 pub fn put(move: Move) {
+  claim identical(console.job, old console.job)
+
   if edit @draft is some(rows) { rows.put(move) }
 }
 
 pub fn add(id: AntennaId) {
+  claim identical(console.job, old console.job)
+
   put(Move { antenna: id, tilt: console.equipment.antennas[id].wanted_tilt })
 }
 
 pub fn remove(id: AntennaId) {
+  claim identical(console.job, old console.job)
+
   if edit @draft is some(rows) { rows.remove(id) }
 }
 
-pub fn look_at(chosen: Outlook) { @outlook = chosen }
+pub fn look_at(chosen: Outlook) {
+  claim identical(console.job, old console.job)
+
+  @outlook = chosen
+}
+
+pub fn discard() {
+  claim identical(console.job, old console.job)
+
+  @draft = none
+}
 
 // What's applied is the very report that's on the screen.
 pub fn accept() {
   console.adopt(@report else return)
   discard()
 }
-
-pub fn discard() { @draft = none }
 
 pub fn decline() {
   if @draft.take() is not none { console.go_without_tilts() }

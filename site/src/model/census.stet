@@ -16,8 +16,12 @@ pub fn Census.new(everyone: [Journey], roads: [Road]) -> Census {
   claim result.in_cell.sum() == everyone.size * samples
 
   var in_cell = List.filled(cell_count, 0)
-  for journey in everyone {
+  for done, journey in everyone {
+    invariant in_cell.sum() == done * samples and every count in in_cell { count >= 0 }
+
     for sample in 0..samples {
+      invariant in_cell.sum() == done * samples + sample and every count in in_cell { count >= 0 }
+
       in_cell[grid.cell_at(journey.position(roads, F64(sample * 37)))] += 1
     }
   }

@@ -150,7 +150,9 @@ pub fn Job.adopt(edit self, valley: Valley, report: Suggestion) {
   claim @has_plan
 
   @has_plan = true
-  for move in report.moves {
+  for done, move in report.moves {
+    invariant @has_plan and are_retilted(old @equipment(), @equipment(), report.moves[..done])
+
     if not move.is_chosen { continue }
     @carry_out(valley, :tilt(move.antenna, move.tilt)) catch _ { panic("a tilt is never refused") }
   }

@@ -2,7 +2,7 @@
 import ./antenna { Power, full_power }
 import ./census { Headcount }
 import ./coverage
-import ./crowds { Crowds }
+import ./crowds { Crowds, counts_everyone }
 import ./equipment { Equipment }
 import ./grid { Cell, cell_count }
 import ./radio { Radio, Setting }
@@ -72,6 +72,9 @@ pub fn assess(
       with_others(network, moves, move.antenna, move.tilt),
     )
   }
+
+  claim counts_everyone(result.before, valley, network_in(equipment, selected))
+  claim counts_everyone(result.after, valley, tilted(network_in(equipment, selected), moves))
 
   start = network_in(equipment, selected)
   Suggestion {
