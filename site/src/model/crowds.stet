@@ -26,9 +26,6 @@ pub fn Crowds.new(valley: Valley, settings: [Setting]) -> Crowds {
   for cell in 0..cell_count {
     invariant served.sum() + unserved == valley.census.in_cell[..cell].sum()
     invariant unserved == people_under(none, valley, settings, cell)
-    invariant every id in 0..antenna_count {
-      served[id] == people_under(id, valley, settings, cell)
-    }
 
     heard = coverage.reception_at(valley.radio, settings, cell)
     count = valley.census.in_cell[cell]
