@@ -107,20 +107,29 @@ fn remove(id: AntennaId) {
 view AddRow() {
   var picked: AntennaId? = none
 
+  // The slider may have given it a row since it was picked.
+  live to_add = if @picked is some(id) and offer.row_for(id) is none { @picked } else { none }
+
   fn add() {
-    id = @picked.take() else return
+    id = @to_add else return
+    @picked = none
     offer.add(id)
     Window.focus("row-tilt-{id}")
   }
 
   <form on.submit={add()}>
-    <select id="antenna-to-add" aria-label="Antenna to add" value={edit @picked}>
+    <select
+      id="antenna-to-add"
+      aria-label="Antenna to add"
+      value={@to_add}
+      on.change={@picked = value}
+    >
       <option value="">"Choose an antenna…"</option>
       for id in 0..antenna_count {
         if offer.row_for(id) is none { <option value="{id}">{name_of(id)}</option> }
       }
     </select>
-    <button class="small" disabled={@picked is none}>"Add a row"</button>
+    <button class="small" disabled={@to_add is none}>"Add a row"</button>
   </form>
 }
 

@@ -240,3 +240,11 @@ test "on a phone, the slider stays under the finger as its plan opens" {
   expect rows_in(tab) == ["Beacon Hill SW: From 11° to 1°"]
   expect tab.bounding_box("Degrees down").y.is_near(slider.y, 1.0)
 }
+
+test "an antenna that was picked to add, and then got a row from the slider, isn't added again" {
+  tab = with_suggestion()
+  tab.type("Antenna to add", "Larch Wood NE")
+  slide(tab, "Larch Wood NE", 3)
+  expect tab.is_disabled("Add a row") and tab.value("Antenna to add") == ""
+  expect rows_in(tab)[2..] == ["Larch Wood NE: From 11° to 3°"]
+}
