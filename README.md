@@ -18,29 +18,29 @@ to do next, but you can give the orders in any sequence, and the equipment refus
 1. **Suggest tilts.** That opens a plan, with the ground and the people that it would gain and lose.
    Change it as you like, and then apply it.
 2. **Fade the tower out,** and watch its calls move. Or cut the power, and watch them drop.
-3. **Send the crew up.** While they work, something else will go wrong.
+3. **Send the crew up.** While they work, something else will go wrong, and the plan will go stale.
 4. **Fade in, restore the tilts and close the job.** The report counts the dropped and blocked
    calls, beside two replays of the same day: one that follows all the advice, and one that just
    cuts the power.
 
 P pauses, F goes fast until there's something new to do, and ? opens the help, except while the
-focus is in the list of antennas or a dialog. An address such as `/?seed=7` gives the same day of
-calls and the same failure every time. That day is already running while you read the work order.
+focus is in a drop-down list or a dialog. An address such as `/?seed=7` gives the same day of calls
+and the same failure every time. That day is already running while you read the work order.
 
 ## Plans
 
-No motor is sent anywhere but to its usual tilt, unless you apply a plan that showed the ground and
-the people that it loses as well as gains. Opening, editing or cancelling one changes nothing in the
-network.
+A suggestion is a plan, which you can edit and judge before any motor turns.
 
 - **Rows.** You can add a row for any antenna that has none, set its tilt from 0° to 12°, untick it
   or remove it. A new row is ticked, at the tilt that its motor is heading for. Apply counts the
-  ticked rows that change a tilt, and answers the advice to ask for tilts.
+  ticked rows that change a tilt, and answers the advice to ask for tilts. Setting a tilt in a row
+  that's unticked leaves it so.
 - **The side view's slider** sets and ticks that antenna's row. If no plan is open, it opens one
-  with that row alone, which has Cancel in place of "Go without". Cancel leaves the advice as it was.
+  with that row alone, which has Cancel in place of "Go without". Cancel leaves the advice alone.
 - **Totals.** There's one for each network that the tilts will meet. The rows, the map and the
   crowding are for the one that's selected, and each row is judged beside the other ticked rows. A
-  plan opens on the tower being off or, once the repair is done, on every antenna being on.
+  plan opens on the tower being off or, once the repair is done, on every antenna being on. That
+  total comes first, and any other that's the same network is left out.
 - **People** are counted as they're spread on average. A forecast counts each of the 488 once, under
   the strongest antenna where there's service, and otherwise as having none. A figure between 0 and
   1 shows as "under 1", and any other as the nearest whole. A gain is never netted against a loss.
@@ -48,11 +48,11 @@ network.
   tab how many each antenna serves. One that shows more than 90 afterwards is crowded, so the plan
   names it and the map marks it. That's a warning, and you can still apply the plan.
 - **A plan goes stale** when the failed antenna has faded back in to −30 dB. Unless the repair is
-  done, the advice then asks once for a new one, and Fast stops.
+  done, the advice then asks once for a new one, whatever tilts you made, and Fast stops.
 
-A plan reports where motors and fades stop, and not ground that's lost only in passing. In the minute
-that the motors take, up to about 0.5 km² more can be without service at once. Partway through a
-fade, the loss isn't reported either.
+A plan reports where motors and fades stop, and not ground that's lost only in passing. In the
+minute that the motors take to make the suggested tilts, up to about 0.5 km² more can be without
+service at once. Partway through a fade, the loss isn't reported either.
 
 ## The rules, and what's proved
 
@@ -83,25 +83,42 @@ call, every second, with a plain account of the rules that's written separately.
 **A suggested tilt always reports the ground that loses coverage as well as the ground that gains
 it.** A suggestion can't be made without its report. It's proved that the report lists exactly the
 hectares that lose service and those that gain it, each once, by the same reckoning of service that
-the map and the phones use. That holds for the chosen tilts together on five networks: as things are
-now, and with the tower off or at full power, each both before and after a failed antenna's restart.
-Those that are the same are reported once. It also holds for each tilt beside all the other chosen
-ones, with the tower off and before the restart. A motor that's turning counts as being where it
-will stop. It's also proved that applying a suggestion sends the motors to just the chosen tilts.
+the map and the phones use, and that it counts just the people on that ground. That holds for the
+ticked rows together on five networks: as things are now, and with the tower off or at full power,
+each both before and after a failed antenna's restart. Those that are the same are reported once. It
+also holds for each row beside the other ticked ones, on the network that's selected. A motor that's
+turning counts as being where it will stop.
 
 Of the reckoning, it's proved that it finds the strongest antenna, and never has a silent one serve
 any ground. The rest of it is only tested. So is that the page asks for a report on the network as
 it is and shows all of it, and that one of its totals comes true wherever the fades and the restart
 come to rest.
 
+**No motor is sent anywhere but to its usual tilt, unless you apply a plan that showed the ground
+and the people that it loses as well as gains.** It's proved that no other order, and no passing
+second, sends one anywhere else, and that applying a plan sends the motors to just its ticked tilts.
+The compiler checks that a plan can't be applied without its report, and that outside the replays,
+only the function behind Apply does so. That the report was on the screen is only tested.
+
+**A forecast counts each of the 488 people once.** It's proved that each antenna's figure is exactly
+the people on the ground with service where it's the strongest, that a silent antenna has none, and
+that those figures and the people with no service add up to everyone. So is that an antenna counts
+as crowded from 90.5 people. Where people are on average, and that there are 488, is only tested.
+
+**Opening, editing or cancelling a plan changes nothing in the network.** It's proved that the
+functions behind those controls leave the whole job as it was, and that an antenna never has two
+rows. That each control calls the right one is only tested.
+
 The check for closing a job is proved too. It passes exactly when the repair is done, the crew is
 down, and every antenna is working at full power and at its usual tilt. That the page heeds the
 check is only tested, after every event of every page test.
 
 The rest is only tested: the signals, the search for tilts, the surprise, the seed, the advice, the
-replays, the holding of the clock, and all that the page draws and says. Page tests read back its
-figures, shapes and charts. The proofs are about code that returns, so they don't rule out a panic.
-No rule above rests on a check at run time, and the compiler checks that the page uses no storage.
+replays, the holding of the clock, which total a plan opens on, Apply's count, and all that the page
+draws and says. Page tests read back its figures, shapes and charts.
+
+The proofs are about code that returns, so they don't rule out a panic. No rule above rests on a
+check at run time, and the compiler checks that the page uses no storage.
 
 ## Where the brief was silent
 
@@ -111,7 +128,7 @@ No rule above rests on a check at run time, and the compiler checks that the pag
   hold it. It's *blocked* if it can't start, for want of service or of a free channel on the
   strongest antenna. The counts cover the whole valley from the job's start, so they include the few
   calls that any day loses.
-- A suggestion is compared with leaving the tilts alone. Its tilts are chosen for the time when the
+- A plan is compared with leaving the tilts alone. Suggested tilts are chosen for the time when the
   tower is off and a failed antenna is still silent. A neighbor that's fading in counts as back.
 - The surprise is the failure of one neighboring antenna, partway through the repair. It's picked
   beforehand, from the suggestion for an untouched network, so that the replays have the same one.
@@ -122,11 +139,13 @@ No rule above rests on a check at run time, and the compiler checks that the pag
 
 ## The code
 
-`site/src/model/` has the rules and the simulation, with no vars or views. The three rules are in
-`equipment.stet`, `exchange.stet` with `network.stet`, and `suggestion.stet`. In `site/src/`,
+`site/src/model/` has the rules and the simulation, with no vars or views. The brief's three rules
+are in `equipment.stet`, `exchange.stet` with `network.stet`, and `suggestion.stet`. A plan's rows
+are in `plan.stet`, and its people in `census.stet` and `crowds.stet`. In `site/src/`,
 `console.stet` and `offer.stet` hold most of the page's state, and the other files draw it.
 `model/plain_calls.tests` is the plain account of the calls, and mustn't share their code.
 
 The page uses Stet's look, data_table, zoomable, tabs, dialog, toasts, tooltips, shortcuts and icons.
 It leaves out extra/panes, since the map's shape sets the layout, and combobox, since a plain select
-is enough for 21 antennas.
+is enough for 21 antennas. A plan's rows are a list of controls, and not a data_table, since they
+have nothing to sort and must fit a narrow panel.
