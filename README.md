@@ -10,6 +10,14 @@ down again, and lose as few calls as you can.
 
 It's written in Stet, whose pages are experimental. It has been tried only in Chromium.
 
+## A question for the owner
+
+**May an undo send a motor to an earlier plan's tilt with no forecast?** The ticket for undo has the
+motors turn at once. But it doesn't lift the rule that no motor is sent anywhere but to its usual
+tilt unless you apply a plan that showed what it loses, and the earlier plan's forecast may be for a
+network that has since changed. So the rule is kept, and just those undos show their forecast first
+and wait for Apply.
+
 ## How to use it
 
 Choose a tower and start the job, which takes two or three minutes. The panel on the right says what
@@ -53,6 +61,22 @@ A suggestion is a plan, which you can edit and judge before any motor turns.
 A plan reports where motors and fades stop, and not ground that's lost only in passing. In the
 minute that the motors take to make the suggested tilts, up to about 0.5 km² more can be without
 service at once. Partway through a fade, the loss isn't reported either.
+
+## Undoing a plan
+
+"Undo the last plan" sends each antenna that the last applied plan changed back to the tilt that it
+was heading for just before, and leaves the others alone. It works at any stage of an open job.
+
+- **It goes back one step,** and can't itself be undone. There's nothing to undo before the first
+  plan of a job or a new try, after an undo, or after "Restore the tilts", even if that moved
+  nothing. "Go without", "Carry on" and Cancel don't change what there is to undo.
+- **If every motor would go back to its usual tilt,** the undo happens at once.
+- **Otherwise it opens as a plan,** with a row for each antenna that would go back. Apply makes the
+  undo, and Cancel leaves it for later. With its rows changed it's a new plan, headed "Your tilts".
+- **It answers the advice** to ask for tilts, and never brings that back. The advice never suggests
+  an undo, and the replays make none.
+- **The log** says "The last plan was undone.", and then names each antenna that's sent back, in the
+  order of the side view's list.
 
 ## The rules, and what's proved
 
