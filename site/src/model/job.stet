@@ -8,7 +8,7 @@ import ./history { History, Reading }
 import ./planner
 import ./progress
 import ./suggestion { Move, Suggestion, tilt_after }
-import ./towers { AntennaId, Tower, antenna_count, name_of, usual_tilt_of }
+import ./towers { AntennaId, Tilt, Tower, antenna_count, name_of, usual_tilt_of }
 import ./traffic { Traffic }
 import ./valley { Valley }
 
@@ -31,6 +31,8 @@ pub type Job {
   pub readonly has_plan: Bool = false,
   pub readonly log: List<Entry> = [],
   pub readonly history: History = History(),
+  // Where each motor was heading just before the last plan, for as long as that can be undone.
+  tilts_before_plan: List<Tilt>? = none,
   // Which antenna will fail, and how many seconds into the repair.
   victim: AntennaId,
   fails_after: Int,
@@ -119,6 +121,7 @@ pub fn Job.obey(edit self, valley: Valley, order: DirectOrder) {
   }
 
   @carry_out(valley, order)
+  if order == :restore_tilts { @tilts_before_plan = none }
 }
 
 fn Job.carry_out(edit self, valley: Valley, order: Order) {
@@ -149,13 +152,43 @@ pub fn Job.adopt(edit self, valley: Valley, report: Suggestion) {
   claim are_retilted(old @equipment(), @equipment(), report.moves)
   claim @has_plan
 
+  @tilts_before_plan = @equipment().antennas.map(antenna => antenna.wanted_tilt)
+  @make_moves(valley, report.moves)
+}
+
+fn Job.make_moves(edit self, valley: Valley, moves: [Move]) {
   @has_plan = true
-  for done, move in report.moves {
-    invariant @has_plan and are_retilted(old @equipment(), @equipment(), report.moves[..done])
+  for done, move in moves {
+    invariant @has_plan and are_retilted(old @equipment(), @equipment(), moves[..done])
 
     if not move.is_chosen { continue }
     @carry_out(valley, :tilt(move.antenna, move.tilt)) catch _ { panic("a tilt is never refused") }
   }
+}
+
+// The moves that would undo the last plan, or none if there's nothing to undo.
+pub fn Job.way_back(self) -> List<Move>? {
+  var moves = List<Move>()
+  for antenna, tilt in try @tilts_before_plan {
+    if @equipment().antennas[antenna].wanted_tilt != tilt { moves.push(Move { antenna, tilt }) }
+  }
+
+  moves
+}
+
+// Undoes the last plan, unless that would send a motor anywhere but to its usual tilt, which takes
+// a report. Returns whether it did.
+pub fn Job.undo(edit self, valley: Valley) -> Bool {
+  moves = @way_back() else return false
+  if moves.any(move => move.tilt != usual_tilt_of(move.antenna)) { return false }
+  @go_back(valley, moves)
+  true
+}
+
+fn Job.go_back(edit self, valley: Valley, moves: [Move]) {
+  @tilts_before_plan = none
+  @write("The last plan was undone.")
+  @make_moves(valley, moves)
 }
 
 pub fn Job.go_without_tilts(edit self) {

@@ -89,3 +89,32 @@ test "a cut and a failure are each blamed for just the calls that were on their 
     is_crew_aloft: false,
   }
 }
+
+fn Job.apply(edit self, valley: Valley, moves: [Move]) {
+  @adopt(valley, suggestion.assess(valley, @equipment(), moves, :once_off))
+}
+
+test "an undo with no report goes back to usual tilts, and to no others" {
+  valley = Valley()
+  var job = started_job(valley)
+  expect not job.undo(valley)
+  job.apply(valley, [Move { antenna: 7, tilt: 1 }])
+  one_plan = copy job.equipment()
+  job.apply(valley, [Move { antenna: 14, tilt: 6 }, Move { antenna: 7, tilt: 1 }])
+  expect job.undo(valley) and job.equipment() == one_plan
+  expect not job.undo(valley) and job.equipment() == one_plan
+
+  job.apply(valley, [Move { antenna: 14, tilt: 6 }, Move { antenna: 7, tilt: 5 }])
+  two_plans = copy job.equipment()
+  expect not job.undo(valley) and job.equipment() == two_plans
+  expect job.way_back() == [Move { antenna: 7, tilt: 1 }, Move { antenna: 14, tilt: 11 }]
+}
+
+test "restoring the tilts leaves nothing to undo, even if they were all usual" {
+  valley = Valley()
+  var job = started_job(valley)
+  for tilt in [1, 11] { job.apply(valley, [Move { antenna: 7, tilt }]) }
+  expect job.way_back() is not none
+  job.obey(valley, :restore_tilts)
+  expect job.way_back() is none
+}
