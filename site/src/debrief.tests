@@ -1,45 +1,11 @@
 import test_tabs { BrowserTab, becomes_true, css, open_tab }
-import ./driver { model_job, number_in, run_for, run_until, started_console, text_of }
+import ./driver {
+  apply_suggestion, finish_repair, model_job, number_in, repair_with_care, restore_and_close,
+  run_for, run_until, started_console, text_of, work_until_failure,
+}
 import ./model/valley { Valley }
 
 with test_tabs
-
-fn apply_suggestion(tab: BrowserTab) {
-  tab.click("Suggest tilts")
-  tab.click(css("aside .primary"))
-}
-
-fn work_until_failure(tab: BrowserTab) {
-  apply_suggestion(tab)
-  run_until(tab, ".advice", "Fade the tower")
-  tab.click("Fade out")
-  run_until(tab, ".advice", "safe to climb")
-  tab.click("Send the crew up")
-  run_until(tab, ".advice", "A neighbor has failed")
-}
-
-// Does all that's advised, except for putting the tilts back.
-fn repair_with_care(tab: BrowserTab) {
-  work_until_failure(tab)
-  tab.click("Restart it")
-  apply_suggestion(tab)
-  run_until(tab, ".advice", "Ask for a new plan")
-  apply_suggestion(tab)
-  finish_repair(tab)
-}
-
-fn finish_repair(tab: BrowserTab) {
-  run_until(tab, ".advice", "The crew is down")
-  tab.click("Fade in")
-  run_until(tab, ".advice", "put them back")
-}
-
-fn restore_and_close(tab: BrowserTab) {
-  tab.click("Restore the tilts")
-  run_until(tab, ".advice", "Everything is as it was")
-  tab.click("Close the job")
-  expect becomes_true(1s, () => tab.count(css("#verdict")) == 1)
-}
 
 fn cells_for(label: Str, outcome: Result) -> Text {
   tally = outcome.tally

@@ -68,3 +68,40 @@ pub fn tilt_by_hand(tab: BrowserTab, degrees: Int) {
   tab.type("Degrees down", "{degrees}")
   tab.click("Apply 1 tilt")
 }
+
+pub fn apply_suggestion(tab: BrowserTab) {
+  tab.click("Suggest tilts")
+  tab.click(css("aside .primary"))
+}
+
+pub fn work_until_failure(tab: BrowserTab) {
+  apply_suggestion(tab)
+  run_until(tab, ".advice", "Fade the tower")
+  tab.click("Fade out")
+  run_until(tab, ".advice", "safe to climb")
+  tab.click("Send the crew up")
+  run_until(tab, ".advice", "A neighbor has failed")
+}
+
+// Does all that's advised, except for putting the tilts back.
+pub fn repair_with_care(tab: BrowserTab) {
+  work_until_failure(tab)
+  tab.click("Restart it")
+  apply_suggestion(tab)
+  run_until(tab, ".advice", "Ask for a new plan")
+  apply_suggestion(tab)
+  finish_repair(tab)
+}
+
+pub fn finish_repair(tab: BrowserTab) {
+  run_until(tab, ".advice", "The crew is down")
+  tab.click("Fade in")
+  run_until(tab, ".advice", "put them back")
+}
+
+pub fn restore_and_close(tab: BrowserTab) {
+  tab.click("Restore the tilts")
+  run_until(tab, ".advice", "Everything is as it was")
+  tab.click("Close the job")
+  expect becomes_true(1s, () => tab.count(css("#verdict")) == 1)
+}
