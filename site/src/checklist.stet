@@ -19,6 +19,9 @@ pub view Checklist() {
       >
         "Suggest tilts"
       </button>
+      <button class="small" disabled={console.job.way_back() is none} on.click={_ = console.undo()}>
+        "Undo the last plan"
+      </button>
     </Item>
     <Item
       step={:fade}

@@ -100,6 +100,8 @@ pub fn give(order: DirectOrder) {
 
 pub fn adopt(report: Suggestion) { @job.adopt(@valley, report) }
 
+pub fn undo() -> Bool { @job.undo(@valley) }
+
 pub fn go_without_tilts() { @job.go_without_tilts() }
 
 // The fast speed is for waiting, so it ends when there's something new to do.

@@ -1,0 +1,176 @@
+// The numbered cases and their figures are the owner's, for Millbrook with seed 2.
+import test_tabs { BrowserTab, becomes_true, css }
+import ./driver {
+  apply_suggestion, finish_repair, job_seconds, repair_with_care, restore_and_close, run_until,
+  started_console, text_of, tilt_by_hand, work_until_failure,
+}
+
+with test_tabs
+
+const undo = "Undo the last plan"
+
+fn with_first_plan() -> BrowserTab {
+  tab = started_console(seed: 2)
+  apply_suggestion(tab)
+  tab
+}
+
+fn tilt_of(tab: BrowserTab, name: Str) -> Text {
+  tab.type("Antenna", name)
+  text_of(tab, "#antenna-tilt")
+}
+
+// Presses the buttons, and returns the lines that the log gains, oldest first.
+fn logged_by(tab: BrowserTab, buttons: [Str]) -> List<Text> {
+  lines_before = tab.count(css(".log li"))
+  for button in buttons { tab.click(button) }
+  tab.texts(css(".log span")).reversed()[lines_before..]
+}
+
+fn report_cells(tab: BrowserTab) -> Text { tab.texts(css("dialog tbody td"))[..13].join("|") }
+
+test "case 1: a plan that's undone at once is as good as going without" {
+  set_time_limit(120s)
+  tab = started_console(seed: 2)
+  expect tab.is_disabled(undo)
+  for button in ["Suggest tilts", "Go without"] { tab.click(button) }
+  expect tab.is_disabled(undo)
+  for button in ["Suggest tilts", "Apply 2 tilts"] { tab.click(button) }
+  expect not tab.is_disabled(undo)
+  tab.click(undo)
+  for name in ["Beacon Hill SW", "Quarry NW"] {
+    expect tilt_of(tab, name) == "11° down, usually 11°"
+  }
+
+  expect tab.is_disabled(undo) and job_seconds(tab) == 0
+  expect text_of(tab, ".advice").starts_with("Fade the tower")
+
+  tab.click("Fade out")
+  run_until(tab, ".advice", "safe to climb")
+  tab.click("Send the crew up")
+  run_until(tab, ".advice", "A neighbor has failed")
+  tab.click("Restart it")
+  apply_suggestion(tab)
+  run_until(tab, ".advice", "Ask for a new plan")
+  apply_suggestion(tab)
+  finish_repair(tab)
+  restore_and_close(tab)
+  expect text_of(tab, "dialog h2") == "You lost 304 of 2,599 calls"
+  expect report_cells(tab)
+    == "You|59|245|304|27:05|Following all the advice|33|40|73|27:29|Just cutting the power|117|554"
+}
+
+// Plays until the antenna has stopped at 11°, with no more than a second in each frame.
+fn time_back_at_11(tab: BrowserTab, name: Str) -> Text {
+  tab.type("Antenna", name)
+  tab.set_frame_rate(30)
+  tab.click("Play")
+  expect becomes_true(5s, () => text_of(tab, "#antenna-tilt") == "11° down, usually 11°")
+  tab.click("Pause")
+  text_of(tab, "#job-time")
+}
+
+test "case 2: the motors turn back at their usual speed, and the log says so" {
+  tab = with_first_plan()
+  run_until(tab, ".advice", "Fade the tower")
+  expect text_of(tab, "#job-time") == "0:59"
+  expect logged_by(tab, [undo]) == [
+    "The last plan was undone.",
+    "Beacon Hill SW is tilting to 11°.",
+    "Quarry NW is tilting to 11°.",
+  ]
+
+  expect text_of(tab, ".advice").starts_with("The motors are turning.")
+  expect time_back_at_11(tab, "Quarry NW") == "1:29"
+  expect time_back_at_11(tab, "Beacon Hill SW") == "1:59"
+}
+
+test "case 3: only the last plan that was applied is undone" {
+  tab = with_first_plan()
+  tab.type("Antenna", "Beacon Hill N")
+  tilt_by_hand(tab, 12)
+  tab.type("Antenna", "Larch Wood NE")
+  tab.type("Degrees down", "0")
+  for button in ["Cancel", undo] { tab.click(button) }
+  expect tilt_of(tab, "Beacon Hill N") == "4° down, usually 4°"
+  expect tilt_of(tab, "Beacon Hill SW") == "11° down, turning to 1°"
+  expect tilt_of(tab, "Quarry NW") == "11° down, turning to 6°"
+  expect tab.is_disabled(undo)
+}
+
+test "case 4: the log has nothing for a row that changed no tilt" {
+  tab = started_console(seed: 2)
+  for button in ["Suggest tilts", "Tilt Beacon Hill SW"] { tab.click(button) }
+  tab.type("Antenna to add", "Larch Wood NE")
+  for button in ["Add a row", "Apply 1 tilt"] { tab.click(button) }
+  expect logged_by(tab, [undo]) == ["The last plan was undone.", "Quarry NW is tilting to 11°."]
+}
+
+test "case 5: an undo answers the advice to ask for tilts, and leaves the crew and the restart" {
+  set_time_limit(120s)
+  tab = started_console(seed: 2)
+  work_until_failure(tab)
+  expect text_of(tab, "#job-time, .alarm b") == "10:14|Quarry NW has failed."
+  tab.click("Restart it")
+  expect text_of(tab, ".advice").starts_with("Ask for tilts")
+  tab.click(undo)
+  expect tilt_of(tab, "Beacon Hill SW") == "1° down, turning to 11°"
+  expect tilt_of(tab, "Quarry NW") == "6° down, turning to 11°"
+  expect text_of(tab, ".advice").starts_with("The tower is locked out")
+
+  run_until(tab, ".log li:first-child", "working again")
+  expect text_of(tab, ".log li:first-child > *")
+    == "18:14|Quarry NW is working again, and fading in."
+
+  // The crew reached the top at 5:39, and the repair takes 1,000 seconds.
+  expect text_of(tab, "#crew") == "Repairing"
+  expect text_of(tab, "#repaired") == "{(job_seconds(tab) - 339) / 10}%"
+}
+
+test "case 6: there's nothing to undo after the tilts are restored, or in a new job" {
+  tab = with_first_plan()
+  tab.click("Restore the tilts")
+  expect tab.is_disabled(undo)
+  apply_suggestion(tab)
+  expect not tab.is_disabled(undo)
+  for button in ["Start over", "Give it up", "Start the job"] { tab.click(button) }
+  expect tab.is_disabled(undo)
+}
+
+fn with_all_as_it_was() -> BrowserTab {
+  tab = started_console(seed: 2)
+  repair_with_care(tab)
+  tab.click("Restore the tilts")
+  run_until(tab, ".advice", "Everything is as it was")
+  tab.type("Antenna", "Millbrook NE")
+  tab
+}
+
+test "case 7: a plan can be undone after the repair, which lets the job close" {
+  set_time_limit(120s)
+  tab = with_all_as_it_was()
+  expect text_of(tab, "#job-time") == "27:29" and tab.is_disabled(undo)
+  tilt_by_hand(tab, 0)
+  tab.click("Close the job")
+  expect tab.is_visible("Not every antenna is back at its usual tilt.")
+  for button in [undo, "Close the job"] { tab.click(button) }
+  expect becomes_true(1s, () => tab.count(css("#verdict")) == 1)
+  expect report_cells(tab).starts_with("You|33|40|")
+}
+
+test "there's nothing to undo in a new try at the same day" {
+  set_time_limit(120s)
+  tab = with_all_as_it_was()
+  for degrees in [0, 7] { tilt_by_hand(tab, degrees) }
+  expect not tab.is_disabled(undo)
+  for button in ["Close the job", "Try the same day again"] { tab.click(button) }
+  expect tab.is_disabled(undo)
+}
+
+test "carrying on and going without leave the last plan to be undone" {
+  tab = with_first_plan()
+  for button in ["Suggest tilts", "Carry on", "Suggest tilts"] { tab.click(button) }
+  tab.type("Degrees down", "5")
+  tab.click("Go without")
+  expect logged_by(tab, [undo]).size == 3
+}
