@@ -18,6 +18,7 @@ import ./worksite { Worksite }
 
 // Only Apply makes a plan's tilts, apart from the replays, which have a job of their own.
 claim never uses Job.adopt except [offer.accept, playbook.replay_each_way]
+claim never uses Job.adopt_undo except [offer.accept]
 
 view Page() {
   <main class="console dark" on.keydown={help.press(event)}>

@@ -19,7 +19,7 @@ pub view Checklist() {
       >
         "Suggest tilts"
       </button>
-      <button class="small" disabled={console.job.way_back() is none} on.click={_ = console.undo()}>
+      <button class="small" disabled={console.job.way_back() is none} on.click={offer.undo()}>
         "Undo the last plan"
       </button>
     </Item>

@@ -102,6 +102,8 @@ pub fn adopt(report: Suggestion) { @job.adopt(@valley, report) }
 
 pub fn undo() -> Bool { @job.undo(@valley) }
 
+pub fn adopt_undo(report: Suggestion) { @job.adopt_undo(@valley, report) }
+
 pub fn go_without_tilts() { @job.go_without_tilts() }
 
 // The fast speed is for waiting, so it ends when there's something new to do.

@@ -8,7 +8,7 @@ import ./model/suggestion { GroundChange, Move, Outlook }
 import ./model/towers { AntennaId, Tilt }
 
 // How the plan came to be open.
-pub type Origin = suggested | nothing_to_suggest | slider
+pub type Origin = suggested | nothing_to_suggest | slider | undo
 
 var draft: Plan? = none
 pub var origin = Origin.suggested
@@ -19,6 +19,9 @@ pub live report =
   @draft.map(rows => suggestion.assess(console.valley, console.equipment, rows.moves, @outlook))
 
 pub live is_open = @draft is not none
+
+// A way back whose rows have been changed is a plan like any other.
+pub live is_undo = @origin == :undo and @draft?.moves == console.job.way_back()
 pub live change_count = @draft?.change_count(console.equipment) else 0
 pub live shown_change = change_to_show()
 
@@ -50,6 +53,11 @@ pub fn slide(id: AntennaId, tilt: Tilt) {
 
   if not @is_open { begin([], :slider) }
   put(Move { antenna: id, tilt, is_chosen: true })
+}
+
+// An undo that needs a report opens as a plan, and waits for Apply.
+pub fn undo() {
+  if not console.undo() { begin(console.job.way_back() else return, :undo) }
 }
 
 fn begin(moves: [Move], how: Origin) {
@@ -88,7 +96,8 @@ pub fn discard() {
 
 // What's applied is the very report that's on the screen.
 pub fn accept() {
-  console.adopt(@report else return)
+  shown = @report else return
+  if @is_undo { console.adopt_undo(shown) } else { console.adopt(shown) }
   discard()
 }
 

@@ -12,10 +12,20 @@ const most_rows_unscrolled = 7
 pub view OfferPanel(report: Suggestion) {
   is_carrying_on = offer.origin == :nothing_to_suggest and report.moves.is_empty()
   is_long = report.moves.size > most_rows_unscrolled
-  title = if offer.origin == :slider { "Your tilts" } else { "Suggested tilts" }
+  title = match offer.origin {
+    :suggested | :nothing_to_suggest => "Suggested tilts"
+    :undo if offer.is_undo => "Undoing the last plan"
+    :undo | :slider => "Your tilts"
+  }
 
   <section aria-label={title}>
     <h3>{title}</h3>
+    if offer.origin == :undo {
+      <p>
+        "An undo to tilts that aren't the usual ones waits for Apply. "
+        "If you change its rows, it's a new plan instead."
+      </p>
+    }
     if is_carrying_on {
       <p>"No tilt would win back enough to be worth it. Carry on as you are."</p>
     } else if report.moves.is_empty() {
@@ -40,13 +50,13 @@ pub view OfferPanel(report: Suggestion) {
     <div class="row">
       <button
         class.primary={not is_carrying_on}
-        autofocus={offer.origin == :suggested}
+        autofocus={offer.origin is :suggested | :undo}
         disabled={offer.change_count == 0}
         on.click={offer.accept()}
       >
         "Apply {offer.change_count.with_noun("tilt", "tilts")}"
       </button>
-      if offer.origin == :slider {
+      if offer.origin is :slider | :undo {
         <button on.click={offer.discard()}>"Cancel"</button>
       } else {
         <button

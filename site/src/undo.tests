@@ -1,9 +1,12 @@
 // The numbered cases and their figures are the owner's, for Millbrook with seed 2.
 import test_tabs { BrowserTab, becomes_true, css }
 import ./driver {
-  apply_suggestion, finish_repair, job_seconds, repair_with_care, restore_and_close, run_until,
-  started_console, text_of, tilt_by_hand, work_until_failure,
+  apply_suggestion, finish_repair, job_seconds, repair_with_care, restore_and_close, rows_in,
+  run_until, started_console, text_of, tilt_by_hand, work_until_failure,
 }
+import ./model/equipment { Equipment }
+import ./model/suggestion { Move }
+import ./model/valley { Valley }
 
 with test_tabs
 
@@ -173,4 +176,72 @@ test "carrying on and going without leave the last plan to be undone" {
   tab.type("Degrees down", "5")
   tab.click("Go without")
   expect logged_by(tab, [undo]).size == 3
+}
+
+// The first plan, and then one that moves Beacon Hill SW again and Larch Wood NE for the first
+// time.
+fn with_two_plans() -> BrowserTab {
+  tab = with_first_plan()
+  tab.type("Degrees down", "9")
+  tab.type("Antenna", "Larch Wood NE")
+  tab.type("Degrees down", "0")
+  tab.click("Apply 2 tilts")
+  tab
+}
+
+test "an undo to an earlier plan's tilt shows what it loses, and is made by Apply" {
+  tab = with_two_plans()
+  expect logged_by(tab, [undo, "Cancel"]).is_empty()
+  tab.click(undo)
+  expect text_of(tab, "aside h3") == "Undoing the last plan|Together"
+  expect rows_in(tab) == ["Beacon Hill SW: From 9° to 1°", "Larch Wood NE: From 0° to 11°"]
+  expect tab.is_focused("Apply 2 tilts")
+  expect tilt_of(tab, "Beacon Hill SW") == "11° down, turning to 9°"
+  expect tilt_of(tab, "Larch Wood NE") == "11° down, turning to 0°"
+
+  var equipment = Equipment(:millbrook)
+  for (id, tilt) in [(7, 9), (14, 6), (15, 0)] { equipment.obey(:tilt(id, tilt)) }
+  way_back = [Move { antenna: 7, tilt: 1 }, Move { antenna: 15, tilt: 11 }]
+  expected = suggestion.assess(Valley(), equipment, way_back, :once_off).totals[:once_off]
+  expect driver.cells_of(tab, "path.lost") == expected.lost and not expected.lost.is_empty()
+  expect driver.cells_of(tab, "path.gained") == expected.gained
+
+  tab.click("Cancel")
+  expect logged_by(tab, [undo, "Apply 2 tilts"]) == [
+    "The last plan was undone.",
+    "Beacon Hill SW is tilting to 1°.",
+    "Larch Wood NE is tilting to 11°.",
+  ]
+
+  expect tilt_of(tab, "Beacon Hill SW") == "11° down, turning to 1°"
+  expect tilt_of(tab, "Larch Wood NE") == "11° down, usually 11°"
+  expect tilt_of(tab, "Quarry NW") == "11° down, turning to 6°"
+  expect tab.is_disabled(undo)
+}
+
+test "an undo whose rows are changed is a new plan, which can be undone in its turn" {
+  tab = with_two_plans()
+  lines_before = tab.count(css(".log li"))
+  for button in [undo, each("Tilt Larch Wood NE", "Remove Larch Wood NE")] { tab.click(button) }
+  expect text_of(tab, "aside h3") == "Your tilts|Together"
+  tab.click("Apply 1 tilt")
+  expect tab.count(css(".log li")) == lines_before + 1
+  expect logged_by(tab, [undo, "Apply 1 tilt"])
+    == ["The last plan was undone.", "Beacon Hill SW is tilting to 9°."]
+}
+
+test "sliding back by hand is a new plan, though it has the rows of an undo" {
+  tab = with_first_plan()
+  for degrees in [9, 1] { tilt_by_hand(tab, degrees) }
+  expect logged_by(tab, [undo, "Apply 1 tilt"]).last() == "Beacon Hill SW is tilting to 9°."
+}
+
+test "an undo that waits for Apply answers the advice only then" {
+  tab = with_two_plans()
+  for button in ["Cut the power", "Send the crew up"] { tab.click(button) }
+  run_until(tab, ".advice", "A neighbor has failed")
+  for button in ["Restart it", undo, "Cancel"] { tab.click(button) }
+  expect text_of(tab, ".advice").starts_with("Ask for tilts")
+  for button in [undo, "Apply 2 tilts"] { tab.click(button) }
+  expect text_of(tab, ".advice").starts_with("The tower is locked out")
 }

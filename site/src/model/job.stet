@@ -185,6 +185,13 @@ pub fn Job.undo(edit self, valley: Valley) -> Bool {
   true
 }
 
+// Undoes the last plan, wherever that sends the motors. It takes the report on just those moves.
+pub fn Job.adopt_undo(edit self, valley: Valley, report: Suggestion) {
+  require @way_back() == report.moves
+
+  @go_back(valley, report.moves)
+}
+
 fn Job.go_back(edit self, valley: Valley, moves: [Move]) {
   @tilts_before_plan = none
   @write("The last plan was undone.")
