@@ -33,6 +33,12 @@ pub view Help() {
   <dialog.Dialog aria-label="How it works" on.close={@is_open = false}>
     <h2>"How it works"</h2>
     <Primer/>
+    <p class="muted">
+      <b>"Undo the last plan"</b>
+      " sends the antennas that it changed back to the tilts that they were heading for before. "
+      "It goes back one step only. Unless those are their usual tilts, you first see what it would "
+      "gain and lose, and then apply it."
+    </p>
     <shortcuts.Sheet commands={commands}/>
     <footer><button class="primary" on.click={@is_open = false}>"Close"</button></footer>
   </dialog.Dialog>

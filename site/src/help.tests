@@ -28,3 +28,9 @@ test "a shortcut acts once, however long its key is held" {
   tab.key_repeat(key)
   expect speed_and_help(tab) == undone
 }
+
+test "the help tells how to undo a plan" {
+  tab = started_console()
+  tab.click("Help")
+  expect tab.has_text(css("dialog"), "Undo the last plan sends the antennas that it changed back")
+}
