@@ -102,7 +102,11 @@ pub fn adopt(report: Suggestion) { @job.adopt(@valley, report) }
 
 pub fn undo() -> Bool { @job.undo(@valley) }
 
-pub fn adopt_undo(report: Suggestion) { @job.adopt_undo(@valley, report) }
+pub fn adopt_undo(report: Suggestion) {
+  proved require @job.way_back() == report.moves
+
+  @job.adopt_undo(@valley, report)
+}
 
 pub fn go_without_tilts() { @job.go_without_tilts() }
 

@@ -57,6 +57,8 @@ pub fn slide(id: AntennaId, tilt: Tilt) {
 
 // An undo that needs a report opens as a plan, and waits for Apply.
 pub fn undo() {
+  claim if console.job.way_back() is not none { identical(console.job, old console.job) }
+
   if not console.undo() { begin(console.job.way_back() else return, :undo) }
 }
 

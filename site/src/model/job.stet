@@ -37,9 +37,12 @@ pub type Job {
   victim: AntennaId,
   fails_after: Int,
 }
+  claim if @tilts_before_plan is some(tilts) { tilts.size == antenna_count }
 
 // The antenna that fails is one that the console would lean on, so that its loss is felt.
 pub fn Job.new(valley: Valley, tower: Tower, seed: Int) -> Job {
+  claim result.tilts_before_plan is none
+
   var rng = random.stream(seed, 1)
   helpers = planner.suggest(valley, Equipment(tower)).moves
   victim = rng.choice(helpers) else panic("every tower has a neighbor that can help")
@@ -78,7 +81,7 @@ pub fn Job.reading(self) -> Reading {
 }
 
 pub fn Job.start(edit self) {
-  claim @started_at is not none
+  claim @started_at is not none and @tilts_before_plan == old @tilts_before_plan
   claim if old @started_at is none {
     @tally().lost() == 0 and @seconds() == 0
   } else {
@@ -98,6 +101,8 @@ pub fn Job.obey(edit self, valley: Valley, order: DirectOrder) {
     antenna.wanted_tilt == (old @equipment()).antennas[id].wanted_tilt
       or antenna.wanted_tilt == usual_tilt_of(id)
   }
+
+  claim @tilts_before_plan == (if order == :restore_tilts { none } else { old @tilts_before_plan })
 
   // An order reaches the equipment as it was given, and nothing on the way refuses or adds to it.
   spec was = old @equipment()
@@ -151,15 +156,23 @@ pub fn Job.adopt(edit self, valley: Valley, report: Suggestion) {
   // The motors are sent to just the tilts that the suggestion reported on.
   claim are_retilted(old @equipment(), @equipment(), report.moves)
   claim @has_plan
+  claim changes_only_headings(old self, self)
+  claim @tilts_before_plan is some(tilts)
+    and every id, was in (old @equipment()).antennas { tilts[id] == was.wanted_tilt }
 
   @tilts_before_plan = @equipment().antennas.map(antenna => antenna.wanted_tilt)
   @make_moves(valley, report.moves)
 }
 
 fn Job.make_moves(edit self, valley: Valley, moves: [Move]) {
+  claim @has_plan and are_retilted(old @equipment(), @equipment(), moves)
+  claim @equipment().crew == (old @equipment()).crew and @failure == old @failure
+  claim @tilts_before_plan == old @tilts_before_plan
+
   @has_plan = true
   for done, move in moves {
     invariant @has_plan and are_retilted(old @equipment(), @equipment(), moves[..done])
+    invariant @equipment().crew == (old @equipment()).crew
 
     if not move.is_chosen { continue }
     @carry_out(valley, :tilt(move.antenna, move.tilt)) catch _ { panic("a tilt is never refused") }
@@ -168,6 +181,20 @@ fn Job.make_moves(edit self, valley: Valley, moves: [Move]) {
 
 // The moves that would undo the last plan, or none if there's nothing to undo.
 pub fn Job.way_back(self) -> List<Move>? {
+  claim (result is none) == (@tilts_before_plan is none)
+  claim if result is some(moves) and @tilts_before_plan is some(tilts) {
+    every id, antenna in @equipment().antennas {
+      tilt_after(moves, id, antenna.wanted_tilt) == tilts[id]
+    }
+  }
+
+  claim if result is some(moves) and @tilts_before_plan is some(tilts) {
+    every move in moves {
+      move.tilt == tilts[move.antenna]
+        and move.tilt != @equipment().antennas[move.antenna].wanted_tilt
+    }
+  }
+
   var moves = List<Move>()
   for antenna, tilt in try @tilts_before_plan {
     if @equipment().antennas[antenna].wanted_tilt != tilt { moves.push(Move { antenna, tilt }) }
@@ -179,6 +206,18 @@ pub fn Job.way_back(self) -> List<Move>? {
 // Undoes the last plan, unless that would send a motor anywhere but to its usual tilt, which takes
 // a report. Returns whether it did.
 pub fn Job.undo(edit self, valley: Valley) -> Bool {
+  claim if result { is_undone(old self, self) } else { identical(self, old self) }
+  claim result
+    == (old @tilts_before_plan is some(tilts) and every id, was in (old @equipment()).antennas {
+      tilts[id] == was.wanted_tilt or tilts[id] == usual_tilt_of(id)
+    })
+
+  // Without a report, no motor is sent anywhere but to its usual tilt.
+  claim every id, antenna in @equipment().antennas {
+    antenna.wanted_tilt == (old @equipment()).antennas[id].wanted_tilt
+      or antenna.wanted_tilt == usual_tilt_of(id)
+  }
+
   moves = @way_back() else return false
   if moves.any(move => move.tilt != usual_tilt_of(move.antenna)) { return false }
   @go_back(valley, moves)
@@ -187,7 +226,10 @@ pub fn Job.undo(edit self, valley: Valley) -> Bool {
 
 // Undoes the last plan, wherever that sends the motors. It takes the report on just those moves.
 pub fn Job.adopt_undo(edit self, valley: Valley, report: Suggestion) {
-  require @way_back() == report.moves
+  proved require @way_back() == report.moves
+
+  claim is_undone(old self, self)
+  claim are_retilted(old @equipment(), @equipment(), report.moves)
 
   @go_back(valley, report.moves)
 }
@@ -210,11 +252,31 @@ spec fn are_retilted(before: Equipment, after: Equipment, moves: [Move]) -> Bool
   }
 }
 
+// No power, failure or restart has changed, no motor has jumped, and the crew is as it was.
+spec fn changes_only_headings(before: Job, after: Job) -> Bool {
+  after.equipment().crew == before.equipment().crew
+    and after.failure == before.failure
+    and every id, was in before.equipment().antennas {
+      Antenna { ..after.equipment().antennas[id], wanted_tilt: was.wanted_tilt } == was
+    }
+}
+
+// Every motor is heading where it was just before the last plan, and there's no more to undo.
+spec fn is_undone(before: Job, after: Job) -> Bool {
+  before.tilts_before_plan is some(tilts)
+    and (every id, antenna in after.equipment().antennas { antenna.wanted_tilt == tilts[id] })
+    and changes_only_headings(before, after)
+    and after.tilts_before_plan is none
+    and after.has_plan
+}
+
 pub fn Job.tick(edit self, valley: Valley) {
   // Neither time nor the failure sends a motor anywhere.
   claim every id, was in (old @equipment()).antennas {
     @equipment().antennas[id].wanted_tilt == was.wanted_tilt
   }
+
+  claim @tilts_before_plan == old @tilts_before_plan
 
   (before, was_victim_back) = (copy @equipment(), @is_victim_back())
   @traffic.tick(valley)
