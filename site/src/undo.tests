@@ -6,6 +6,7 @@ import ./driver {
 }
 import ./model/equipment { Equipment }
 import ./model/suggestion { Move }
+import ./model/towers
 import ./model/valley { Valley }
 
 with test_tabs
@@ -244,4 +245,21 @@ test "an undo that waits for Apply answers the advice only then" {
   expect text_of(tab, ".advice").starts_with("Ask for tilts")
   for button in [undo, "Apply 2 tilts"] { tab.click(button) }
   expect text_of(tab, ".advice").starts_with("The tower is locked out")
+}
+
+test "a plan that changed all 21 antennas can be undone, on a phone" {
+  set_time_limit(120s)
+  tab = with_first_plan()
+  tab.resize(360, 740)
+  for id in 0..21 {
+    tab.type("Antenna", towers.name_of(id))
+    tab.type("Degrees down", "12")
+  }
+
+  for button in ["Apply 21 tilts", undo] { tab.click(button) }
+  expect rows_in(tab).size == 21 and not tab.overflows_horizontally(css("html"))
+  tab.click("Cancel")
+  expect logged_by(tab, [undo, "Apply 21 tilts"]).size == 22
+  expect tilt_of(tab, "Quarry NW") == "11° down, turning to 6°"
+  expect tilt_of(tab, "Westmere E") == "8° down, usually 8°"
 }

@@ -118,3 +118,31 @@ test "restoring the tilts leaves nothing to undo, even if they were all usual" {
   job.obey(valley, :restore_tilts)
   expect job.way_back() is none
 }
+
+fn headings(job: Job) -> List<Tilt> { job.equipment().antennas.map(antenna => antenna.wanted_tilt) }
+
+test "whatever comes between a plan and its undo, the motors head back and no call is touched" (
+  earlier: [Move; 2],
+  last: [Move; 3],
+  between: [(DirectOrder, u8); 2],
+) {
+  set_time_limit(120s)
+  valley = Valley()
+  var job = started_job(valley)
+  job.apply(valley, earlier)
+  before_plan = headings(job)
+  job.apply(valley, last)
+  for (order, seconds) in between {
+    job.obey(valley, order) catch _ {}
+    job.run(valley, seconds)
+  }
+
+  expect (job.way_back() is none) == between.any(((order, _)) => order == :restore_tilts)
+  moves = job.way_back() else return
+  calls = copy job.traffic.network.exchange
+  if not job.undo(valley) {
+    job.adopt_undo(valley, suggestion.assess(valley, job.equipment(), moves, :once_off))
+  }
+
+  expect headings(job) == before_plan and job.traffic.network.exchange == calls
+}
