@@ -24,7 +24,7 @@ Choose a tower and start the job, which takes two or three minutes. The panel on
 to do next, but you can give the orders in any sequence, and the equipment refuses what's unsafe.
 
 1. **Suggest tilts.** That opens a plan, with the ground and the people that it would gain and lose.
-   Change it as you like, and then apply it.
+   Change it as you like, and then apply it. If it's a mistake, press "Undo the last plan".
 2. **Fade the tower out,** and watch its calls move. Or cut the power, and watch them drop.
 3. **Send the crew up.** While they work, something else will go wrong, and the plan will go stale.
 4. **Fade in, restore the tilts and close the job.** The report counts the dropped and blocked
@@ -121,8 +121,20 @@ come to rest.
 **No motor is sent anywhere but to its usual tilt, unless you apply a plan that showed the ground
 and the people that it loses as well as gains.** It's proved that no other order, and no passing
 second, sends one anywhere else, and that applying a plan sends the motors to just its ticked tilts.
-The compiler checks that a plan can't be applied without its report, and that outside the replays,
-only the function behind Apply does so. That the report was on the screen is only tested.
+So is that an undo happens at once exactly when it sends motors only to their usual tilts, and that
+any other comes with a report on just its own moves. The compiler checks that a plan can't be
+applied without its report, and that outside the replays, only the function behind Apply applies one
+or makes such an undo. That the report was on the screen is only tested.
+
+**After an undo, every motor is heading where it was just before that plan was applied.** It's
+proved that applying a plan records where all 21 were heading, that an undo sends them there and
+answers the advice, and that an undo or "Restore the tilts" clears the record, which no other order
+and no passing second touches. A new job has none. That a new try has none, when the button is
+disabled, and what the log says, are only tested.
+
+**Applying or undoing a plan changes only where motors are heading.** It's proved that each
+antenna's power, switch, failure or restart and present tilt stay as they were, and the crew too.
+That an undo leaves the calls alone is only tested.
 
 **A forecast counts each of the 488 people once.** It's proved that each antenna's figure is exactly
 the people on the ground with service where it's the strongest, that a silent antenna has none, and
@@ -165,9 +177,10 @@ check at run time, and the compiler checks that the page uses no storage.
 
 `site/src/model/` has the rules and the simulation, with no vars or views. The brief's three rules
 are in `equipment.stet`, `exchange.stet` with `network.stet`, and `suggestion.stet`. A plan's rows
-are in `plan.stet`, and its people in `census.stet` and `crowds.stet`. In `site/src/`,
-`console.stet` and `offer.stet` hold most of the page's state, and the other files draw it.
-`model/plain_calls.tests` is the plain account of the calls, and mustn't share their code.
+are in `plan.stet`, and its people in `census.stet` and `crowds.stet`. `job.stet` applies and
+undoes it. In `site/src/`, `console.stet` and `offer.stet` hold most of the page's state, and the
+other files draw it. `model/plain_calls.tests` is the plain account of the calls, and mustn't share
+their code.
 
 The page uses Stet's look, data_table, zoomable, tabs, dialog, toasts, tooltips, shortcuts and icons.
 It leaves out extra/panes, since the map's shape sets the layout, and combobox, since a plain select
