@@ -24,6 +24,7 @@ pub fn Crowds.new(valley: Valley, settings: [Setting]) -> Crowds {
 
   var served = List.filled(antenna_count, 0), unserved = 0
   for cell in 0..cell_count {
+    // Everyone on the ground so far has been counted once.
     invariant served.sum() + unserved == valley.census.in_cell[..cell].sum()
     invariant unserved == people_under(none, valley, settings, cell)
 
