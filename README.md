@@ -60,7 +60,8 @@ A suggestion is a plan, which you can edit and judge before any motor turns.
 
 A plan reports where motors and fades stop, and not ground that's lost only in passing. In the
 minute that the motors take to make the suggested tilts, up to about 0.5 km² more can be without
-service at once. Partway through a fade, the loss isn't reported either.
+service at once, and your own tilts can lose more. Partway through a fade, the loss isn't reported
+either.
 
 ## Undoing a plan
 
@@ -80,81 +81,94 @@ was heading for just before, and leaves the others alone. It works at any stage 
 
 ## The rules, and what's proved
 
-**An antenna can't transmit while its crew is aloft.** It's proved that from the order to climb
-until the crew is back on the ground, that tower's three antennas are switched off, at no power and
-carrying no calls, and that no ground gets a signal from them, whatever orders, failures and
-restarts come. It's also proved that the order to fade in is refused only while the crew is aloft,
-and the order to climb only if the tower isn't both silent and switched off, or is already repaired.
-A cut, a fade out, a tilt and the order to come down are never refused. Each order changes just the
-antennas that it's meant for, and one that has failed stays silent until its restart is over. How
-long a fade, a climb, the repair and a restart take is only tested.
+The proofs are about the simulation and the functions behind the controls. That each control calls
+the right function, and all that the page draws and says, are only tested. Page tests read back its
+figures, shapes and charts.
 
-**Every call is carried by one antenna at most.** A call has room to record only one. It's proved
-that each antenna's count of channels is exactly its own calls and never more than 36, that no call
-is on a silent antenna, and that the calls dialed always equal those in progress, completed, dropped
-and blocked together. These are proved too:
+**An antenna can't transmit while its crew is aloft.** These are proved:
 
-- When an antenna goes silent, its calls are counted as dropped, and no others are touched.
+- From the order to climb until the crew is back on the ground, that tower's three antennas are
+  switched off, carry no calls and send no signal, whatever orders, failures and restarts come.
+- Fading in is refused only while the crew is aloft. Climbing is refused only if the tower is still
+  on or fading, or is already repaired. A cut, a fade out, a tilt and the order to come down are
+  never refused.
+- An order changes just the antennas that it's meant for.
+- An antenna that has failed stays silent until its restart is over.
+
+How long a fade, a climb, the repair and a restart take is only tested.
+
+**Every call is carried by one antenna at most.** A call has room to record only one. These are
+proved too:
+
+- An antenna uses one channel for each of its calls, and never more than 36.
+- Every call that's dialed is counted once: as in progress, completed, dropped or blocked.
+- No call is on a silent antenna. When one goes silent, its calls are counted as dropped, and no
+  others are touched.
 - A phone that dials gets the strongest antenna if the ground has service and that antenna has a
   free channel. Otherwise its call is counted as blocked.
 - A weak signal drops a call at its eighth weak second in a row and no sooner, unless the call moves
   just then. It can move only to the strongest antenna.
 
-The last two are proved of one phone's turn. That every phone gets its turn each second, that each
-call starts with no weak seconds, and when a call moves, are only tested. Those tests compare every
-call, every second, with a plain account of the rules that's written separately.
+The last two are proved for one phone in one second. It's only tested that every phone is dealt with
+each second, that a call starts with no weak seconds, that it moves when it should, and that hanging
+up counts as completing it. Those tests compare every call, every second, with a plain account of
+the rules that's written separately.
 
 **A suggested tilt always reports the ground that loses coverage as well as the ground that gains
-it.** A suggestion can't be made without its report. It's proved that the report lists exactly the
-hectares that lose service and those that gain it, each once, by the same reckoning of service that
-the map and the phones use, and that it counts just the people on that ground. That holds for the
-ticked rows together on five networks: as things are now, and with the tower off or at full power,
-each both before and after a failed antenna's restart. Those that are the same are reported once. It
-also holds for each row beside the other ticked ones, on the network that's selected. A motor that's
-turning counts as being where it will stop.
+it.** A plan can't be made without its report. It's proved that the report lists exactly the
+hectares that lose service and those that gain it, and counts just the people on them:
 
-Of the reckoning, it's proved that it finds the strongest antenna, and never has a silent one serve
-any ground. The rest of it is only tested. So is that the page asks for a report on the network as
-it is and shows all of it, and that one of its totals comes true wherever the fades and the restart
-come to rest.
+- For the ticked rows together, on five networks. One has the powers as they are now. The others
+  have the tower off or at full power, each before and after a failed antenna's restart.
+- For each row beside the other ticked ones, on the network that's selected.
+
+The report takes every motor to be where it will stop, both before the plan and after it. So it
+leaves out ground that's lost only in passing, and ground that a turning motor is about to lose.
+
+The report, the map and the phones all work out service in the same way. It's proved that this picks
+the strongest antenna, and never a silent one. The signals themselves, and so where there's service,
+are only tested. So is that the page asks for a report on the present network, and that one of its
+totals comes true once the fades and the restart are over.
 
 **No motor is sent anywhere but to its usual tilt, unless you apply a plan that showed the ground
-and the people that it loses as well as gains.** It's proved that no other order, and no passing
-second, sends one anywhere else, and that applying a plan sends the motors to just its ticked tilts.
-So is that an undo happens at once exactly when it sends motors only to their usual tilts, and that
-any other comes with a report on just its own moves. The compiler checks that a plan can't be
-applied without its report, and that outside the replays, only the function behind Apply applies one
-or makes such an undo. That the report was on the screen is only tested.
+and the people that it loses as well as gains.** These are proved:
+
+- No other order, and no passing second, sends a motor anywhere but to its usual tilt.
+- Applying a plan sends the motors to just its ticked tilts.
+- An undo happens at once exactly when it sends motors only to their usual tilts. Any other needs a
+  report on just its own moves.
+
+The compiler checks that a plan can't be applied without its report. It also checks that, outside
+the replays, only the function behind Apply applies a plan or an undo that has a report. That the
+report is on the page is only tested, and on a small screen you may have to scroll up to see it all.
 
 **After an undo, every motor is heading where it was just before that plan was applied.** It's
-proved that applying a plan records where all 21 were heading, that an undo sends them there and
-answers the advice, and that an undo or "Restore the tilts" clears the record, which no other order
-and no passing second touches. A new job has none. That a new try has none, when the button is
-disabled, and what the log says, are only tested.
+proved that applying a plan records where all 21 were heading, and that an undo sends them there.
+So is that a new job has no such record, that an undo or "Restore the tilts" clears it, and that no
+other order or passing second changes it. It's only tested that a new try has nothing to undo, that
+Apply makes an undo only if its rows are unchanged, and that an undo answers the advice.
 
 **Applying or undoing a plan changes only where motors are heading.** It's proved that each
 antenna's power, switch, failure or restart and present tilt stay as they were, and the crew too.
-That an undo leaves the calls alone is only tested.
+That the calls are left alone, by a plan or by an undo, is only tested.
 
 **A forecast counts each of the 488 people once.** It's proved that each antenna's figure is exactly
 the people on the ground with service where it's the strongest, that a silent antenna has none, and
 that those figures and the people with no service add up to everyone. So is that an antenna counts
 as crowded from 90.5 people. Where people are on average, and that there are 488, is only tested.
 
-**Opening, editing or cancelling a plan changes nothing in the network.** It's proved that the
-functions behind those controls leave the whole job as it was, and that an antenna never has two
-rows. That each control calls the right one is only tested.
+**Opening, editing or cancelling a plan changes nothing in the network.** It's proved that each of
+those leaves the whole job as it was, and that an antenna never has two rows.
 
-The check for closing a job is proved too. It passes exactly when the repair is done, the crew is
-down, and every antenna is working at full power and at its usual tilt. That the page heeds the
-check is only tested, after every event of every page test.
+**A job can be closed only when everything is restored.** It's proved that the check passes exactly
+when the repair is done, the crew is down, and every antenna is working at full power and at its
+usual tilt. That the page heeds the check is only tested.
 
-The rest is only tested: the signals, the search for tilts, the surprise, the seed, the advice, the
-replays, the holding of the clock, which total a plan opens on, Apply's count, and all that the page
-draws and says. Page tests read back its figures, shapes and charts.
+The rest is only tested: the search for tilts, the surprise, the seed, the advice, the replays, the
+holding of the clock, which total a plan opens on, and Apply's count.
 
-The proofs are about code that returns, so they don't rule out a panic. No rule above rests on a
-check at run time, and the compiler checks that the page uses no storage.
+The proofs don't rule out a panic. No rule above rests on a check at run time, and the compiler
+checks that the page uses no storage.
 
 ## Where the brief was silent
 
