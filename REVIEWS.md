@@ -1,5 +1,60 @@
 # Reviews
 
+## 2027-01-09, a second look
+
+**One small bug was found,** in how a plan is drawn. None was found in the rules or the counts.
+
+### The bug
+
+**In high-contrast mode, a plan's rows show tilts of 1°, 11° and 12° all as "1".**
+
+- **Input.** Turn on forced colors, as a Windows contrast theme does. This was seen with Chromium's
+  emulation of `forced-colors: active`, at 1440 × 900. At `/?seed=2`, start the job and suggest
+  tilts. Set Quarry NW to 12°, and add a row for Larch Wood NE.
+- **The right answer.** The rows go from 11° to 1°, 12° and 11°, and read so in ordinary colors.
+  They're what tells the technician where Apply will send each motor.
+- **What it did.** Each box is cut off partway through its first digit, so all three read "From 11°
+  to 1". A tilt up, a tilt down and no change look alike. The suggested 6° is only part of a digit.
+  The legend's keys for Gained, Lost and Crowded are blank too.
+
+### What was tried
+
+- **The released page, in Chromium.** A whole job by keyboard alone, and a new try with the replays'
+  worker blocked. Both reports had the ticket's figures for both replays.
+- **The clock and the controls.** The help and Start over on top of an open plan, Escape from each
+  dialog, the slider by keys and by touch, sorting the Antennas tab, and a petal on a zoomed map.
+- **The largest input.** A plan of 21 rows, which took under 0.1 s to edit and was then applied and
+  undone, and a job left running for 150 of the valley's minutes. Nothing panicked.
+- **The search for tilts, after 56 random plans at the seven towers.** It always settled within two
+  suggestions, and none added more than one person to those with no service.
+- **The advice, at each tower with three seeds.** It always lost fewer calls than fading with no
+  tilts. Skipping its last plan saved at most three calls, and cost up to 29.
+
+### For the owner to decide
+
+README.md names the first, second and last. The earlier review's five questions are still open.
+
+1. **Should the advice to restore the tilts wait for a late restart?** At `/?seed=1`, choose Larch
+   Wood and follow the advice until Westmere E fails. Apply a new suggestion, but restart it only
+   once the repair is done. After the fade in, with over three minutes of the restart left, the
+   advice says "The tilts now only cause interference". They're still covering for it, and restoring
+   them takes the people with no service from 4 to 20. In the model that lost 24 calls, against 10
+   for waiting until the antenna was back.
+2. **Should a plan report what it loses partway through a fade?** At Millbrook, the first
+   suggestion's worst total loses 3 people. With the tower at −20 dB, which the advised fade passes
+   through, the same tilts lose 16 and gain 10. In the model, Larch Wood's first suggestion loses
+   about 19 midway, against under 3 in its totals. It's brief, and cost few calls at Millbrook.
+3. **May a motor turn on the tower that the crew is on?** Cut the power at Millbrook and send the
+   crew up. While they're repairing, slide Millbrook NE to 0° and apply that. It turns under "Locked
+   out", with no warning. The spec forbids only transmitting, and README.md says that a tilt is
+   never refused, but a real lockout might cover the motors too.
+4. **Should "Restart it" be beside the advice?** At 768 × 1024 or 844 × 390, apply the first
+   suggestion, cut the power and send the crew up. When the neighbor fails, the only button that
+   restarts it is above the top of the window, and the clock runs on. The step that's lit offers
+   just "Suggest tilts" and "Undo the last plan".
+5. **Should a reload ask first?** Start over asks before it gives up a job. A reload, with the crew
+   aloft, goes straight back to the work order.
+
 ## 2027-01-09, after "Undo the last plan"
 
 **No bug was found.**
