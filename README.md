@@ -10,14 +10,6 @@ down again, and lose as few calls as you can.
 
 It's written in Stet, whose pages are experimental. It has been tried only in Chromium.
 
-## A question for the owner
-
-**May an undo send a motor to an earlier plan's tilt with no forecast?** The ticket for undo has the
-motors turn at once. But it doesn't lift the rule that no motor is sent anywhere but to its usual
-tilt unless you apply a plan that showed what it loses, and the earlier plan's forecast may be for a
-network that has since changed. So the rule is kept, and just those undos show their forecast first
-and wait for Apply.
-
 ## How to use it
 
 Choose a tower and start the job, which takes two or three minutes. The panel on the right says what
@@ -71,9 +63,10 @@ was heading for just before, and leaves the others alone. It works at any stage 
 - **It goes back one step,** and can't itself be undone. There's nothing to undo before the first
   plan of a job or a new try, after an undo, or after "Restore the tilts", even if that moved
   nothing. "Go without", "Carry on" and Cancel don't change what there is to undo.
-- **If every motor would go back to its usual tilt,** the undo happens at once.
-- **Otherwise it opens as a plan,** with a row for each antenna that would go back. Apply makes the
-  undo, and Cancel leaves it for later. With its rows changed it's a new plan, headed "Your tilts".
+- **If every motor would go back to its usual tilt,** the undo happens at once, with no warning.
+- **An undo to any other tilt shows its forecast and waits for Apply.** It opens as a plan, with a
+  row for each antenna that would go back, and Cancel leaves it for later. With its rows changed
+  it's a new plan, headed "Your tilts".
 - **It answers the advice** to ask for tilts, and never brings that back. The advice never suggests
   an undo, and the replays make none.
 - **The log** says "The last plan was undone.", and then names each antenna that's sent back, in the
@@ -183,7 +176,9 @@ checks that the page uses no storage.
 - The surprise is the failure of one neighboring antenna, partway through the repair. It's picked
   beforehand, from the suggestion for an untouched network, so that the replays have the same one.
 - The advice to restore the tilts doesn't wait for a late restart.
-- The clock is held while a plan, the help or a question is open. Nothing is saved.
+- The lockout covers transmitting, and not the motors, which can turn while the crew is aloft.
+- The clock is held while a plan, the help or a question is open.
+- Nothing is saved, and a reload gives up the job without asking.
 - The radio model has distance, the shadows of hills and the shape of a beam, with figures chosen to
   make a good exercise. It's no tool for planning a real network.
 

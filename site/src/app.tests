@@ -44,6 +44,14 @@ test "starting over asks first, and then leaves nothing of the old job behind" {
   expect tab.is_visible("Suggest tilts") and tab.count(css("path.lost")) == 0
 }
 
+test "a reload gives up the job without asking" {
+  tab = started_console()
+  for button in ["Cut the power", "Send the crew up"] { tab.click(button) }
+  tab.reload()
+  expect tab.browser_messages().is_empty() and tab.is_visible("Start the job")
+  expect text_of(tab, "#dropped, #tower-state") == "0|On the air"
+}
+
 test "a double click on a suggestion's button gives no order to the panel that comes next" {
   tab = started_console()
   tab.click("Cut the power")

@@ -96,6 +96,15 @@ test "the tower stays locked out until a crew that's called down has landed" {
   expect number_in(tab, "#tower-calls") > 20
 }
 
+test "the lockout doesn't stop a motor on the crew's own tower" {
+  tab = started_console()
+  for button in ["Cut the power", "Send the crew up"] { tab.click(button) }
+  tab.type("Antenna", "Millbrook NE")
+  driver.tilt_by_hand(tab, 0)
+  run_for(tab, 60)
+  expect text_of(tab, "#tower-state, #antenna-tilt") == "Locked out|0° down, usually 7°"
+}
+
 test "the failure raises an alarm, ends the fast speed, and clears after a restart" {
   tab = started_console()
   tab.click("Cut the power")
