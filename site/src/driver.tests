@@ -83,6 +83,13 @@ pub fn work_until_failure(tab: BrowserTab) {
   run_until(tab, ".advice", "A neighbor has failed")
 }
 
+// The quick way to the failure, which comes at 6:15 with seed 2.
+pub fn cut_until_failure(tab: BrowserTab) {
+  apply_suggestion(tab)
+  for button in ["Cut the power", "Send the crew up"] { tab.click(button) }
+  run_until(tab, ".advice", "A neighbor has failed")
+}
+
 // Does all that's advised, except for putting the tilts back.
 pub fn repair_with_care(tab: BrowserTab) {
   work_until_failure(tab)
