@@ -1,6 +1,9 @@
 // Where the page is scrolled to, and what has the focus, when a plan opens.
 import test_tabs { BrowserTab, css, role }
-import ./driver { apply_suggestion, cut_until_failure, rows_in, started_console, text_of }
+import ./driver {
+  apply_suggestion, cut_until_failure, rows_in, started_console, text_of, tilt_by_hand,
+}
+import ./model/towers
 
 with test_tabs
 
@@ -44,4 +47,71 @@ test "on a phone, the slider keeps the focus, and an undo starts at its heading"
   for button in ["Apply 1 tilt", "Undo the last plan"] { tab.click(button) }
   expect is_in_view(tab, role(:heading, "Undoing the last plan"), 667)
   expect rows_in(tab) == ["Beacon Hill SW: From 9° to 1°"]
+}
+
+type Kind = two_rows | no_rows | four_totals | short_undo | longest_undo
+
+// Sets the scene for a plan of this kind. Returns the buttons that open it and close it.
+fn prepare(tab: BrowserTab, kind: Kind) -> (Text, Text) {
+  match kind {
+    :two_rows => ("Suggest tilts", "Go without")
+    :no_rows => {
+      apply_suggestion(tab)
+      ("Suggest tilts", "Carry on")
+    }
+    :four_totals => {
+      cut_until_failure(tab)
+      ("Suggest tilts", "Go without")
+    }
+    :short_undo => {
+      for degrees in [1, 9] { tilt_by_hand(tab, degrees) }
+      ("Undo the last plan", "Cancel")
+    }
+    :longest_undo => {
+      apply_suggestion(tab)
+      for id in 0..21 {
+        tab.type("Antenna", towers.name_of(id))
+        tab.type("Degrees down", "12")
+      }
+
+      tab.click("Apply 21 tilts")
+      ("Undo the last plan", "Cancel")
+    }
+  }
+}
+
+// These lie on each side of the layout's breaks, and go down to less than any phone.
+const windows: List<(Int, Int)> = [
+  (160, 120), (160, 601), (240, 320), (320, 568), (320, 601), (375, 667), (390, 844), (599, 601),
+  (599, 1200), (600, 601), (768, 1024), (844, 390), (900, 200), (900, 600), (1280, 500),
+  (1280, 800),
+]
+
+test "in any window, a plan that a button opens starts above all of its losses" {
+  set_time_limit(120s)
+  tab = started_console(seed: 2)
+  (opener, closer) = prepare(tab, Kind.all[each(0..Kind.all.size)])
+  for (width, height) in windows {
+    tab.resize(width, height)
+
+    // The keyboard can press a button that's been scrolled away from.
+    for wheel in [0.0, 5000.0] {
+      tab.focus(opener)
+      tab.scroll_by(opener, 0.0, wheel)
+      tab.press("enter")
+      heading = css("aside h3:first-child")
+      expect is_in_view(tab, heading, height)
+
+      losses = tab.bounding_boxes(css("aside .loss"))
+      (top, bottom) = (tab.bounding_box(heading).y, tab.bounding_box(css("aside .row")).y)
+      expect losses.all(loss => loss.y > top)
+      expect tab.bounding_boxes(css(".total")).all(total => total.y + total.height <= bottom)
+      if not tab.is_focused(heading) {
+        expect tab.is_focused(css("aside .primary"))
+        expect is_in_view(tab, css(".total, aside .primary"), height)
+      }
+
+      tab.press_in(closer, "enter")
+    }
+  }
 }
