@@ -69,7 +69,8 @@
   * { animation: none !important; transition: none !important; }
 }
 
-/* On a phone the map stays at the top, so a control that takes the focus stops short of it. */
+/* On a phone the map stays at the top, so a control that takes the focus stops short of it. In the
+   narrowest windows its legend grows as fast as the map shrinks. */
 @media (width < 600px) and (height > 600px) {
-  :root { scroll-padding-top: calc(56.25vw + 110px); }
+  :root { scroll-padding-top: max(56.25vw + 110px, 280px); }
 }

@@ -58,6 +58,7 @@ form select { flex: 1; min-width: 0; }
 .loss { color: var(--loss); }
 
 .row { margin-top: 8px; }
+#plan-heading, #plan-buttons { scroll-margin-block: 8px; }
 #unserved { margin-block: 4px 0; }
 .crowding { display: flex; align-items: center; gap: 6px; margin: 2px 0 0; color: var(--crowded); }
 

@@ -1,5 +1,6 @@
 // A plan to edit and judge, in which no gain is ever shown without its loss.
 import icons { Icon }
+import page
 import ./console
 import ./model/suggestion { GroundChange, Move, Outlook, Suggestion }
 import ./model/towers { AntennaId, Tower, antenna_count, name_of, steepest_tilt, tower_of }
@@ -18,8 +19,13 @@ pub view OfferPanel(report: Suggestion) {
     :undo | :slider => "Your tilts"
   }
 
+  // A plan that the slider opened leaves the focus there, so that it can go on sliding.
+  task take_focus {
+    if offer.origin != :slider { await show_from_heading() }
+  }
+
   <section aria-label={title}>
-    <h3>{title}</h3>
+    <h3 id="plan-heading" tabindex="-1">{title}</h3>
     if offer.origin == :undo {
       <p>
         "An undo to tilts that aren't the usual ones waits for Apply. "
@@ -46,11 +52,10 @@ pub view OfferPanel(report: Suggestion) {
     <h3>"Together"</h3>
     for outlook, change in report.totals { <Total outlook={outlook} change={change}/> }
     <People report={report}/>
-    // A plan that the slider opened leaves the focus there, so that it can go on sliding.
-    <div class="row">
+    <div id="plan-buttons" class="row">
       <button
+        id="apply-plan"
         class.primary={not is_carrying_on}
-        autofocus={offer.origin is :suggested | :undo}
         disabled={offer.change_count == 0}
         on.click={offer.accept()}
       >
@@ -59,16 +64,28 @@ pub view OfferPanel(report: Suggestion) {
       if offer.origin is :slider | :undo {
         <button on.click={offer.discard()}>"Cancel"</button>
       } else {
-        <button
-          class.primary={is_carrying_on}
-          autofocus={offer.origin == :nothing_to_suggest}
-          on.click={offer.decline()}
-        >
+        <button id="decline-plan" class.primary={is_carrying_on} on.click={offer.decline()}>
           if is_carrying_on { "Carry on" } else { "Go without" }
         </button>
       }
     </div>
   </section>
+}
+
+// Shows as much of the plan as fits, from its heading down. The browser scrolls to whatever takes
+// the focus, so a button gets it only if the whole plan is in view.
+fn show_from_heading() {
+  Window.scroll_into_view("plan-buttons")
+  Window.scroll_into_view("plan-heading")
+  await next_draw()
+
+  buttons = page.rect("#plan-buttons") else return
+  (_, window_height) = Window.size()
+  if buttons.y + buttons.height > F64(window_height) {
+    Window.focus("plan-heading")
+  } else {
+    Window.focus(if offer.origin == :nothing_to_suggest { "decline-plan" } else { "apply-plan" })
+  }
 }
 
 view MoveRow(move: Move, change: GroundChange) {
