@@ -5,6 +5,8 @@ import functools
 import http.server
 import json
 import os
+import re
+import signal
 import subprocess
 import tempfile
 import threading
@@ -54,10 +56,8 @@ class Tab:
         return reply["result"].get("value")
 
     def wait_for(self, selector):
-        deadline = time.monotonic() + 120
         check = f"document.querySelector({json.dumps(selector)}) != null"
         while not self.send("Runtime.evaluate", expression=check)["result"].get("value"):
-            assert time.monotonic() < deadline, f"{selector} never came"
             time.sleep(0.05)
 
     def set_colors(self, theme, is_forced=True):
@@ -159,9 +159,106 @@ def check_a_plan(tab, theme):
         expect(colors.difference(others), f"{theme}: the key for {name} has no color of its own")
 
 
+# The shape on the map that each key stands for, and the paint that gives it its color.
+SHAPES = {
+    "key-call": (".tower-raven_crag .callers", "stroke"),
+    "key-dropped": (".mark.dropped", "stroke"),
+    "key-blocked": (".mark.blocked", "stroke"),
+    "key-usual": (".usual-gaps", "fill"),
+    "key-hole": ("path.holes", "stroke"),
+    "key-interference": ("path.interference", "stroke"),
+    "key-gained": ("path.gained", "stroke"),
+    "key-lost": ("path.lost", "stroke"),
+    "key-crowded": (".crowd-mark path", "fill"),
+}
+
+
+def contrast(one, other):
+    """As WCAG measures it. A shape needs 3 to be seen."""
+    def light(color):
+        red, green, blue = [part / 3294.6 if part <= 10 else ((part + 14.025) / 269.025) ** 2.4
+                            for part in color]
+        return 0.05 + 0.2126 * red + 0.7152 * green + 0.0722 * blue
+
+    return max(light(one) / light(other), light(other) / light(one))
+
+
+def check_keys(tab, theme):
+    for key in tab.run("() => [...document.querySelectorAll('[aria-label=Legend] i')].map(i => i.className)"):
+        paint = tab.run("(shape, paint) => getComputedStyle(document.querySelector(shape))[paint]", *SHAPES[key])
+        on_map = tuple(int(part) for part in re.findall(r"\d+", paint))
+        drawn = tab.colors_in(f".{key}", margin=1)
+        expect(on_map in drawn, f"{theme}: {key} doesn't match the map")
+        expect(any(contrast(on_map, color) >= 3 for color in drawn), f"{theme}: {key} doesn't stand out")
+
+
+def swatches(tab):
+    """Everything that has only a background to show, such as a key or a bar."""
+    return tab.run("""() => [...document.querySelectorAll("main *:not(svg, svg *, input)")]
+      .filter(element => element.checkVisibility())
+      .flatMap(element => ["", "::before"].flatMap(part => {
+        const { content, backgroundColor, backgroundImage } = getComputedStyle(element, part);
+        const is_bare = part ? content == '""' : !element.childElementCount && !element.textContent;
+        const is_painted = backgroundColor != "rgba(0, 0, 0, 0)" || backgroundImage != "none";
+        const name = `${element.localName}${part} "${element.className || element.parentElement.className}"`;
+        return is_bare && is_painted ? [[name, backgroundColor, backgroundImage]] : [];
+      }))""")
+
+
+def check_screen(tab, with_keys=False):
+    tab.set_colors("dark", is_forced=False)
+    usual = swatches(tab)
+    expect(usual, "a screen has no swatches to compare")
+    for theme in ["dark", "light"]:
+        tab.set_colors(theme)
+        forced = swatches(tab)
+        for swatch in usual:
+            expect(swatch in forced, f"{theme}: {swatch[0]} loses its color")
+        expect(None not in whole_choices(tab, "select"), f"{theme}: a drop-down list is cut off")
+        if with_keys:
+            check_keys(tab, theme)
+
+
+def follow_advice_until(tab, *selectors):
+    tab.run("""async selectors => {
+      while (!selectors.every(selector => document.querySelector(selector))) {
+        (document.querySelector("aside .primary, .alarm .primary")
+          ?? document.querySelector("[aria-label=Fast]")).click();
+        await new Promise(requestAnimationFrame);
+      }
+      document.querySelector("[aria-label=Pause]").click();
+    }""", selectors)
+
+
+def check_every_screen(tab):
+    # The page's frames seem 15 times as long, so that a whole job takes seconds.
+    tab.send("Page.enable")
+    tab.send("Page.addScriptToEvaluateOnNewDocument", source="""{
+      const request = requestAnimationFrame;
+      window.requestAnimationFrame = draw => request(time => draw(time * 15));
+    }""")
+    tab.open_console()
+    check_screen(tab)
+
+    tab.click("Start the job", "Suggest tilts")
+    tab.pick("Degrees down for Quarry NW", "12°")
+    check_screen(tab, with_keys=True)
+
+    tab.click("Go without", "Cut the power", "Antennas")
+    follow_advice_until(tab, ".mark.dropped", ".mark.blocked")
+    check_screen(tab, with_keys=True)
+
+    follow_advice_until(tab, "dialog")
+    tab.wait_for("#verdict")
+    check_screen(tab)
+
+
+# If something never comes, this ends the wait for it.
+signal.alarm(300)
 with open_tab() as tab:
     for theme in ["dark", "light"]:
         check_a_plan(tab, theme)
+    check_every_screen(tab)
 
 if failures:
-    raise SystemExit("\n".join(failures))
+    raise SystemExit("\n".join(dict.fromkeys(failures)))
