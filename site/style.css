@@ -35,7 +35,14 @@
   border: 1px solid var(--border);
   border-radius: 10px;
 }
-.bar { flex: 1; height: 6px; overflow: hidden; border-radius: 3px; background: var(--border); }
+.bar {
+  flex: 1;
+  height: 6px;
+  overflow: hidden;
+  border-radius: 3px;
+  background: var(--border);
+  forced-color-adjust: none;
+}
 .bar span { display: block; height: 100%; background: var(--tower); }
 
 .job {

@@ -9,6 +9,7 @@ fieldset button::before {
   height: 8px;
   border-radius: 50%;
   background: var(--tower);
+  forced-color-adjust: none;
 }
 fieldset button[aria-pressed="true"] {
   border-color: var(--tower);

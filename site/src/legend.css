@@ -17,6 +17,7 @@ i {
   font-style: normal;
   font-weight: 700;
   line-height: 12px;
+  forced-color-adjust: none;
 }
 .key-call { width: 8px; height: 8px; border-radius: 50%; background: #6cc4ff; }
 .key-dropped { color: var(--dropped); }
@@ -28,7 +29,20 @@ i {
 }
 .key-gained { background: var(--gain); }
 .key-lost { background: var(--loss); }
-.key-crowded { background: var(--crowded); clip-path: polygon(50% 0, 100% 100%, 0 100%); }
+.key-crowded::before {
+  content: "";
+  display: block;
+  height: 100%;
+  background: var(--crowded);
+  clip-path: polygon(50% 0, 100% 100%, 0 100%);
+}
+
+/* The map keeps its colors in any theme, so each key does too, on a patch that's as dark. */
+@media (forced-colors: active) {
+  i { box-shadow: 0 0 0 2px #081013; }
+  .key-dropped, .key-blocked, .key-crowded { background: #081013; }
+  .key-usual { outline-color: #c9d6d2; }
+}
 
 @media (width < 900px) {
   ul { font-size: 0.75rem; column-gap: 12px; }

@@ -41,7 +41,7 @@ li label, .tilt, form { display: flex; align-items: center; gap: 6px; margin: 0;
 li b { color: var(--tower); }
 .tilt { gap: 4px; white-space: nowrap; }
 .tilt small { margin: 0; }
-.tilt select { flex: none; width: 4.3em; padding-inline-start: 6px; }
+.tilt select { flex: none; width: auto; padding-inline-start: 6px; }
 form select { flex: 1; min-width: 0; }
 
 .ground {
@@ -68,6 +68,11 @@ form select { flex: 1; min-width: 0; }
 
 @media (pointer: fine) {
   select { min-height: 0; padding-block: 2px; }
+}
+
+/* The browser then draws its own arrow, inside the padding. */
+@media (forced-colors: active) {
+  .tilt select { padding-inline-end: 0; }
 }
 
 @media (width < 900px) {
