@@ -71,6 +71,7 @@ test "the plan goes stale when Quarry NW is back, and a new one saves calls" {
 
   tab.click("Apply 3 tilts")
   finish_repair(tab)
+  expect text_of(tab, ".advice") == "The tilts now only cause interference, so put them back."
   restore_and_close(tab)
   expect text_of(tab, "dialog h2") == "You lost 73 of 2,635 calls"
   expect tab.texts(css("dialog tbody td"))[..13].join("|")

@@ -1,0 +1,62 @@
+// What the advice says on the page, and the button that it leads to.
+import test_tabs { BrowserTab, becomes_true }
+import ./driver {
+  apply_suggestion, job_seconds, open_console, run_until, started_console, text_of,
+  work_until_failure,
+}
+
+with test_tabs
+
+// Runs the clock to just this time, and pauses again.
+fn run_to(tab: BrowserTab, minutes: Int, seconds: Int) {
+  goal = minutes * 60 + seconds
+  if job_seconds(tab) < goal - 30 {
+    tab.click("Fast")
+    expect becomes_true(60s, () => job_seconds(tab) >= goal - 30)
+  }
+
+  tab.set_frame_rate(30)
+  tab.click("Play")
+  expect becomes_true(5s, () => job_seconds(tab) == goal)
+  tab.click("Pause")
+  tab.set_frame_rate(4)
+}
+
+test "the advice to restore says that the tilts give cover, until a late restart is over" {
+  set_time_limit(120s)
+  tab = open_console(seed: 1)
+  for button in ["Larch Wood", "Pause", "Start the job"] { tab.click(button) }
+  work_until_failure(tab)
+  expect text_of(tab, "#job-time, .alarm b") == "11:50|Westmere E has failed."
+  apply_suggestion(tab)
+  run_to(tab, 22, 1)
+  expect text_of(tab, ".log li:first-child > *") == "22:01|The repair is done."
+  tab.click("Restart it")
+  run_until(tab, ".advice", "The crew is down")
+  tab.click("Fade in")
+  run_until(tab, "aside .primary", "Restore the tilts")
+
+  too_soon = "The tower is back, but a neighbor isn't yet. "
+    + "Restoring the tilts ends their interference, and any cover that they give it."
+  expect text_of(tab, "#job-time, .advice") == "26:41|{too_soon}"
+  run_to(tab, 31, 28)
+  expect text_of(tab, ".advice, aside .primary") == "{too_soon}|Restore the tilts"
+
+  // There's nothing new to do, so the fast speed goes on.
+  tab.set_frame_rate(60)
+  tab.click("Fast")
+  expect becomes_true(1s, () => text_of(tab, ".advice") != too_soon)
+  expect text_of(tab, "#job-time, .advice, aside .primary")
+    == "31:29|The tilts now only cause interference, so put them back.|Restore the tilts"
+  expect tab.attribute("Fast", "aria-pressed") == "true"
+}
+
+test "the advice is the same whichever way the motors turn" {
+  (tab, turning) =
+    (started_console(seed: 2), "The motors are turning. Watch the map until they stop.")
+  apply_suggestion(tab)
+  expect text_of(tab, ".advice") == turning
+  run_to(tab, 0, 59)
+  tab.click("Undo the last plan")
+  expect text_of(tab, ".advice") == turning
+}
