@@ -8,7 +8,7 @@ import ./model/playbook { Advice, Step }
 import ./offer
 
 pub view Checklist() {
-  <p class="advice" role="status">{console.advice.words}</p>
+  <p class="advice" role="status">{playbook.words_for(console.job)}</p>
   <ol>
     <Item step={:cover} is_done={console.job.has_plan}>
       <button

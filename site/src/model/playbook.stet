@@ -36,6 +36,9 @@ fn Advice.is_to_wait(self) -> Bool {
 
 pub fn advise(job: Job) -> Advice { all_advice(job)[0] }
 
+// The advice as the technician reads it.
+pub fn words_for(job: Job) -> Str { advise(job).words }
+
 // Everything that could be done now. A step that's been skipped doesn't hide those that follow it.
 pub fn things_to_do(job: Job) -> List<Advice> {
   all_advice(job).filter(advice => not advice.is_to_wait())

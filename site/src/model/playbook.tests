@@ -112,20 +112,88 @@ test "a new plan is asked for once, at −30 dB, unless the repair is done by th
 
 type Meddling = order(equipment.Order) | wait(u8)
 
+fn meddle(edit job: Job, valley: Valley, step: Meddling) {
+  match step {
+    :order(:tilt(antenna, tilt)) => {
+      moves = [suggestion.Move { antenna, tilt }]
+      job.adopt(valley, suggestion.assess(valley, job.equipment(), moves, :once_off))
+    }
+    :order(order) => job.obey(valley, order) catch _ {}
+    :wait(seconds) => for _ in 0..seconds { job.tick(valley) }
+  }
+}
+
 test "whatever has been done, the advice still gets the job closed" (steps: [Meddling; 8]) {
   set_time_limit(120s)
   valley = Valley()
   var job = started_job(valley, :millbrook)
+  for step in steps { meddle(edit job, valley, step) }
+  expect replay(valley, job, :plain_cut).seconds >= crew.repair_seconds
+}
+
+// Whether a piece of advice is true of the equipment, going by its words alone. Words that aren't
+// here count as false, so new advice has to say when it's true.
+fn is_true(words: Str, network: equipment.Equipment) -> Bool {
+  antennas = network.antennas
+  own = network.tower.antennas().map(id => antennas[id])
+  is_tower_back = own.all(it => it.is_switched_on and it.power == 30)
+
+  // Full power is 30 steps of 2 dB, so 15 is −30 dB.
+  are_all_back = antennas.all(it => it.power >= 15)
+  is_aloft = network.crew.is_sent_up or network.crew.height > 0
+  is_repaired = network.crew.seconds_worked == 1000 and not is_aloft
+  usual = equipment.Equipment(network.tower).antennas
+  is_tilted = antennas.map(it => it.wanted_tilt) != usual.map(it => it.tilt)
+  meanings = [
+    ("Neighbors can tilt upward", is_tower_back),
+    ("A neighbor has failed", antennas.any(it => it.health == :failed)),
+    ("antennas that are down", antennas.any(it => it.power < 30 or not it.is_switched_on)),
+    ("The failed antenna is coming back", antennas.all(it => it.health == :working)),
+    ("The motors are turning", antennas.any(it => it.tilt != it.wanted_tilt)),
+    ("the neighbors reach in", antennas.all(it => it.wanted_tilt <= it.tilt)),
+    ("Fade the tower", own.all(it => it.is_switched_on)),
+    ("As the signal sinks", own.all(it => it.power > 0 and not it.is_switched_on)),
+    ("it's safe to climb", own.all(it => it.power == 0 and not it.is_switched_on)),
+    ("the crew is aloft", is_aloft),
+    ("The crew is down", is_repaired),
+    ("Calls are coming back", own.all(it => it.power < 30 and it.is_switched_on)),
+    ("only cause interference", is_tilted and is_tower_back and are_all_back),
+    ("a neighbor isn't yet", is_tilted and is_tower_back and not are_all_back),
+    ("on their way back", not is_tilted and antennas.all(it => it.health != :failed)),
+    ("Everything is as it was", is_repaired and antennas == usual),
+  ]
+
+  said = meanings.filter(((phrase, _)) => words.contains(phrase))
+  not said.is_empty() and said.all(((_, is_so)) => is_so)
+}
+
+type Delay = Int where 0 <= it <= 1000
+
+test "whatever has been done, and however late, the advice is true in every second" (
+  tower: Tower,
+  steps: [Meddling; 4],
+  restart_delay: Delay,
+  restore_delay: Delay,
+) {
+  set_time_limit(120s)
+  valley = Valley()
+  var job = started_job(valley, tower), to_restart = restart_delay, to_restore = restore_delay
   for step in steps {
-    match step {
-      :order(:tilt(antenna, tilt)) => {
-        moves = [suggestion.Move { antenna, tilt }]
-        job.adopt(valley, suggestion.assess(valley, job.equipment(), moves, :once_off))
-      }
-      :order(order) => job.obey(valley, order) catch _ {}
-      :wait(seconds) => for _ in 0..seconds { job.tick(valley) }
-    }
+    meddle(edit job, valley, step)
+    expect is_true(words_for(job), job.equipment())
   }
 
-  expect replay(valley, job, :plain_cut).seconds >= crew.repair_seconds
+  while advise(job) != :close {
+    if advise(job) == :restart and to_restart > 0 {
+      to_restart -= 1
+      job.tick(valley)
+    } else if advise(job) == :restore_tilts and to_restore > 0 {
+      to_restore -= 1
+      job.tick(valley)
+    } else {
+      follow(edit job, valley, :by_the_book)
+    }
+
+    expect is_true(words_for(job), job.equipment())
+  }
 }
