@@ -18,7 +18,7 @@ pub table Advice | step: Step | words: Str {
   restart        | :cover     | "A neighbor has failed. Restart it now, since that takes eight minutes."
   replan         | :cover     | "Ask for tilts that make up for the antennas that are down."
   renew_plan     | :cover     | "The failed antenna is coming back, and tilts that covered for it will jam its callers. Ask for a new plan."
-  watch_tilts    | :cover     | "The motors are turning. Watch the neighbors reach in."
+  watch_tilts    | :cover     | "The motors are turning. Watch the map until they stop."
   fade_out       | :fade      | "Fade the tower, so that its calls have time to move. A cut drops them all."
   watch_fade     | :fade      | "As the signal sinks, each phone moves to a neighbor."
   send_crew      | :repair    | "The antennas are silent, so it's safe to climb."
@@ -36,8 +36,16 @@ fn Advice.is_to_wait(self) -> Bool {
 
 pub fn advise(job: Job) -> Advice { all_advice(job)[0] }
 
-// The advice as the technician reads it.
-pub fn words_for(job: Job) -> Str { advise(job).words }
+// The advice as the technician reads it. After a late restart there's the same thing to do, but the
+// tilts may still be covering for the antenna that failed.
+pub fn words_for(job: Job) -> Str {
+  advice = advise(job)
+  if advice == :restore_tilts and not job.is_victim_back() {
+    "The tower is back, but a neighbor isn't yet. Restoring the tilts ends their interference, and any cover that they give it."
+  } else {
+    advice.words
+  }
+}
 
 // Everything that could be done now. A step that's been skipped doesn't hide those that follow it.
 pub fn things_to_do(job: Job) -> List<Advice> {

@@ -150,7 +150,6 @@ fn is_true(words: Str, network: equipment.Equipment) -> Bool {
     ("antennas that are down", antennas.any(it => it.power < 30 or not it.is_switched_on)),
     ("The failed antenna is coming back", antennas.all(it => it.health == :working)),
     ("The motors are turning", antennas.any(it => it.tilt != it.wanted_tilt)),
-    ("the neighbors reach in", antennas.all(it => it.wanted_tilt <= it.tilt)),
     ("Fade the tower", own.all(it => it.is_switched_on)),
     ("As the signal sinks", own.all(it => it.power > 0 and not it.is_switched_on)),
     ("it's safe to climb", own.all(it => it.power == 0 and not it.is_switched_on)),
