@@ -63,6 +63,15 @@ pub fn rows_in(tab: BrowserTab) -> List<Text> {
   })
 }
 
+// The open plan says what its figures leave out, after all of its totals and just before Apply.
+pub fn expect_caveat(tab: BrowserTab) {
+  parts = tab.texts(css("aside .total, aside p, aside .row button")).reversed()
+  expect parts[1].starts_with("Apply")
+  expect parts[2]
+    == "Before and after are both for where the motors stop. "
+      + "More can be lost while they turn, or during a fade."
+}
+
 // Slides the selected antenna to a new tilt, and applies the plan that opens.
 pub fn tilt_by_hand(tab: BrowserTab, degrees: Int) {
   tab.type("Degrees down", "{degrees}")

@@ -1,6 +1,8 @@
 // The figures here are the owner's, for Millbrook with seed 2.
 import test_tabs { BrowserTab, css }
-import ./driver { cells_of, rows_in, run_for, started_console, text_of, tilt_by_hand }
+import ./driver {
+  cells_of, expect_caveat, rows_in, run_for, run_until, started_console, text_of, tilt_by_hand,
+}
 import ./model/crowds { Crowds }
 import ./model/equipment { Equipment }
 import ./model/radio
@@ -247,4 +249,18 @@ test "an antenna that was picked to add, and then got a row from the slider, isn
   slide(tab, "Larch Wood NE", 3)
   expect tab.is_disabled("Add a row") and tab.value("Antenna to add") == ""
   expect rows_in(tab)[2..] == ["Larch Wood NE: From 11° to 3°"]
+}
+
+test "just after an undo, a plan keeps its figures and says what they leave out" {
+  tab = with_suggestion()
+  expect_caveat(tab)
+  tab.click("Apply 2 tilts")
+  run_until(tab, ".advice", "Fade the tower")
+  tab.click("Fade out")
+  run_until(tab, ".advice", "safe to climb")
+  expect text_of(tab, "#job-time") == "3:59"
+  tab.click("Undo the last plan")
+  slide(tab, "Beacon Hill SW", 10)
+  expect text_of(tab, "#unserved") == "People with no service go from 134 to 124."
+  expect_caveat(tab)
 }
