@@ -1,7 +1,8 @@
-// Where the page is scrolled to, and what has the focus, when a plan opens.
+// What's in view when a plan opens, and what has the focus.
 import test_tabs { BrowserTab, css, role }
 import ./driver {
-  apply_suggestion, cut_until_failure, rows_in, started_console, text_of, tilt_by_hand,
+  apply_suggestion, cut_until_failure, expect_caveat, rows_in, started_console, text_of,
+  tilt_by_hand,
 }
 import ./model/towers
 
@@ -114,4 +115,14 @@ test "in any window, a plan that a button opens starts above all of its losses" 
       tab.press_in(closer, "enter")
     }
   }
+}
+
+test "every kind of plan says what its figures leave out, as it opens and once it's edited" {
+  set_time_limit(120s)
+  tab = started_console(seed: 2)
+  (opener, _) = prepare(tab, Kind.all[each(0..Kind.all.size)])
+  tab.click(opener)
+  expect_caveat(tab)
+  tab.type("Degrees down", "4")
+  expect_caveat(tab)
 }
