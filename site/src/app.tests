@@ -55,15 +55,15 @@ test "a reload gives up the job without asking" {
 test "a double click on a suggestion's button gives no order to the panel that comes next" {
   tab = started_console()
   tab.click("Cut the power")
-  tab.click("Suggest tilts")
+  for button in ["Suggest tilts", "Remove Beacon Hill SW"] { tab.click(button) }
 
-  // This corner of the button is where "Fade in" then appears.
-  apply = tab.bounding_box("Apply 2 tilts")
-  tab.point_at("Apply 2 tilts", 80.0, 28.0)
-  tab.double_click("Apply 2 tilts")
+  // This end of the button is where "Fade in" then appears.
+  apply = tab.bounding_box("Apply 1 tilt")
+  tab.point_at("Apply 1 tilt", 70.0, 20.0)
+  tab.double_click("Apply 1 tilt")
   next = tab.bounding_box("Fade in")
-  expect 0.0 < apply.x + 80.0 - next.x < next.width and 0.0 < apply.y + 28.0 - next.y < next.height
-  expect text_of(tab, "#tower-state") == "Off the air" and tab.count(css(".log li")) == 5
+  expect 0.0 < apply.x + 70.0 - next.x < next.width and 0.0 < apply.y + 20.0 - next.y < next.height
+  expect text_of(tab, "#tower-state") == "Off the air" and tab.count(css(".log li")) == 4
   expect tab.count(css(".toast")) == 0
 }
 

@@ -52,6 +52,10 @@ pub view OfferPanel(report: Suggestion) {
     <h3>"Together"</h3>
     for outlook, change in report.totals { <Total outlook={outlook} change={change}/> }
     <People report={report}/>
+    <p class="muted">
+      "Before and after are both for where the motors stop. "
+      "More can be lost while they turn, or during a fade."
+    </p>
     <div id="plan-buttons" class="row">
       <button
         id="apply-plan"
