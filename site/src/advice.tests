@@ -1,5 +1,5 @@
 // What the advice says on the page, and the button that it leads to.
-import test_tabs { BrowserTab, becomes_true }
+import test_tabs { BrowserTab, becomes_true, css }
 import ./driver {
   apply_suggestion, job_seconds, open_console, run_until, started_console, text_of,
   work_until_failure,
@@ -59,4 +59,24 @@ test "the advice is the same whichever way the motors turn" {
   run_to(tab, 0, 59)
   tab.click("Undo the last plan")
   expect text_of(tab, ".advice") == turning
+}
+
+test "on a phone on its side, the step that's lit can restart the neighbor" {
+  tab = started_console(seed: 2)
+  tab.resize(844, 390)
+  apply_suggestion(tab)
+  for button in ["Cut the power", "Send the crew up"] { tab.click(button) }
+  run_to(tab, 6, 14)
+  cover_buttons = "aside li:first-child button"
+  expect text_of(tab, cover_buttons) == "Suggest tilts|Undo the last plan"
+
+  run_to(tab, 6, 15)
+  expect text_of(tab, ".current h3, aside .primary") == "Cover the gap|Restart it"
+  expect tab.count("Restart it") == 2
+  restart = tab.bounding_box(css("aside .primary"))
+  expect 0.0 <= restart.y <= 390.0 - restart.height
+
+  tab.click(css(cover_buttons, text: "Restart it"))
+  expect tab.texts(css(".log span"))[0] == "Quarry NW is restarting."
+  expect tab.count("Restart it") == 0 and text_of(tab, "aside .primary") == "Suggest tilts"
 }
