@@ -4,6 +4,7 @@ import ./driver {
   apply_suggestion, job_seconds, open_console, run_until, started_console, text_of,
   work_until_failure,
 }
+import ./model/playbook
 
 with test_tabs
 
@@ -79,4 +80,36 @@ test "on a phone on its side, the step that's lit can restart the neighbor" {
   tab.click(css(cover_buttons, text: "Restart it"))
   expect tab.texts(css(".log span"))[0] == "Quarry NW is restarting."
   expect tab.count("Restart it") == 0 and text_of(tab, "aside .primary") == "Suggest tilts"
+}
+
+// The advice that asks for nothing.
+const waits = [
+  playbook.Advice.watch_tilts,
+  :watch_fade,
+  :watch_crew,
+  :watch_return,
+  :watch_settling,
+]
+
+test "the lit step always has the button for its advice, which is enough to finish a job" {
+  set_time_limit(120s)
+  (tab, is_restart_late) = (started_console(seed: 2), each(false, true))
+  while not tab.is_visible(css("dialog")) {
+    advice = text_of(tab, ".advice")
+    if waits.any(it => it.words == advice) {
+      expect tab.count(css("aside .primary")) == 0
+      tab.click("Fast")
+      expect becomes_true(60s, () => text_of(tab, ".advice") != advice)
+      tab.click("Pause")
+      continue
+    }
+
+    if is_restart_late and advice.contains("Restart it") {
+      run_until(tab, "#crew", "On the ground")
+    }
+
+    expect tab.count(css("aside .primary")) == tab.count(css(".current .primary:enabled")) == 1
+    tab.click(css(".current .primary"))
+    if tab.is_visible(css("#unserved")) { tab.click(css("aside .primary")) }
+  }
 }
