@@ -8,18 +8,19 @@ import ./model/playbook
 
 with test_tabs
 
-// Runs the clock to just this time, and pauses again.
+// Runs the clock to just this time, and pauses again. It uses the keys, so as not to scroll.
 fn run_to(tab: BrowserTab, minutes: Int, seconds: Int) {
   goal = minutes * 60 + seconds
   if job_seconds(tab) < goal - 30 {
-    tab.click("Fast")
+    tab.press("f")
     expect becomes_true(60s, () => job_seconds(tab) >= goal - 30)
+    tab.press("p")
   }
 
   tab.set_frame_rate(30)
-  tab.click("Play")
+  tab.press("p")
   expect becomes_true(5s, () => job_seconds(tab) == goal)
-  tab.click("Pause")
+  tab.press("p")
   tab.set_frame_rate(4)
 }
 
@@ -32,7 +33,7 @@ test "the advice to restore says that the tilts give cover, until a late restart
   apply_suggestion(tab)
   run_to(tab, 22, 1)
   expect text_of(tab, ".log li:first-child > *") == "22:01|The repair is done."
-  tab.click("Restart it")
+  tab.click(driver.restart_in_banner)
   run_until(tab, ".advice", "The crew is down")
   tab.click("Fade in")
   run_until(tab, "aside .primary", "Restore the tilts")

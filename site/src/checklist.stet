@@ -5,6 +5,7 @@ import ./console
 import ./debrief
 import ./model/job { DirectOrder }
 import ./model/playbook { Advice, Step }
+import ./model/progress
 import ./offer
 
 pub view Checklist() {
@@ -22,6 +23,9 @@ pub view Checklist() {
       <button class="small" disabled={console.job.way_back() is none} on.click={offer.undo()}>
         "Undo the last plan"
       </button>
+      if progress.failed_antenna(console.equipment) is some(id) {
+        <OrderButton order={:restart(id)} advice={:restart}>"Restart it"</OrderButton>
+      }
     </Item>
     <Item
       step={:fade}

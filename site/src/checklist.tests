@@ -110,14 +110,14 @@ test "the failure raises an alarm, ends the fast speed, and clears after a resta
   tab.click("Cut the power")
   tab.click("Send the crew up")
   tab.click("Fast")
-  expect becomes_true(20s, () => tab.is_visible("Restart it"))
+  expect becomes_true(20s, () => tab.is_visible(driver.restart_in_banner))
   expect tab.attribute("Play", "aria-pressed") == "true"
   expect tab.count(css(".petal.broken")) == 1
   expect text_of(tab, ".alarm p") == "Beacon Hill SW has failed. It dropped 3 calls."
 
   // The crew climbed for 100 seconds, and the repair takes 1,000.
   expect text_of(tab, "#repaired") == "{(job_seconds(tab) - 100) / 10}%"
-  tab.click("Restart it")
+  tab.click(driver.restart_in_banner)
   expect text_of(tab, ".alarm").ends_with("is restarting. 8:00 to go.")
   tab.click("Fast")
   expect becomes_true(9s, () => tab.count(css(".alarm, .petal.broken")) == 0)
@@ -166,7 +166,7 @@ test "whichever advice is ignored, the fast speed ends just when the next order 
   expect news_after_waiting(tab).starts_with("Beacon Hill SW failed")
 
   is_restarted = each(true, false)
-  press_if(tab, is_restarted, ["Restart it"])
+  press_if(tab, is_restarted, [driver.restart_in_banner])
   press_if(tab, each(true, false), ["Suggest tilts", "Go without"])
   tab.click("Call them down")
   expect news_after_waiting(tab).starts_with("The crew is on the ground")

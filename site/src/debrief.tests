@@ -52,7 +52,7 @@ test "the plan goes stale when Quarry NW is back, and a new one saves calls" {
   tab = started_console(seed: 2)
   work_until_failure(tab)
   expect text_of(tab, "#job-time, .alarm b") == "10:14|Quarry NW has failed."
-  tab.click("Restart it")
+  tab.click(driver.restart_in_banner)
   apply_suggestion(tab)
 
   tab.click("Fast")
@@ -84,7 +84,7 @@ test "a restart after the repair brings no advice to plan, and a plan opens with
   work_until_failure(tab)
   apply_suggestion(tab)
   run_until(tab, "#repaired", "100%")
-  tab.click("Restart it")
+  tab.click(driver.restart_in_banner)
   tab.type("Degrees down", "12")
   expect text_of(tab, ".total:has(:checked) .what") == "With every antenna back on"
   tab.click("Cancel")
@@ -110,7 +110,7 @@ test "once the repair is done, the job stays open until the crew is down and the
   tab.click("Cut the power")
   tab.click("Send the crew up")
   run_until(tab, ".advice", "A neighbor has failed")
-  tab.click("Restart it")
+  tab.click(driver.restart_in_banner)
   run_until(tab, "#crew", "Coming down")
   expect_to_stay_open(tab, "The crew is still aloft.")
   run_until(tab, "#crew", "On the ground")

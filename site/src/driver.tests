@@ -6,6 +6,9 @@ import ./model/job { Job }
 import ./model/towers { Tower }
 import ./model/valley { Valley }
 
+// The first step has a button of the same name.
+pub const restart_in_banner = css(".alarm button", text: "Restart it")
+
 // The page with its clock paused, on the same day as `model_job`.
 pub fn open_console(seed: Int = 1) -> BrowserTab {
   tab = open_tab("/?seed={seed}")
@@ -102,7 +105,7 @@ pub fn cut_until_failure(tab: BrowserTab) {
 // Does all that's advised, except for putting the tilts back.
 pub fn repair_with_care(tab: BrowserTab) {
   work_until_failure(tab)
-  tab.click("Restart it")
+  tab.click(restart_in_banner)
   apply_suggestion(tab)
   run_until(tab, ".advice", "Ask for a new plan")
   apply_suggestion(tab)

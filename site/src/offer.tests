@@ -185,7 +185,7 @@ test "tilts that are suggested during a restart show what they lose once it's ov
   }
 
   run_until(tab, ".alarm", "Beacon Hill SW has failed.")
-  tab.click("Restart it")
+  tab.click(driver.restart_in_banner)
   tab.click("Suggest tilts")
   promised = every_forecast(tab)
   tab.click("Apply 5 tilts")

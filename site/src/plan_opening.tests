@@ -22,7 +22,7 @@ test "on a phone, the plan for the failure starts at its heading, and Apply is p
   tab.resize(375, 667)
   cut_until_failure(tab)
   expect text_of(tab, "#job-time, .alarm b") == "6:15|Quarry NW has failed."
-  for button in ["Restart it", "Suggest tilts"] { tab.click(button) }
+  for button in [driver.restart_in_banner, "Suggest tilts"] { tab.click(button) }
   heading = role(:heading, "Suggested tilts")
   expect is_in_view(tab, heading, 667) and not tab.is_focused("Apply 4 tilts")
 

@@ -53,7 +53,7 @@ test "case 1: a plan that's undone at once is as good as going without" {
   run_until(tab, ".advice", "safe to climb")
   tab.click("Send the crew up")
   run_until(tab, ".advice", "A neighbor has failed")
-  tab.click("Restart it")
+  tab.click(driver.restart_in_banner)
   apply_suggestion(tab)
   run_until(tab, ".advice", "Ask for a new plan")
   apply_suggestion(tab)
@@ -115,7 +115,7 @@ test "case 5: an undo answers the advice to ask for tilts, and leaves the crew a
   tab = started_console(seed: 2)
   work_until_failure(tab)
   expect text_of(tab, "#job-time, .alarm b") == "10:14|Quarry NW has failed."
-  tab.click("Restart it")
+  tab.click(driver.restart_in_banner)
   expect text_of(tab, ".advice").starts_with("Ask for tilts")
   tab.click(undo)
   expect tilt_of(tab, "Beacon Hill SW") == "1° down, turning to 11°"
@@ -241,7 +241,7 @@ test "an undo that waits for Apply answers the advice only then" {
   tab = with_two_plans()
   for button in ["Cut the power", "Send the crew up"] { tab.click(button) }
   run_until(tab, ".advice", "A neighbor has failed")
-  for button in ["Restart it", undo, "Cancel"] { tab.click(button) }
+  for button in [driver.restart_in_banner, undo, "Cancel"] { tab.click(button) }
   expect text_of(tab, ".advice").starts_with("Ask for tilts")
   for button in [undo, "Apply 2 tilts"] { tab.click(button) }
   expect text_of(tab, ".advice").starts_with("The tower is locked out")
