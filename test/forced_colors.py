@@ -113,7 +113,9 @@ def open_tab():
     with (http.server.ThreadingHTTPServer(("127.0.0.1", 0), site) as server,
           tempfile.TemporaryDirectory(ignore_cleanup_errors=True) as profile):
         threading.Thread(target=server.serve_forever, daemon=True).start()
-        options = ["--headless", "--no-sandbox", "--remote-debugging-pipe", f"--user-data-dir={profile}"]
+        options = ["--headless", "--remote-debugging-pipe", f"--user-data-dir={profile}"]
+        if os.geteuid() == 0:
+            options.append("--no-sandbox")  # Root can't have Chromium's sandbox.
 
         # It ends when its pipes are closed.
         with subprocess.Popen(with_pipes + options, bufsize=0,
@@ -222,8 +224,7 @@ def check_screen(tab, with_keys=False):
 def follow_advice_until(tab, *selectors):
     tab.run("""async selectors => {
       while (!selectors.every(selector => document.querySelector(selector))) {
-        (document.querySelector("aside .primary, .alarm .primary")
-          ?? document.querySelector("[aria-label=Fast]")).click();
+        (document.querySelector("aside .primary") ?? document.querySelector("[aria-label=Fast]")).click();
         await new Promise(requestAnimationFrame);
       }
       document.querySelector("[aria-label=Pause]").click();
