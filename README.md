@@ -4,8 +4,8 @@ A console for a small mobile network, in a web page with no server. Climbers hav
 seven towers, while nearly 500 people in the valley below keep making calls. You get the crew up and
 down again, and lose as few calls as you can.
 
-    stet run     # serves it at http://127.0.0.1:8080, and needs Node 22.15 or later
-    stet test    # some of the tests need Chromium
+    stet run               # serves it at http://127.0.0.1:8080, and needs Node 22.15 or later
+    stet test --scripts    # needs Chromium, and Python 3.10 or later for the script in test/
     stet prove
 
 It's written in Stet, whose pages are experimental. It has been tried only in Chromium.
@@ -18,7 +18,8 @@ to do next, but you can give the orders in any sequence, and the equipment refus
 1. **Suggest tilts.** That opens a plan, with the ground and the people that it would gain and lose.
    Change it as you like, and then apply it. If it's a mistake, press "Undo the last plan".
 2. **Fade the tower out,** and watch its calls move. Or cut the power, and watch them drop.
-3. **Send the crew up.** While they work, something else will go wrong, and the plan will go stale.
+3. **Send the crew up.** While they work, a neighbor will fail, and the plan will go stale. Until
+   you restart it, "Restart it" is in the banner, and is the advised button in "Cover the gap".
 4. **Fade in, restore the tilts and close the job.** The report counts the dropped and blocked
    calls, beside two replays of the same day: one that follows all the advice, and one that just
    cuts the power.
@@ -27,16 +28,23 @@ P pauses, F goes fast until there's something new to do, and ? opens the help, e
 focus is in a drop-down list or a dialog. An address such as `/?seed=7` gives the same day of calls
 and the same failure every time. That day is already running while you read the work order.
 
+In high-contrast mode, dark or light, a plan's tilts show whole. The map keeps its colors, and so do
+the legend's keys and the bars.
+
 ## Plans
 
 A suggestion is a plan, which you can edit and judge before any motor turns.
 
+- **A plan that a button opens** starts with its heading in view and clear of the map. However small
+  the window, it never starts scrolled past any of its losses. Apply is below the totals. It takes
+  the focus, or "Carry on" does, only if the whole plan is in view, and otherwise the heading does.
 - **Rows.** You can add a row for any antenna that has none, set its tilt from 0° to 12°, untick it
   or remove it. A new row is ticked, at the tilt that its motor is heading for. Apply counts the
   ticked rows that change a tilt, and answers the advice to ask for tilts. Setting a tilt in a row
   that's unticked leaves it so.
 - **The side view's slider** sets and ticks that antenna's row. If no plan is open, it opens one
-  with that row alone, which has Cancel in place of "Go without". Cancel leaves the advice alone.
+  with that row alone, and keeps the focus. That plan has Cancel in place of "Go without", which
+  leaves the advice alone.
 - **Totals.** There's one for each network that the tilts will meet. The rows, the map and the
   crowding are for the one that's selected, and each row is judged beside the other ticked rows. A
   plan opens on the tower being off or, once the repair is done, on every antenna being on. That
@@ -53,7 +61,8 @@ A suggestion is a plan, which you can edit and judge before any motor turns.
 A plan reports where motors and fades stop, and not ground that's lost only in passing. In the
 minute that the motors take to make the suggested tilts, up to about 0.5 km² more can be without
 service at once, and your own tilts can lose more. Partway through a fade, the loss isn't reported
-either.
+either. So every plan says, between its totals and Apply: "Before and after are both for where the
+motors stop. More can be lost while they turn, or during a fade."
 
 ## Undoing a plan
 
@@ -133,7 +142,8 @@ and the people that it loses as well as gains.** These are proved:
 
 The compiler checks that a plan can't be applied without its report. It also checks that, outside
 the replays, only the function behind Apply applies a plan or an undo that has a report. That the
-report is on the page is only tested, and on a small screen you may have to scroll up to see it all.
+report is on the page, and where the page is scrolled to, are only tested. On a small screen you
+have to scroll to see it all.
 
 **After an undo, every motor is heading where it was just before that plan was applied.** It's
 proved that applying a plan records where all 21 were heading, and that an undo sends them there.
@@ -158,7 +168,9 @@ when the repair is done, the crew is down, and every antenna is working at full 
 usual tilt. That the page heeds the check is only tested.
 
 The rest is only tested: the search for tilts, the surprise, the seed, the advice, the replays, the
-holding of the clock, which total a plan opens on, and Apply's count.
+holding of the clock, which total a plan opens on, and Apply's count. The advice's words are checked
+against the equipment in every second of generated jobs. `test/forced_colors.py` looks at
+high-contrast mode, as Chromium emulates it, since a page test can't turn that on.
 
 The proofs don't rule out a panic. No rule above rests on a check at run time, and the compiler
 checks that the page uses no storage.
@@ -175,7 +187,9 @@ checks that the page uses no storage.
   tower is off and a failed antenna is still silent. A neighbor that's fading in counts as back.
 - The surprise is the failure of one neighboring antenna, partway through the repair. It's picked
   beforehand, from the suggestion for an untouched network, so that the replays have the same one.
-- The advice to restore the tilts doesn't wait for a late restart.
+- The advice to restore the tilts doesn't wait for a late restart. Until the failed antenna has
+  faded back in to −30 dB, it warns that restoring them also ends any cover that they give it. Fast
+  doesn't stop when those words change, since there's nothing new to do.
 - The lockout covers transmitting, and not the motors, which can turn while the crew is aloft.
 - The clock is held while a plan, the help or a question is open.
 - Nothing is saved, and a reload gives up the job without asking.

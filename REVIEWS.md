@@ -1,5 +1,7 @@
 # Reviews
 
+The bug below is fixed, and the owner has settled every question. README.md has today's rules.
+
 ## 2027-01-09, a second look
 
 **One small bug was found,** in how a plan is drawn. None was found in the rules or the counts.
