@@ -26,8 +26,7 @@ fn run_to(tab: BrowserTab, minutes: Int, seconds: Int) {
 
 test "the advice to restore says that the tilts give cover, until a late restart is over" {
   set_time_limit(120s)
-  tab = open_console(seed: 1)
-  for button in ["Larch Wood", "Pause", "Start the job"] { tab.click(button) }
+  tab = started_console(tower: :larch_wood)
   work_until_failure(tab)
   expect text_of(tab, "#job-time, .alarm b") == "11:50|Westmere E has failed."
   apply_suggestion(tab)
@@ -113,4 +112,19 @@ test "the lit step always has the button for its advice, which is enough to fini
     tab.click(css(".current .primary"))
     if tab.is_visible(css("#unserved")) { tab.click(css("aside .primary")) }
   }
+}
+
+test "the failure unticks the first step, and going without ticks it, though it's still lit" {
+  tab = started_console(seed: 2)
+  for button in ["Suggest tilts", "Go without", "Cut the power", "Send the crew up"] {
+    tab.click(button)
+  }
+
+  run_to(tab, 6, 14)
+  expect text_of(tab, ".done h3") == "Cover the gap|Take the tower off the air"
+  run_to(tab, 6, 15)
+  expect text_of(tab, ".done h3") == "Take the tower off the air"
+
+  for button in ["Suggest tilts", "Go without"] { tab.click(button) }
+  expect text_of(tab, ".done.current h3, aside .primary") == "Cover the gap|Restart it"
 }

@@ -153,3 +153,33 @@ test "a closed job stands still, and the next one starts from its work order" {
   tab.click("Another job")
   expect tab.is_visible("Start the job") and text_of(tab, "aside h2").starts_with("Raven Crag")
 }
+
+test "following all the advice at Westmere ties with its replay, and the next job is Millbrook's" {
+  set_time_limit(120s)
+  tab = started_console(seed: 2, tower: :westmere)
+  work_until_failure(tab)
+  expect text_of(tab, "#job-time, .alarm p") == "9:56|Raven Crag SW has failed. It dropped 6 calls."
+  tab.click(driver.restart_in_banner)
+  apply_suggestion(tab)
+  run_until(tab, ".advice", "Ask for a new plan")
+  apply_suggestion(tab)
+  run_until(tab, ".advice", "The crew is down")
+  expect tab.is_disabled("Suggest tilts")
+  tab.click("Fade in")
+  run_until(tab, ".advice", "put them back")
+  restore_and_close(tab)
+  expect text_of(tab, "dialog h2, #verdict")
+    == "You lost 49 of 2,627 calls|That's 78 fewer than just cutting the power."
+  expect tab.texts(css("dialog tbody td")).chunks(5).map(line => line.join("|")) == [
+    "You|13|36|49|27:23",
+    "Following all the advice|13|36|49|27:23",
+    "Just cutting the power|38|89|127|22:59",
+  ]
+
+  expect tab.is_disabled("Start over")
+
+  tab.click("Another job")
+  expect tab.is_visible("Start the job") and text_of(tab, "aside h2").starts_with("Millbrook")
+  expect tab.is_disabled("Start over") and tab.is_disabled("Degrees down")
+  expect tab.is_visible("You can tilt it during a job.")
+}

@@ -19,8 +19,14 @@ pub fn open_console(seed: Int = 1) -> BrowserTab {
 
 pub fn model_job(valley: Valley, tower: Tower = :millbrook) -> Job { Job(valley, tower, 1) }
 
-pub fn started_console(seed: Int = 1) -> BrowserTab {
+pub fn started_console(seed: Int = 1, tower: Tower = :millbrook) -> BrowserTab {
   tab = open_console(seed)
+
+  // Choosing another tower sets the clock going again.
+  if tower != :millbrook {
+    for button in [tower.label, "Pause"] { tab.click(button) }
+  }
+
   tab.click("Start the job")
   tab
 }
@@ -73,6 +79,26 @@ pub fn expect_caveat(tab: BrowserTab) {
   expect parts[2]
     == "Before and after are both for where the motors stop. "
       + "More can be lost while they turn, or during a fade."
+}
+
+// Presses the buttons, and returns the lines that the log gains, oldest first.
+pub fn logged_by(tab: BrowserTab, buttons: [Str]) -> List<Text> {
+  lines_before = tab.count(css(".log li"))
+  for button in buttons { tab.click(button) }
+  tab.texts(css(".log span")).reversed()[lines_before..]
+}
+
+// The report's table, as far as the calls that a plain cut blocks.
+pub fn report_cells(tab: BrowserTab) -> Text { tab.texts(css("dialog tbody td"))[..13].join("|") }
+
+pub fn add_row(tab: BrowserTab, name: Str) {
+  tab.type("Antenna to add", name)
+  tab.click("Add a row")
+}
+
+pub fn slide(tab: BrowserTab, name: Str, degrees: Int) {
+  tab.type("Antenna", name)
+  tab.type("Degrees down", "{degrees}")
 }
 
 // Slides the selected antenna to a new tilt, and applies the plan that opens.

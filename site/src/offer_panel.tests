@@ -1,7 +1,8 @@
 // The figures here are the owner's, for Millbrook with seed 2.
 import test_tabs { BrowserTab, css }
 import ./driver {
-  cells_of, expect_caveat, rows_in, run_for, run_until, started_console, text_of, tilt_by_hand,
+  add_row, slide, cells_of, expect_caveat, rows_in, run_for, run_until, started_console, text_of,
+  tilt_by_hand,
 }
 import ./model/crowds { Crowds }
 import ./model/equipment { Equipment }
@@ -82,11 +83,6 @@ test "the people follow the total that's selected, and the table sorts by them" 
   expect tab.count(css("tbody tr")) == 21
 }
 
-fn add_row(tab: BrowserTab, name: Str) {
-  tab.type("Antenna to add", name)
-  tab.click("Add a row")
-}
-
 test "a row is added, set and removed, and the figures and the map follow" {
   tab = with_suggestion()
   suggested = text_of(tab, "aside .ground, #unserved")
@@ -165,11 +161,6 @@ test "with 21 rows, the totals and Apply stay on a desk's screen, and it fits a 
   tab.click("Tilt Beacon Hill SW")
   tab.click("Apply 1 tilt")
   expect tab.texts(css(".log span"))[0] == "Quarry NW is tilting to 6°."
-}
-
-fn slide(tab: BrowserTab, name: Str, degrees: Int) {
-  tab.type("Antenna", name)
-  tab.type("Degrees down", "{degrees}")
 }
 
 test "the slider sets and ticks a suggested row, and 90.3 people aren't a crowd" {

@@ -1,8 +1,8 @@
 // The numbered cases and their figures are the owner's, for Millbrook with seed 2.
 import test_tabs { BrowserTab, becomes_true, css }
 import ./driver {
-  apply_suggestion, finish_repair, job_seconds, repair_with_care, restore_and_close, rows_in,
-  run_until, started_console, text_of, tilt_by_hand, work_until_failure,
+  logged_by, report_cells, apply_suggestion, finish_repair, job_seconds, repair_with_care,
+  restore_and_close, rows_in, run_until, started_console, text_of, tilt_by_hand, work_until_failure,
 }
 import ./model/equipment { Equipment }
 import ./model/suggestion { Move }
@@ -23,15 +23,6 @@ fn tilt_of(tab: BrowserTab, name: Str) -> Text {
   tab.type("Antenna", name)
   text_of(tab, "#antenna-tilt")
 }
-
-// Presses the buttons, and returns the lines that the log gains, oldest first.
-fn logged_by(tab: BrowserTab, buttons: [Str]) -> List<Text> {
-  lines_before = tab.count(css(".log li"))
-  for button in buttons { tab.click(button) }
-  tab.texts(css(".log span")).reversed()[lines_before..]
-}
-
-fn report_cells(tab: BrowserTab) -> Text { tab.texts(css("dialog tbody td"))[..13].join("|") }
 
 test "case 1: a plan that's undone at once is as good as going without" {
   set_time_limit(120s)

@@ -1,0 +1,21 @@
+// What the log says.
+import test_tabs { css }
+import ./driver { logged_by, number_in, started_console, text_of }
+
+with test_tabs
+
+test "the log leaves out orders that change nothing, and a cut is an alarm only if it drops calls" {
+  tab = started_console(seed: 2)
+  for button in ["Restore the tilts", "Cut the power", "Cut the power"] { tab.click(button) }
+  for button in ["Fade out", "Fade in", "Cut the power"] { tab.click(button) }
+  expect tab.texts(css(".log span")).reversed() == [
+    "The job at Millbrook has started.",
+    "The power was cut, which dropped 53 calls.",
+    "Millbrook is off the air.",
+    "Millbrook is fading in.",
+    "The power was cut, which dropped 0 calls.",
+    "Millbrook is off the air.",
+  ]
+
+  expect text_of(tab, ".log .danger span") == "The power was cut, which dropped 53 calls."
+}
