@@ -28,8 +28,8 @@ fn line_for(id: AntennaId) -> Line {
   Line {
     id,
     name: name_of(id),
-    before: offer.report.map(report => report.before.served[id]),
-    after: offer.report.map(report => report.after.served[id]),
+    before: offer.forecast.map(forecast => forecast.before.served[id]),
+    after: offer.forecast.map(forecast => forecast.after.served[id]),
     calls: console.loads[id],
     tilt: antenna.tilt,
     usual_tilt: usual_tilt_of(id),

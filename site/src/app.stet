@@ -35,8 +35,8 @@ view Page() {
 
 view JobPanel() {
   <aside class="panel job" aria-label="The job" tabindex="-1">
-    if offer.report is some(report) {
-      <OfferPanel report={report}/>
+    if offer.forecast is some(forecast) {
+      <OfferPanel forecast={forecast}/>
     } else if console.opening is none {
       <Worksite/>
       <Briefing/>

@@ -8,7 +8,7 @@ import ./model/job { DirectOrder, Job }
 import ./model/playbook
 import ./model/progress
 import ./model/radio
-import ./model/suggestion { Suggestion }
+import ./model/forecast { Forecast }
 import ./model/towers { Tower }
 import ./model/valley { Valley }
 import ./offer
@@ -98,14 +98,14 @@ pub fn give(order: DirectOrder) {
   @job.obey(@valley, order) catch refusal { toasts.show(refusal.reason, kind: :warning) }
 }
 
-pub fn adopt(report: Suggestion) { @job.adopt(@valley, report) }
+pub fn adopt(forecast: Forecast) { @job.adopt(@valley, forecast) }
 
 pub fn undo() -> Bool { @job.undo(@valley) }
 
-pub fn adopt_undo(report: Suggestion) {
-  proved require @job.way_back() == report.moves
+pub fn adopt_undo(forecast: Forecast) {
+  proved require @job.way_back() == forecast.moves
 
-  @job.adopt_undo(@valley, report)
+  @job.adopt_undo(@valley, forecast)
 }
 
 pub fn go_without_tilts() { @job.go_without_tilts() }

@@ -4,7 +4,7 @@ import ./inspector
 import ./model/plan { Plan }
 import ./model/planner
 import ./model/radio { Setting }
-import ./model/suggestion { GroundChange, Move, Outlook }
+import ./model/forecast { Forecast, GroundChange, Move, Outlook }
 import ./model/towers { AntennaId, Tilt }
 
 // How the plan came to be open.
@@ -14,9 +14,9 @@ var draft: Plan? = none
 pub var origin = Origin.suggested
 pub var outlook = Outlook.once_off
 
-// The report is never stored, so it can't fall behind an edit.
-pub live report =
-  @draft.map(rows => suggestion.assess(console.valley, console.equipment, rows.moves, @outlook))
+// The forecast is never stored, so it can't fall behind an edit.
+pub live forecast =
+  @draft.map(rows => Forecast(console.valley, console.equipment, rows.moves, @outlook))
 
 pub live is_open = @draft is not none
 
@@ -26,17 +26,17 @@ pub live change_count = @draft?.change_count(console.equipment) else 0
 pub live shown_change = change_to_show()
 
 // While a plan is open, the map shows what would come of it.
-pub live shown_settings = forecast() else console.settings
+pub live shown_settings = forecast_settings() else console.settings
 
-fn change_to_show() -> GroundChange? { (try @report).totals[@outlook] }
+fn change_to_show() -> GroundChange? { (try @forecast).totals[@outlook] }
 
-fn forecast() -> List<Setting>? {
-  suggestion.tilted(suggestion.network_in(console.equipment, @outlook), (try @draft).moves)
+fn forecast_settings() -> List<Setting>? {
+  forecast.tilted(forecast.network_in(console.equipment, @outlook), (try @draft).moves)
 }
 
 pub fn row_for(id: AntennaId) -> Move? { (try @draft).row_for(id) }
 
-pub fn is_crowded(id: AntennaId) -> Bool { @report is some(shown) and shown.after.is_crowded(id) }
+pub fn is_crowded(id: AntennaId) -> Bool { @forecast is some(shown) and shown.after.is_crowded(id) }
 
 // Opening, editing or cancelling a plan changes nothing in the job, as each of these claims.
 pub fn open() {
@@ -55,7 +55,7 @@ pub fn slide(id: AntennaId, tilt: Tilt) {
   put(Move { antenna: id, tilt, is_chosen: true })
 }
 
-// An undo that needs a report opens as a plan, and waits for Apply.
+// An undo that needs a forecast opens as a plan, and waits for Apply.
 pub fn undo() {
   claim if console.job.way_back() is not none { identical(console.job, old console.job) }
 
@@ -63,7 +63,7 @@ pub fn undo() {
 }
 
 fn begin(moves: [Move], how: Origin) {
-  (@draft, @origin, @outlook) = (Plan(moves), how, suggestion.opening_outlook(console.equipment))
+  (@draft, @origin, @outlook) = (Plan(moves), how, forecast.opening_outlook(console.equipment))
 }
 
 pub fn put(move: Move) {
@@ -96,9 +96,9 @@ pub fn discard() {
   @draft = none
 }
 
-// What's applied is the very report that's on the screen.
+// What's applied is the very forecast that's on the screen.
 pub fn accept() {
-  shown = @report else return
+  shown = @forecast else return
   if @is_undo { console.adopt_undo(shown) } else { console.adopt(shown) }
   discard()
 }

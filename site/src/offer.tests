@@ -1,6 +1,7 @@
 import test_tabs { BrowserTab, css, wait }
 import ./driver { cells_of, rows_in, run_for, run_until, started_console, text_of }
 import ./model/equipment { Equipment, Order }
+import ./model/forecast { Forecast }
 import ./model/grid { Cell }
 import ./model/valley { Valley }
 import ./wording { area_text, people_text }
@@ -60,7 +61,7 @@ test "a tilt that's left out leaves the total, and isn't made" {
   tab = with_offer_open()
   tab.click("Tilt Beacon Hill SW")
   quarry_alone =
-    suggestion.assess(Valley(), Equipment(:millbrook), [Move { antenna: 14, tilt: 6 }], :once_off)
+    Forecast(Valley(), Equipment(:millbrook), [Move { antenna: 14, tilt: 6 }], :once_off)
   expect text_of(tab, ".once_off .ground span") == in_words(quarry_alone.totals[:once_off])
   tab.click("Apply 1 tilt")
   tab.click("Suggest tilts")
@@ -130,7 +131,7 @@ test "a row that's unticked still shows its loss, and the other rows no longer c
   tab = with_offer_open()
   tab.click("Tilt Quarry NW")
   one_left_out = [Move { antenna: 7, tilt: 1 }, Move { antenna: 14, tilt: 6, is_chosen: false }]
-  expected = suggestion.assess(Valley(), Equipment(:millbrook), one_left_out, :once_off)
+  expected = Forecast(Valley(), Equipment(:millbrook), one_left_out, :once_off)
   expect tab.is_checked("Tilt Beacon Hill SW") and not tab.is_checked("Tilt Quarry NW")
   expect text_of(tab, "li .ground span") == expected.each_move.map(in_words).join("|")
   expect_on_map(tab, expected.totals[:once_off])
@@ -145,7 +146,7 @@ test "a row starts from the tilt that was last asked for, which is what it's com
   expect rows_in(tab) == ["Beacon Hill SW: From 5° to 1°", "Quarry NW: From 11° to 6°"]
 }
 
-test "partway through a fade, the ground is reported at the power that the tower has left" {
+test "partway through a fade, the ground is forecast at the power that the tower has left" {
   (tab, valley) = (started_console(), Valley())
   tab.click("Fade out")
   run_for(tab, 30)

@@ -2,7 +2,7 @@
 import icons { Icon }
 import page
 import ./console
-import ./model/suggestion { GroundChange, Move, Outlook, Suggestion }
+import ./model/forecast { Forecast, GroundChange, Move, Outlook }
 import ./model/towers { AntennaId, Tower, antenna_count, name_of, steepest_tilt, tower_of }
 import ./offer
 import ./wording { area_text, headcount_text, people_text }
@@ -10,9 +10,9 @@ import ./wording { area_text, headcount_text, people_text }
 // No suggestion has more, so none of its rows starts out hidden.
 const most_rows_unscrolled = 7
 
-pub view OfferPanel(report: Suggestion) {
-  is_carrying_on = offer.origin == :nothing_to_suggest and report.moves.is_empty()
-  is_long = report.moves.size > most_rows_unscrolled
+pub view OfferPanel(forecast: Forecast) {
+  is_carrying_on = offer.origin == :nothing_to_suggest and forecast.moves.is_empty()
+  is_long = forecast.moves.size > most_rows_unscrolled
   title = match offer.origin {
     :suggested | :nothing_to_suggest => "Suggested tilts"
     :undo if offer.is_undo => "Undoing the last plan"
@@ -34,24 +34,24 @@ pub view OfferPanel(report: Suggestion) {
     }
     if is_carrying_on {
       <p>"No tilt would win back enough to be worth it. Carry on as you are."</p>
-    } else if report.moves.is_empty() {
+    } else if forecast.moves.is_empty() {
       <p class="muted">"This plan has no rows. Add an antenna to try a tilt."</p>
     } else {
       <p class="muted">
-        if is_long { "There are {report.moves.size} rows. " }
+        if is_long { "There are {forecast.moves.size} rows. " }
         "Each row shows what it adds to the selected total. "
         "Ground is lost where a raised beam drowns out another, or passes overhead."
       </p>
       <ul class.long={is_long}>
-        for i, move in report.moves key move.antenna {
-          <MoveRow move={move} change={report.each_move[i]}/>
+        for i, move in forecast.moves key move.antenna {
+          <MoveRow move={move} change={forecast.each_move[i]}/>
         }
       </ul>
     }
     <AddRow/>
     <h3>"Together"</h3>
-    for outlook, change in report.totals { <Total outlook={outlook} change={change}/> }
-    <People report={report}/>
+    for outlook, change in forecast.totals { <Total outlook={outlook} change={change}/> }
+    <People forecast={forecast}/>
     <p class="muted">
       "Before and after are both for where the motors stop. "
       "More can be lost while they turn, or during a fade."
@@ -125,7 +125,7 @@ view MoveRow(move: Move, change: GroundChange) {
 
 // The focus goes on to whatever came after the row.
 fn remove(id: AntennaId) {
-  moves = copy (offer.report else return).moves
+  moves = copy (offer.forecast else return).moves
   place = moves.find_where(move => move.antenna == id) else return
   offer.remove(id)
   match moves.get(place + 1) {
@@ -187,17 +187,17 @@ view Total(outlook: Outlook, change: GroundChange) {
   </label>
 }
 
-view People(report: Suggestion) {
+view People(forecast: Forecast) {
   <div role="status">
     <p id="unserved">
-      "People with no service go from " <b>{headcount_text(report.before.unserved)}</b>
-      " to " <b>{headcount_text(report.after.unserved)}</b> "."
+      "People with no service go from " <b>{headcount_text(forecast.before.unserved)}</b>
+      " to " <b>{headcount_text(forecast.after.unserved)}</b> "."
     </p>
     for id in 0..antenna_count {
-      if not report.after.is_crowded(id) { continue }
+      if not forecast.after.is_crowded(id) { continue }
       <p class="crowding">
         <Icon name={icons.triangle_alert}/>
-        "{name_of(id)} would be crowded, with {people_text(report.after.served[id])}."
+        "{name_of(id)} would be crowded, with {people_text(forecast.after.served[id])}."
       </p>
     }
   </div>

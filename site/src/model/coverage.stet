@@ -57,7 +57,7 @@ pub fn reception_at(radio: Radio, settings: [Setting], cell: Cell) -> Reception 
 pub fn survey(radio: Radio, settings: [Setting]) -> List<Reception> {
   require settings.size == antenna_count
 
-  // The map is drawn from this, so it reckons service in the same way as a suggestion or a phone.
+  // The map is drawn from this, so it reckons service in the same way as a forecast or a phone.
   claim result.size == cell_count
   claim every cell in 0..cell_count { identical(result[cell], reception_at(radio, settings, cell)) }
 

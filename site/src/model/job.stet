@@ -7,7 +7,7 @@ import ./exchange { Tally }
 import ./history { History, Reading }
 import ./planner
 import ./progress
-import ./suggestion { Move, Suggestion, tilt_after }
+import ./forecast { Forecast, Move, tilt_after }
 import ./towers { AntennaId, Tilt, Tower, antenna_count, name_of, usual_tilt_of }
 import ./traffic { Traffic }
 import ./valley { Valley }
@@ -151,17 +151,17 @@ fn Job.carry_out(edit self, valley: Valley, order: Order) {
   @write_changes_since(before)
 }
 
-// Makes a plan's chosen moves. It takes their report, so that none is made without one.
-pub fn Job.adopt(edit self, valley: Valley, report: Suggestion) {
-  // The motors are sent to just the tilts that the suggestion reported on.
-  claim are_retilted(old @equipment(), @equipment(), report.moves)
+// Makes a plan's chosen moves. It takes their forecast, so that none is made without one.
+pub fn Job.adopt(edit self, valley: Valley, forecast: Forecast) {
+  // The motors are sent to just the tilts that the forecast is for.
+  claim are_retilted(old @equipment(), @equipment(), forecast.moves)
   claim @has_plan
   claim changes_only_headings(old self, self)
   claim @tilts_before_plan is some(tilts)
     and every id, was in (old @equipment()).antennas { tilts[id] == was.wanted_tilt }
 
   @tilts_before_plan = @equipment().antennas.map(antenna => antenna.wanted_tilt)
-  @make_moves(valley, report.moves)
+  @make_moves(valley, forecast.moves)
 }
 
 fn Job.make_moves(edit self, valley: Valley, moves: [Move]) {
@@ -204,7 +204,7 @@ pub fn Job.way_back(self) -> List<Move>? {
 }
 
 // Undoes the last plan, unless that would send a motor anywhere but to its usual tilt, which takes
-// a report. Returns whether it did.
+// a forecast. Returns whether it did.
 pub fn Job.undo(edit self, valley: Valley) -> Bool {
   claim if result { is_undone(old self, self) } else { identical(self, old self) }
   claim result
@@ -212,7 +212,7 @@ pub fn Job.undo(edit self, valley: Valley) -> Bool {
       tilts[id] == was.wanted_tilt or tilts[id] == usual_tilt_of(id)
     })
 
-  // Without a report, no motor is sent anywhere but to its usual tilt.
+  // Without a forecast, no motor is sent anywhere but to its usual tilt.
   claim every id, antenna in @equipment().antennas {
     antenna.wanted_tilt == (old @equipment()).antennas[id].wanted_tilt
       or antenna.wanted_tilt == usual_tilt_of(id)
@@ -224,14 +224,14 @@ pub fn Job.undo(edit self, valley: Valley) -> Bool {
   true
 }
 
-// Undoes the last plan, wherever that sends the motors. It takes the report on just those moves.
-pub fn Job.adopt_undo(edit self, valley: Valley, report: Suggestion) {
-  proved require @way_back() == report.moves
+// Undoes the last plan, wherever that sends the motors. It takes the forecast on just those moves.
+pub fn Job.adopt_undo(edit self, valley: Valley, forecast: Forecast) {
+  proved require @way_back() == forecast.moves
 
   claim is_undone(old self, self)
-  claim are_retilted(old @equipment(), @equipment(), report.moves)
+  claim are_retilted(old @equipment(), @equipment(), forecast.moves)
 
-  @go_back(valley, report.moves)
+  @go_back(valley, forecast.moves)
 }
 
 fn Job.go_back(edit self, valley: Valley, moves: [Move]) {

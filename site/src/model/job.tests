@@ -44,7 +44,7 @@ test "the log tells what changed, and not what was asked twice" {
   valley = Valley()
   var job = started_job(valley)
   moves = [Move { antenna: 4, tilt: 3 }, Move { antenna: 14, tilt: 3, is_chosen: false }]
-  job.adopt(valley, suggestion.assess(valley, job.equipment(), moves, :once_off))
+  job.adopt(valley, Forecast(valley, job.equipment(), moves, :once_off))
   for _ in 0..2 { job.obey(valley, :fade_out) }
   job.run(valley, 180)
   for _ in 0..2 { job.obey(valley, :send_crew) }
@@ -91,10 +91,10 @@ test "a cut and a failure are each blamed for just the calls that were on their 
 }
 
 fn Job.apply(edit self, valley: Valley, moves: [Move]) {
-  @adopt(valley, suggestion.assess(valley, @equipment(), moves, :once_off))
+  @adopt(valley, Forecast(valley, @equipment(), moves, :once_off))
 }
 
-test "an undo with no report goes back to usual tilts, and to no others" {
+test "an undo with no forecast goes back to usual tilts, and to no others" {
   valley = Valley()
   var job = started_job(valley)
   expect not job.undo(valley)
@@ -141,7 +141,7 @@ test "whatever comes between a plan and its undo, the motors head back and no ca
   moves = job.way_back() else return
   calls = copy job.traffic.network.exchange
   if not job.undo(valley) {
-    job.adopt_undo(valley, suggestion.assess(valley, job.equipment(), moves, :once_off))
+    job.adopt_undo(valley, Forecast(valley, job.equipment(), moves, :once_off))
   }
 
   expect headings(job) == before_plan and job.traffic.network.exchange == calls

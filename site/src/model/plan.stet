@@ -1,6 +1,6 @@
-// The rows of a plan, as the technician edits them. What they'd do is in suggestion.stet.
+// The rows of a plan, as the technician edits them. What they'd do is in forecast.stet.
 import ./equipment { Equipment }
-import ./suggestion { Move }
+import ./forecast { Move }
 import ./towers { AntennaId }
 
 pub type Plan { pub readonly moves: List<Move> }
@@ -47,8 +47,8 @@ test "the count is of the antennas whose tilts would change, however the rows we
   plan = Plan(moves)
   var equipment = Equipment(:millbrook)
   equipment.obey(:tilt(turning.antenna, turning.tilt))
-  before = suggestion.network_in(equipment, :right_away)
-  after = suggestion.tilted(before, plan.moves)
+  before = forecast.network_in(equipment, :right_away)
+  after = forecast.tilted(before, plan.moves)
   expect plan.change_count(equipment)
     == List.filled_by(21, id => before[id] != after[id]).count(it => it)
   expect plan.moves.size == Set.of(moves.map(move => move.antenna)).size

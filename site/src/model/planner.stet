@@ -1,11 +1,11 @@
 // Searches for tilts that make up for the tower being off. It only proposes them, and what they'd
-// really do is worked out afresh, in suggestion.stet.
+// really do is worked out afresh, in forecast.stet.
 import ./coverage
 import ./crowds { people_per_antenna }
 import ./equipment { Equipment }
 import ./grid { Cell }
 import ./radio { Radio, Setting }
-import ./suggestion { Move, Suggestion }
+import ./forecast { Forecast, Move }
 import ./towers { AntennaId, Tilt, antenna_count, usual_tilt_of }
 import ./valley { Valley }
 
@@ -28,9 +28,9 @@ data Spot {
   total: F64 = 0.0,
 }
 
-pub fn suggest(valley: Valley, equipment: Equipment) -> Suggestion {
-  moves = search(valley, suggestion.network_in(equipment, :once_off))
-  suggestion.assess(valley, equipment, moves, :once_off)
+pub fn suggest(valley: Valley, equipment: Equipment) -> Forecast {
+  moves = search(valley, forecast.network_in(equipment, :once_off))
+  Forecast(valley, equipment, moves, :once_off)
 }
 
 // Each round makes the one change of tilt that helps most. The moves are in that order.

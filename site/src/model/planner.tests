@@ -2,7 +2,7 @@ import ./towers { Tower, tower_of }
 
 test "the quick trial of a tilt agrees with a whole new survey" {
   valley = Valley()
-  var settings = suggestion.network_in(Equipment(:millbrook), :once_off)
+  var settings = forecast.network_in(Equipment(:millbrook), :once_off)
   spots = spots_of(valley, settings)
   antenna: AntennaId = each(4, 14, 18)
   tried = Setting { ..settings[antenna], tilt: 2 }
@@ -22,13 +22,13 @@ test "the quick trial of a tilt agrees with a whole new survey" {
 
 test "for any tower, it tilts only neighbors, only upward, and gains more than it loses" {
   tower = Tower.all[each(0..7)]
-  offer = suggest(Valley(), Equipment(tower))
-  expect not offer.moves.is_empty()
-  for move in offer.moves {
+  suggested = suggest(Valley(), Equipment(tower))
+  expect not suggested.moves.is_empty()
+  for move in suggested.moves {
     expect tower_of(move.antenna) != tower and move.tilt < usual_tilt_of(move.antenna)
   }
 
-  expect offer.totals[:once_off].gained.size > offer.totals[:once_off].lost.size
+  expect suggested.totals[:once_off].gained.size > suggested.totals[:once_off].lost.size
 }
 
 test "it doesn't tilt an antenna that has failed" {
@@ -43,12 +43,12 @@ test "it has nothing to suggest while every antenna is on as usual" {
   expect search(Valley(), radio.settings_of(Equipment(:millbrook).antennas)).is_empty()
 }
 
-test "its report is for the network as it is, and not as it usually is" {
+test "its forecast is for the network as it is, and not as it usually is" {
   valley = Valley()
   var equipment = Equipment(:millbrook)
   equipment.break_down(14)
-  offer = suggest(valley, equipment)
-  expect offer == suggestion.assess(valley, equipment, offer.moves, :once_off)
+  suggested = suggest(valley, equipment)
+  expect suggested == Forecast(valley, equipment, suggested.moves, :once_off)
 }
 
 test "it doesn't make up for a neighbor that's already fading back in" {
@@ -58,6 +58,6 @@ test "it doesn't make up for a neighbor that's already fading back in" {
   equipment.break_down(14)
   equipment.obey(:restart(14))
   for now in 1..=490 { equipment.tick(now) }
-  offer = suggest(valley, equipment)
-  expect offer.moves == usual.moves and offer.each_move == usual.each_move
+  suggested = suggest(valley, equipment)
+  expect suggested.moves == usual.moves and suggested.each_move == usual.each_move
 }

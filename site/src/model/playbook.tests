@@ -1,7 +1,7 @@
 import ./towers { Tower }
 import ./equipment
 import ./crew
-import ./suggestion
+import ./forecast { Forecast }
 
 fn started_job(valley: Valley, tower: Tower) -> Job {
   var job = Job(valley, tower, 1)
@@ -115,8 +115,8 @@ type Meddling = order(equipment.Order) | wait(u8)
 fn meddle(edit job: Job, valley: Valley, step: Meddling) {
   match step {
     :order(:tilt(antenna, tilt)) => {
-      moves = [suggestion.Move { antenna, tilt }]
-      job.adopt(valley, suggestion.assess(valley, job.equipment(), moves, :once_off))
+      moves = [forecast.Move { antenna, tilt }]
+      job.adopt(valley, Forecast(valley, job.equipment(), moves, :once_off))
     }
     :order(order) => job.obey(valley, order) catch _ {}
     :wait(seconds) => for _ in 0..seconds { job.tick(valley) }

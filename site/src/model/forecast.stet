@@ -1,4 +1,4 @@
-// A set of tilts to try, together with the ground and the people that they would gain and lose.
+// A plan's figures: the ground and the people that its tilts would gain and lose.
 import ./antenna { Power, full_power }
 import ./census { Headcount }
 import ./coverage
@@ -24,8 +24,8 @@ pub type GroundChange {
 // are where those can come to rest.
 pub type Outlook = once_off | right_away | off_and_restarted | tower_back | all_on
 
-// Only `assess` can make one of these, so no tilt is suggested without its report.
-pub type Suggestion {
+// Only `new` can make one of these, so no plan is shown or applied without its losses.
+pub type Forecast {
   pub readonly moves: List<Move>,
   // What the chosen moves do together, starting with the opening outlook. Of outlooks that have the
   // same network, only the first is here.
@@ -43,12 +43,12 @@ pub fn opening_outlook(equipment: Equipment) -> Outlook {
   if equipment.crew.has_finished() { :all_on } else { :once_off }
 }
 
-pub fn assess(
+pub fn Forecast.new(
   valley: Valley,
   equipment: Equipment,
   moves: [Move],
   selected: Outlook,
-) -> Suggestion {
+) -> Forecast {
   claim result.moves == moves
   claim every outlook, change in result.totals {
     tells_all(
@@ -59,9 +59,9 @@ pub fn assess(
     )
   }
 
-  // No outlook goes unreported, and the one that a suggestion opens on is there by name.
+  // Every outlook has a total, and the one that a plan opens on is there by name.
   claim result.totals.has(opening_outlook(equipment))
-  claim every outlook: Outlook { is_reported(result.totals, equipment, outlook) }
+  claim every outlook: Outlook { has_total(result.totals, equipment, outlook) }
 
   claim every i, move in moves {
     network = network_in(equipment, selected)
@@ -77,7 +77,7 @@ pub fn assess(
   claim counts_everyone(result.after, valley, tilted(network_in(equipment, selected), moves))
 
   start = network_in(equipment, selected)
-  Suggestion {
+  Forecast {
     moves,
     totals: totals_of(valley, equipment, moves),
     each_move: moves.map(move => {
@@ -93,24 +93,24 @@ fn totals_of(valley: Valley, equipment: Equipment, moves: [Move]) -> Map<Outlook
   var totals = Map<Outlook, GroundChange>()
   outlooks: List<Outlook> = [opening_outlook(equipment)] + Outlook.all[..]
   for done, outlook in outlooks {
-    invariant every earlier in outlooks[..done] { is_reported(totals, equipment, earlier) }
+    invariant every earlier in outlooks[..done] { has_total(totals, equipment, earlier) }
     invariant if done == 0 { totals.is_empty() } else { totals.has(opening_outlook(equipment)) }
 
     before = network_in(equipment, outlook)
-    if totals.any((reported, _) => network_in(equipment, reported) == before) { continue }
+    if totals.any((listed, _) => network_in(equipment, listed) == before) { continue }
     totals[outlook] = compare(valley, before, tilted(before, moves))
   }
 
   totals
 }
 
-spec fn is_reported(
+spec fn has_total(
   totals: Map<Outlook, GroundChange>,
   equipment: Equipment,
   outlook: Outlook,
 ) -> Bool {
-  any reported, _ in totals {
-    network_in(equipment, reported) == network_in(equipment, outlook)
+  any listed, _ in totals {
+    network_in(equipment, listed) == network_in(equipment, outlook)
   }
 }
 

@@ -42,7 +42,7 @@ fn sightings_in(valley: Valley, cells: [Cell]) -> Int {
   count
 }
 
-// Checks a report against the difference between making the moves and leaving the tilts alone.
+// Checks a total against the difference between making the moves and leaving the tilts alone.
 fn expect_to_come_true(change: GroundChange, valley: Valley, start: Equipment, moves: [Move]) {
   before = covered_cells(valley, after_making(start, []))
   after = covered_cells(valley, after_making(start, moves))
@@ -54,29 +54,29 @@ fn expect_to_come_true(change: GroundChange, valley: Valley, start: Equipment, m
   expect change.people_lost == sightings_in(valley, change.lost)
 }
 
-test "the reported ground is what really changes when the tilts are made" {
+test "the forecast ground is what really changes when the tilts are made" {
   valley = Valley()
   moves = [
     Move { antenna: quarry_northwest, tilt: 4 },
     Move { antenna: beacon_hill_southwest, tilt: 3 },
   ]
   var equipment = Equipment(:millbrook)
-  suggestion = assess(valley, equipment, moves, :once_off)
-  expect_to_come_true(suggestion.totals[:right_away], valley, equipment, moves)
+  forecast = Forecast(valley, equipment, moves, :once_off)
+  expect_to_come_true(forecast.totals[:right_away], valley, equipment, moves)
 
   equipment.obey(:cut_power)
-  expect_to_come_true(suggestion.totals[:once_off], valley, equipment, moves)
+  expect_to_come_true(forecast.totals[:once_off], valley, equipment, moves)
 
   equipment.obey(:tilt(quarry_northwest, 4))
   for now in 1..100 { equipment.tick(now) }
-  expect_to_come_true(suggestion.each_move[1], valley, equipment, moves[1..])
+  expect_to_come_true(forecast.each_move[1], valley, equipment, moves[1..])
 }
 
-test "a move that's left out has its own report, and no part in the total" {
+test "a move that's left out has its own figures, and no part in the total" {
   valley = Valley()
   equipment = Equipment(:millbrook)
-  chosen = assess(valley, equipment, [Move { antenna: quarry_northwest, tilt: 4 }], :once_off)
-  left_out = assess(
+  chosen = Forecast(valley, equipment, [Move { antenna: quarry_northwest, tilt: 4 }], :once_off)
+  left_out = Forecast(
     valley,
     equipment,
     [Move { antenna: quarry_northwest, tilt: 4, is_chosen: false }],
@@ -86,8 +86,8 @@ test "a move that's left out has its own report, and no part in the total" {
   expect left_out.each_move == [chosen.totals[:once_off]]
 }
 
-// These are the tilts that are offered after the failure at Millbrook, with seed 2.
-test "each row of a long suggestion is what its tilt adds to all the others" {
+// These are the tilts that are suggested after the failure at Millbrook, with seed 2.
+test "each row of a long plan is what its tilt adds to all the others" {
   valley = Valley()
   moves = [
     Move { antenna: 4, tilt: 7 },
@@ -97,12 +97,12 @@ test "each row of a long suggestion is what its tilt adds to all the others" {
   ]
   var equipment = Equipment(:millbrook)
   equipment.break_down(quarry_northwest)
-  suggestion = assess(valley, equipment, moves, :once_off)
+  forecast = Forecast(valley, equipment, moves, :once_off)
 
   equipment.obey(:cut_power)
   for i, move in moves {
     others = after_making(equipment, moves.filter(other => other != move))
-    expect_to_come_true(suggestion.each_move[i], valley, others, [move])
+    expect_to_come_true(forecast.each_move[i], valley, others, [move])
   }
 }
 
@@ -124,7 +124,7 @@ test "a row is for the selected outlook, beside the other chosen rows" {
   )
   (raven_crag, beacon_hill) = (Move { antenna: 4, tilt: 2 }, Move { antenna: 7, tilt: 1 })
   left_out = Move { antenna: 15, tilt: 0, is_chosen: false }
-  rows = assess(valley, equipment, [raven_crag, beacon_hill, left_out], selected).each_move
+  rows = Forecast(valley, equipment, [raven_crag, beacon_hill, left_out], selected).each_move
 
   var later = copy equipment
   take_steps(edit later, steps)
@@ -135,7 +135,7 @@ test "a row is for the selected outlook, beside the other chosen rows" {
 test "the totals start with the tower off, or once the repair is done, with every antenna on" {
   (valley, moves) = (Valley(), [Move { antenna: 4, tilt: 2 }])
   var equipment = in_five_networks()
-  expect assess(valley, equipment, moves, :all_on).totals.keys() == Outlook.all
+  expect Forecast(valley, equipment, moves, :all_on).totals.keys() == Outlook.all
 
   equipment.obey(:cut_power)
   equipment.obey(:send_crew)
@@ -145,21 +145,21 @@ test "the totals start with the tower off, or once the repair is done, with ever
   expect opening_outlook(equipment) == :all_on
 
   // With nothing broken, the tower being back is the same network, and doesn't take its place.
-  expect assess(valley, equipment, moves, :all_on).totals.keys() == [:all_on, :once_off]
+  expect Forecast(valley, equipment, moves, :all_on).totals.keys() == [:all_on, :once_off]
 }
 
-test "while a motor is turning, the report is against where it will stop" {
+test "while a motor is turning, the forecast is against where it will stop" {
   valley = Valley()
   var equipment = Equipment(:millbrook)
   equipment.obey(:tilt(beacon_hill_southwest, 0))
   equipment.obey(:tilt(quarry_northwest, 8))
   moves = [Move { antenna: quarry_northwest, tilt: 4 }]
-  suggestion = assess(valley, equipment, moves, :once_off)
-  expect_to_come_true(suggestion.totals[:right_away], valley, equipment, moves)
+  forecast = Forecast(valley, equipment, moves, :once_off)
+  expect_to_come_true(forecast.totals[:right_away], valley, equipment, moves)
 
   equipment.obey(:cut_power)
-  expect_to_come_true(suggestion.totals[:once_off], valley, equipment, moves)
-  expect suggestion.each_move == [suggestion.totals[:once_off]]
+  expect_to_come_true(forecast.totals[:once_off], valley, equipment, moves)
+  expect forecast.each_move == [forecast.totals[:once_off]]
 }
 
 type Seconds = Int where 0 <= it <= 700
@@ -186,7 +186,7 @@ fn covered_at_rest(valley: Valley, start: Equipment, steps: [PowerStep]) -> Set<
   covered_cells(valley, equipment)
 }
 
-test "whenever it's asked for, and wherever the powers then come to rest, the ground was reported" (
+test "whenever it's asked for, and wherever the powers then come to rest, the ground was forecast" (
   tower: Tower,
   failed: AntennaId?,
   earlier: [PowerStep; 3],
@@ -200,7 +200,7 @@ test "whenever it's asked for, and wherever the powers then come to rest, the gr
 
   // One antenna on every tower is raised, so that any change of power makes a difference.
   moves = Tower.all.map(it => Move { antenna: it.antennas()[1], tilt: 1 })
-  suggestion = assess(valley, equipment, moves, :once_off)
+  forecast = Forecast(valley, equipment, moves, :once_off)
 
   without = covered_at_rest(valley, equipment, later)
   for move in moves { equipment.obey(:tilt(move.antenna, move.tilt)) }
@@ -208,5 +208,5 @@ test "whenever it's asked for, and wherever the powers then come to rest, the gr
   gained = grid.cells_where(cell => with_tilts.has(cell) and not without.has(cell))
   lost = grid.cells_where(cell => without.has(cell) and not with_tilts.has(cell))
   (people_gained, people_lost) = (sightings_in(valley, gained), sightings_in(valley, lost))
-  expect suggestion.totals.values().has(GroundChange { gained, lost, people_gained, people_lost })
+  expect forecast.totals.values().has(GroundChange { gained, lost, people_gained, people_lost })
 }
