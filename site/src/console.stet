@@ -103,7 +103,7 @@ pub fn adopt(forecast: Forecast) { @job.adopt(@valley, forecast) }
 pub fn undo() -> Bool { @job.undo(@valley) }
 
 pub fn adopt_undo(forecast: Forecast) {
-  proved require @job.way_back() == forecast.moves
+  proved require @job.way_back() == forecast.rows
 
   @job.adopt_undo(@valley, forecast)
 }

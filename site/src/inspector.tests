@@ -8,6 +8,7 @@ import ./model/equipment { Equipment }
 import ./model/radio
 import ./model/slice
 import ./model/forecast { Forecast }
+import ./model/plan { Row }
 import ./model/valley { Valley }
 import ./wording
 
@@ -50,8 +51,8 @@ test "an open suggestion is worked out again when the slider adds a row for anot
   tab.type("Antenna", "Raven Crag SE")
   tab.type("Degrees down", "0")
 
-  moves = [(7, 1), (14, 6), (4, 0)].map(((antenna, tilt)) => forecast.Move { antenna, tilt })
-  expected = Forecast(Valley(), Equipment(:millbrook), moves, :once_off).totals[:once_off]
+  rows = [(7, 1), (14, 6), (4, 0)].map(((antenna, tilt)) => Row { antenna, tilt })
+  expected = Forecast(Valley(), Equipment(:millbrook), rows, :once_off).totals[:once_off]
   expect text_of(tab, ".once_off .loss")
     == "Loses {wording.area_text(expected.lost.size)}, {wording.people_text(expected.people_lost)}"
   expect driver.cells_of(tab, "path.lost") == expected.lost

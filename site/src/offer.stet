@@ -1,10 +1,10 @@
 // The plan that's being looked at, if there is one. The clock is held meanwhile.
 import ./console
 import ./inspector
-import ./model/plan { Plan }
-import ./model/planner
+import ./model/plan { Plan, Row }
+import ./model/suggestion
 import ./model/radio { Setting }
-import ./model/forecast { Forecast, GroundChange, Move, Outlook }
+import ./model/forecast { Forecast, GroundChange, Outlook }
 import ./model/towers { AntennaId, Tilt }
 
 // How the plan came to be open.
@@ -16,12 +16,12 @@ pub var outlook = Outlook.once_off
 
 // The forecast is never stored, so it can't fall behind an edit.
 pub live forecast =
-  @draft.map(rows => Forecast(console.valley, console.equipment, rows.moves, @outlook))
+  @draft.map(plan => Forecast(console.valley, console.equipment, plan.rows, @outlook))
 
 pub live is_open = @draft is not none
 
 // A way back whose rows have been changed is a plan like any other.
-pub live is_undo = @origin == :undo and @draft?.moves == console.job.way_back()
+pub live is_undo = @origin == :undo and @draft?.rows == console.job.way_back()
 pub live change_count = @draft?.change_count(console.equipment) else 0
 pub live shown_change = change_to_show()
 
@@ -31,10 +31,10 @@ pub live shown_settings = forecast_settings() else console.settings
 fn change_to_show() -> GroundChange? { (try @forecast).totals[@outlook] }
 
 fn forecast_settings() -> List<Setting>? {
-  forecast.tilted(forecast.network_in(console.equipment, @outlook), (try @draft).moves)
+  forecast.tilted(forecast.network_in(console.equipment, @outlook), (try @draft).rows)
 }
 
-pub fn row_for(id: AntennaId) -> Move? { (try @draft).row_for(id) }
+pub fn row_for(id: AntennaId) -> Row? { (try @draft).row_for(id) }
 
 pub fn is_crowded(id: AntennaId) -> Bool { @forecast is some(shown) and shown.after.is_crowded(id) }
 
@@ -42,8 +42,8 @@ pub fn is_crowded(id: AntennaId) -> Bool { @forecast is some(shown) and shown.af
 pub fn open() {
   claim identical(console.job, old console.job)
 
-  suggested = planner.suggest(console.valley, console.equipment).moves
-  if suggested.first() is some(move) { inspector.select(move.antenna) }
+  suggested = suggestion.suggest(console.valley, console.equipment).rows
+  if suggested.first() is some(row) { inspector.select(row.antenna) }
   begin(suggested, if suggested.is_empty() { :nothing_to_suggest } else { :suggested })
 }
 
@@ -52,7 +52,7 @@ pub fn slide(id: AntennaId, tilt: Tilt) {
   claim identical(console.job, old console.job)
 
   if not @is_open { begin([], :slider) }
-  put(Move { antenna: id, tilt, is_chosen: true })
+  put(Row { antenna: id, tilt, is_ticked: true })
 }
 
 // An undo that needs a forecast opens as a plan, and waits for Apply.
@@ -62,26 +62,26 @@ pub fn undo() {
   if not console.undo() { begin(console.job.way_back() else return, :undo) }
 }
 
-fn begin(moves: [Move], how: Origin) {
-  (@draft, @origin, @outlook) = (Plan(moves), how, forecast.opening_outlook(console.equipment))
+fn begin(rows: [Row], how: Origin) {
+  (@draft, @origin, @outlook) = (Plan(rows), how, forecast.opening_outlook(console.equipment))
 }
 
-pub fn put(move: Move) {
+pub fn put(row: Row) {
   claim identical(console.job, old console.job)
 
-  if edit @draft is some(rows) { rows.put(move) }
+  if edit @draft is some(plan) { plan.put(row) }
 }
 
 pub fn add(id: AntennaId) {
   claim identical(console.job, old console.job)
 
-  put(Move { antenna: id, tilt: console.equipment.antennas[id].wanted_tilt })
+  put(Row { antenna: id, tilt: console.equipment.antennas[id].wanted_tilt })
 }
 
 pub fn remove(id: AntennaId) {
   claim identical(console.job, old console.job)
 
-  if edit @draft is some(rows) { rows.remove(id) }
+  if edit @draft is some(plan) { plan.remove(id) }
 }
 
 pub fn look_at(chosen: Outlook) {

@@ -31,9 +31,9 @@ fn new_trouble(tab: BrowserTab) -> List<List<Cell>> {
 
 test "each tilt and each total shows its loss beside its gain, in figures and on the map" {
   tab = with_offer_open()
-  expected = planner.suggest(Valley(), Equipment(:millbrook))
+  expected = suggestion.suggest(Valley(), Equipment(:millbrook))
   expect rows_in(tab) == ["Beacon Hill SW: From 11° to 1°", "Quarry NW: From 11° to 6°"]
-  expect text_of(tab, "li .ground span") == expected.each_move.map(in_words).join("|")
+  expect text_of(tab, "li .ground span") == expected.each_row.map(in_words).join("|")
   expect text_of(tab, ".once_off .ground span") == in_words(expected.totals[:once_off])
   expect text_of(tab, ".right_away .ground span") == in_words(expected.totals[:right_away])
   expect_on_map(tab, expected.totals[:once_off])
@@ -61,7 +61,7 @@ test "a tilt that's left out leaves the total, and isn't made" {
   tab = with_offer_open()
   tab.click("Tilt Beacon Hill SW")
   quarry_alone =
-    Forecast(Valley(), Equipment(:millbrook), [Move { antenna: 14, tilt: 6 }], :once_off)
+    Forecast(Valley(), Equipment(:millbrook), [Row { antenna: 14, tilt: 6 }], :once_off)
   expect text_of(tab, ".once_off .ground span") == in_words(quarry_alone.totals[:once_off])
   tab.click("Apply 1 tilt")
   tab.click("Suggest tilts")
@@ -101,9 +101,9 @@ test "after the failure, each of four tilts shows its own ground, and the foreca
   var equipment = Equipment(:millbrook)
   for order in [Order.tilt(7, 1), :tilt(14, 6), :cut_power] { equipment.obey(order) }
   equipment.break_down(14)
-  expected = planner.suggest(valley, equipment)
+  expected = suggestion.suggest(valley, equipment)
   expect text_of(tab, "li .what b") == "Raven Crag SE|Larch Wood NE|Quarry S|Beacon Hill SW"
-  expect text_of(tab, "li .ground span") == expected.each_move.map(in_words).join("|")
+  expect text_of(tab, "li .ground span") == expected.each_row.map(in_words).join("|")
   expect tab.count(css(".right_away")) == 0
   expect_on_map(tab, expected.totals[:once_off])
   expect tab.count(css(".alarm, .notice")) == 0
@@ -130,10 +130,10 @@ test "the forecast for a tower that's still on comes true, though a motor was tu
 test "a row that's unticked still shows its loss, and the other rows no longer count on it" {
   tab = with_offer_open()
   tab.click("Tilt Quarry NW")
-  one_left_out = [Move { antenna: 7, tilt: 1 }, Move { antenna: 14, tilt: 6, is_chosen: false }]
+  one_left_out = [Row { antenna: 7, tilt: 1 }, Row { antenna: 14, tilt: 6, is_ticked: false }]
   expected = Forecast(Valley(), Equipment(:millbrook), one_left_out, :once_off)
   expect tab.is_checked("Tilt Beacon Hill SW") and not tab.is_checked("Tilt Quarry NW")
-  expect text_of(tab, "li .ground span") == expected.each_move.map(in_words).join("|")
+  expect text_of(tab, "li .ground span") == expected.each_row.map(in_words).join("|")
   expect_on_map(tab, expected.totals[:once_off])
 }
 
@@ -155,9 +155,9 @@ test "partway through a fade, the ground is forecast at the power that the tower
   var equipment = Equipment(:millbrook)
   equipment.obey(:fade_out)
   for now in 2..=driver.job_seconds(tab) + 1 { equipment.tick(now) }
-  expected = planner.suggest(valley, equipment)
+  expected = suggestion.suggest(valley, equipment)
   expect expected.totals[:right_away]
-    != planner.suggest(valley, Equipment(:millbrook)).totals[:right_away]
+    != suggestion.suggest(valley, Equipment(:millbrook)).totals[:right_away]
   expect text_of(tab, ".right_away .ground span") == in_words(expected.totals[:right_away])
 
   // Each new suggestion opens on the view with the tower off.
@@ -226,7 +226,7 @@ test "each network that the tilts will meet has one total, in figures and on the
   var equipment = Equipment(:millbrook)
   equipment.obey(:cut_power)
   equipment.break_down(7)
-  for outlook, change in planner.suggest(valley, equipment).totals {
+  for outlook, change in suggestion.suggest(valley, equipment).totals {
     expect text_of(tab, ".{outlook.name} .ground span") == in_words(change)
     tab.click(css(".{outlook.name} input"))
     expect_on_map(tab, change)

@@ -2,7 +2,8 @@
 import icons { Icon }
 import page
 import ./console
-import ./model/forecast { Forecast, GroundChange, Move, Outlook }
+import ./model/forecast { Forecast, GroundChange, Outlook }
+import ./model/plan { Row }
 import ./model/towers { AntennaId, Tower, antenna_count, name_of, steepest_tilt, tower_of }
 import ./offer
 import ./wording { area_text, headcount_text, people_text }
@@ -11,8 +12,8 @@ import ./wording { area_text, headcount_text, people_text }
 const most_rows_unscrolled = 7
 
 pub view OfferPanel(forecast: Forecast) {
-  is_carrying_on = offer.origin == :nothing_to_suggest and forecast.moves.is_empty()
-  is_long = forecast.moves.size > most_rows_unscrolled
+  is_carrying_on = offer.origin == :nothing_to_suggest and forecast.rows.is_empty()
+  is_long = forecast.rows.size > most_rows_unscrolled
   title = match offer.origin {
     :suggested | :nothing_to_suggest => "Suggested tilts"
     :undo if offer.is_undo => "Undoing the last plan"
@@ -34,17 +35,17 @@ pub view OfferPanel(forecast: Forecast) {
     }
     if is_carrying_on {
       <p>"No tilt would win back enough to be worth it. Carry on as you are."</p>
-    } else if forecast.moves.is_empty() {
+    } else if forecast.rows.is_empty() {
       <p class="muted">"This plan has no rows. Add an antenna to try a tilt."</p>
     } else {
       <p class="muted">
-        if is_long { "There are {forecast.moves.size} rows. " }
+        if is_long { "There are {forecast.rows.size} rows. " }
         "Each row shows what it adds to the selected total. "
         "Ground is lost where a raised beam drowns out another, or passes overhead."
       </p>
       <ul class.long={is_long}>
-        for i, move in forecast.moves key move.antenna {
-          <MoveRow move={move} change={forecast.each_move[i]}/>
+        for i, row in forecast.rows key row.antenna {
+          <PlanRow row={row} change={forecast.each_row[i]}/>
         }
       </ul>
     }
@@ -92,30 +93,30 @@ fn show_from_heading() {
   }
 }
 
-view MoveRow(move: Move, change: GroundChange) {
-  name = name_of(move.antenna)
+view PlanRow(row: Row, change: GroundChange) {
+  name = name_of(row.antenna)
 
-  <li class="tower-{tower_of(move.antenna).name}">
+  <li class="tower-{tower_of(row.antenna).name}">
     <label>
       <input
         type="checkbox"
         aria-label="Tilt {name}"
-        checked={move.is_chosen}
-        on.change={offer.put(Move { ..move, is_chosen: checked })}
+        checked={row.is_ticked}
+        on.change={offer.put(Row { ..row, is_ticked: checked })}
       />
       <span class="what"><b>{name}</b></span>
     </label>
     <div class="tilt">
-      <small>"From {console.equipment.antennas[move.antenna].wanted_tilt}° to"</small>
+      <small>"From {console.equipment.antennas[row.antenna].wanted_tilt}° to"</small>
       <select
-        id="row-tilt-{move.antenna}"
+        id="row-tilt-{row.antenna}"
         aria-label="Degrees down for {name}"
-        value={move.tilt}
-        on.change={offer.put(Move { ..move, tilt: value })}
+        value={row.tilt}
+        on.change={offer.put(Row { ..row, tilt: value })}
       >
         for degrees in 0..=steepest_tilt { <option value="{degrees}">"{degrees}°"</option> }
       </select>
-      <button class="ghost icon small" aria-label="Remove {name}" on.click={remove(move.antenna)}>
+      <button class="ghost icon small" aria-label="Remove {name}" on.click={remove(row.antenna)}>
         <Icon name={icons.x}/>
       </button>
     </div>
@@ -125,10 +126,10 @@ view MoveRow(move: Move, change: GroundChange) {
 
 // The focus goes on to whatever came after the row.
 fn remove(id: AntennaId) {
-  moves = copy (offer.forecast else return).moves
-  place = moves.find_where(move => move.antenna == id) else return
+  rows = copy (offer.forecast else return).rows
+  place = rows.find_where(row => row.antenna == id) else return
   offer.remove(id)
-  match moves.get(place + 1) {
+  match rows.get(place + 1) {
     some(next) => Window.focus("row-tilt-{next.antenna}")
     none => Window.focus("antenna-to-add")
   }

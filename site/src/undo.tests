@@ -5,7 +5,8 @@ import ./driver {
   restore_and_close, rows_in, run_until, started_console, text_of, tilt_by_hand, work_until_failure,
 }
 import ./model/equipment { Equipment }
-import ./model/forecast { Forecast, Move }
+import ./model/forecast { Forecast }
+import ./model/plan { Row }
 import ./model/towers
 import ./model/valley { Valley }
 
@@ -193,7 +194,7 @@ test "an undo to an earlier plan's tilt shows what it loses, and is made by Appl
 
   var equipment = Equipment(:millbrook)
   for (id, tilt) in [(7, 9), (14, 6), (15, 0)] { equipment.obey(:tilt(id, tilt)) }
-  way_back = [Move { antenna: 7, tilt: 1 }, Move { antenna: 15, tilt: 11 }]
+  way_back = [Row { antenna: 7, tilt: 1 }, Row { antenna: 15, tilt: 11 }]
   expected = Forecast(Valley(), equipment, way_back, :once_off).totals[:once_off]
   expect driver.cells_of(tab, "path.lost") == expected.lost and not expected.lost.is_empty()
   expect driver.cells_of(tab, "path.gained") == expected.gained

@@ -5,12 +5,10 @@ import ./coverage
 import ./crowds { Crowds, counts_everyone }
 import ./equipment { Equipment }
 import ./grid { Cell, cell_count }
+import ./plan { Row }
 import ./radio { Radio, Setting }
 import ./towers { AntennaId, Tilt, antenna_count, tower_of }
 import ./valley { Valley }
-
-// The technician can leave any move out, and still sees what it would do.
-pub data Move { antenna: AntennaId, tilt: Tilt, is_chosen: Bool = true }
 
 pub type GroundChange {
   pub readonly gained: List<Cell>,
@@ -26,17 +24,17 @@ pub type Outlook = once_off | right_away | off_and_restarted | tower_back | all_
 
 // Only `new` can make one of these, so no plan is shown or applied without its losses.
 pub type Forecast {
-  pub readonly moves: List<Move>,
-  // What the chosen moves do together, starting with the opening outlook. Of outlooks that have the
+  pub readonly rows: List<Row>,
+  // What the ticked rows do together, starting with the opening outlook. Of outlooks that have the
   // same network, only the first is here.
   pub readonly totals: Map<Outlook, GroundChange>,
-  // What each move adds to the other chosen ones, in the selected outlook.
-  pub readonly each_move: List<GroundChange>,
-  // Who serves everyone in the selected outlook, without the chosen moves and with them.
+  // What each row adds to the other ticked ones, in the selected outlook.
+  pub readonly each_row: List<GroundChange>,
+  // Who serves everyone in the selected outlook, without the ticked rows and with them.
   pub readonly before: Crowds,
   pub readonly after: Crowds,
 }
-  claim @each_move.size == @moves.size
+  claim @each_row.size == @rows.size
 
 // Tilts are for the tower's time off the air, until the repair is done.
 pub fn opening_outlook(equipment: Equipment) -> Outlook {
@@ -46,16 +44,16 @@ pub fn opening_outlook(equipment: Equipment) -> Outlook {
 pub fn Forecast.new(
   valley: Valley,
   equipment: Equipment,
-  moves: [Move],
+  rows: [Row],
   selected: Outlook,
 ) -> Forecast {
-  claim result.moves == moves
+  claim result.rows == rows
   claim every outlook, change in result.totals {
     tells_all(
       change,
       valley,
       network_in(equipment, outlook),
-      tilted(network_in(equipment, outlook), moves),
+      tilted(network_in(equipment, outlook), rows),
     )
   }
 
@@ -63,33 +61,33 @@ pub fn Forecast.new(
   claim result.totals.has(opening_outlook(equipment))
   claim every outlook: Outlook { has_total(result.totals, equipment, outlook) }
 
-  claim every i, move in moves {
+  claim every i, row in rows {
     network = network_in(equipment, selected)
     tells_all(
-      result.each_move[i],
+      result.each_row[i],
       valley,
-      with_others(network, moves, move.antenna, network[move.antenna].tilt),
-      with_others(network, moves, move.antenna, move.tilt),
+      with_others(network, rows, row.antenna, network[row.antenna].tilt),
+      with_others(network, rows, row.antenna, row.tilt),
     )
   }
 
   claim counts_everyone(result.before, valley, network_in(equipment, selected))
-  claim counts_everyone(result.after, valley, tilted(network_in(equipment, selected), moves))
+  claim counts_everyone(result.after, valley, tilted(network_in(equipment, selected), rows))
 
   start = network_in(equipment, selected)
   Forecast {
-    moves,
-    totals: totals_of(valley, equipment, moves),
-    each_move: moves.map(move => {
-      before = with_others(start, moves, move.antenna, start[move.antenna].tilt)
-      compare(valley, before, with_others(start, moves, move.antenna, move.tilt))
+    rows,
+    totals: totals_of(valley, equipment, rows),
+    each_row: rows.map(row => {
+      before = with_others(start, rows, row.antenna, start[row.antenna].tilt)
+      compare(valley, before, with_others(start, rows, row.antenna, row.tilt))
     }),
     before: Crowds(valley, start),
-    after: Crowds(valley, tilted(start, moves)),
+    after: Crowds(valley, tilted(start, rows)),
   }
 }
 
-fn totals_of(valley: Valley, equipment: Equipment, moves: [Move]) -> Map<Outlook, GroundChange> {
+fn totals_of(valley: Valley, equipment: Equipment, rows: [Row]) -> Map<Outlook, GroundChange> {
   var totals = Map<Outlook, GroundChange>()
   outlooks: List<Outlook> = [opening_outlook(equipment)] + Outlook.all[..]
   for done, outlook in outlooks {
@@ -98,7 +96,7 @@ fn totals_of(valley: Valley, equipment: Equipment, moves: [Move]) -> Map<Outlook
 
     before = network_in(equipment, outlook)
     if totals.any((listed, _) => network_in(equipment, listed) == before) { continue }
-    totals[outlook] = compare(valley, before, tilted(before, moves))
+    totals[outlook] = compare(valley, before, tilted(before, rows))
   }
 
   totals
@@ -192,44 +190,44 @@ table power_in(outlook: Outlook, is_on_tower: Bool, is_working: Bool, power_now:
   _                               | _    | _     | _ => full_power
 }
 
-pub fn tilted(settings: [Setting], moves: [Move]) -> List<Setting> {
+pub fn tilted(settings: [Setting], rows: [Row]) -> List<Setting> {
   require settings.size == antenna_count
 
   claim result.size == settings.size
   claim every id, setting in settings {
-    result[id].power == setting.power and result[id].tilt == tilt_after(moves, id, setting.tilt)
+    result[id].power == setting.power and result[id].tilt == tilt_after(rows, id, setting.tilt)
   }
 
   var after: List<Setting> = settings
-  for move in moves {
-    if move.is_chosen { after[move.antenna].tilt = move.tilt }
+  for row in rows {
+    if row.is_ticked { after[row.antenna].tilt = row.tilt }
   }
 
   after
 }
 
-// The last chosen move for an antenna decides its tilt.
-pub spec fn tilt_after(moves: [Move], id: Int, start: Tilt) -> Tilt {
-  last = moves.last() else return start
-  if last.is_chosen and last.antenna == id {
+// The last ticked row for an antenna decides its tilt.
+pub spec fn tilt_after(rows: [Row], id: Int, start: Tilt) -> Tilt {
+  last = rows.last() else return start
+  if last.is_ticked and last.antenna == id {
     last.tilt
   } else {
-    tilt_after(moves[..moves.size - 1], id, start)
+    tilt_after(rows[..rows.size - 1], id, start)
   }
 }
 
-// The network with all the chosen moves made, except that one antenna has the given tilt.
-fn with_others(network: [Setting], moves: [Move], id: AntennaId, tilt: Tilt) -> List<Setting> {
+// The network with all the ticked rows applied, except that one antenna has the given tilt.
+fn with_others(network: [Setting], rows: [Row], id: AntennaId, tilt: Tilt) -> List<Setting> {
   require network.size == antenna_count
 
   claim result.size == antenna_count
   claim every other, setting in network {
     result[other].power == setting.power
       and result[other].tilt
-        == (if other == id { tilt } else { tilt_after(moves, other, setting.tilt) })
+        == (if other == id { tilt } else { tilt_after(rows, other, setting.tilt) })
   }
 
-  var settings = tilted(network, moves)
+  var settings = tilted(network, rows)
   settings[id].tilt = tilt
   settings
 }

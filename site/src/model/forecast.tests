@@ -18,11 +18,11 @@ fn radio_settings(equipment: Equipment) -> List<Setting> {
   equipment.antennas.map(antenna => Setting { tilt: antenna.tilt, power: antenna.power })
 }
 
-// Makes the moves with real orders, and waits for the motors.
-fn after_making(start: Equipment, moves: [Move]) -> Equipment {
+// Makes the tilts with real orders, and waits for the motors.
+fn after_making(start: Equipment, rows: [Row]) -> Equipment {
   var equipment = copy start
-  for move in moves {
-    equipment.obey(:tilt(move.antenna, move.tilt)) catch _ { panic("refused") }
+  for row in rows {
+    equipment.obey(:tilt(row.antenna, row.tilt)) catch _ { panic("refused") }
   }
 
   for now in 1..100 { equipment.tick(now) }
@@ -42,10 +42,10 @@ fn sightings_in(valley: Valley, cells: [Cell]) -> Int {
   count
 }
 
-// Checks a total against the difference between making the moves and leaving the tilts alone.
-fn expect_to_come_true(change: GroundChange, valley: Valley, start: Equipment, moves: [Move]) {
+// Checks a total against the difference between making the tilts and going without.
+fn expect_to_come_true(change: GroundChange, valley: Valley, start: Equipment, rows: [Row]) {
   before = covered_cells(valley, after_making(start, []))
-  after = covered_cells(valley, after_making(start, moves))
+  after = covered_cells(valley, after_making(start, rows))
   expect change.lost.all(cell => before.has(cell) and not after.has(cell))
   expect change.gained.all(cell => after.has(cell) and not before.has(cell))
   expect after.size == before.size + change.gained.size - change.lost.size
@@ -56,53 +56,53 @@ fn expect_to_come_true(change: GroundChange, valley: Valley, start: Equipment, m
 
 test "the forecast ground is what really changes when the tilts are made" {
   valley = Valley()
-  moves = [
-    Move { antenna: quarry_northwest, tilt: 4 },
-    Move { antenna: beacon_hill_southwest, tilt: 3 },
+  rows = [
+    Row { antenna: quarry_northwest, tilt: 4 },
+    Row { antenna: beacon_hill_southwest, tilt: 3 },
   ]
   var equipment = Equipment(:millbrook)
-  forecast = Forecast(valley, equipment, moves, :once_off)
-  expect_to_come_true(forecast.totals[:right_away], valley, equipment, moves)
+  forecast = Forecast(valley, equipment, rows, :once_off)
+  expect_to_come_true(forecast.totals[:right_away], valley, equipment, rows)
 
   equipment.obey(:cut_power)
-  expect_to_come_true(forecast.totals[:once_off], valley, equipment, moves)
+  expect_to_come_true(forecast.totals[:once_off], valley, equipment, rows)
 
   equipment.obey(:tilt(quarry_northwest, 4))
   for now in 1..100 { equipment.tick(now) }
-  expect_to_come_true(forecast.each_move[1], valley, equipment, moves[1..])
+  expect_to_come_true(forecast.each_row[1], valley, equipment, rows[1..])
 }
 
-test "a move that's left out has its own figures, and no part in the total" {
+test "a row that's unticked has its own figures, and no part in the total" {
   valley = Valley()
   equipment = Equipment(:millbrook)
-  chosen = Forecast(valley, equipment, [Move { antenna: quarry_northwest, tilt: 4 }], :once_off)
-  left_out = Forecast(
+  ticked = Forecast(valley, equipment, [Row { antenna: quarry_northwest, tilt: 4 }], :once_off)
+  unticked = Forecast(
     valley,
     equipment,
-    [Move { antenna: quarry_northwest, tilt: 4, is_chosen: false }],
+    [Row { antenna: quarry_northwest, tilt: 4, is_ticked: false }],
     :once_off,
   )
-  expect left_out.totals[:once_off].gained.is_empty() and left_out.totals[:once_off].lost.is_empty()
-  expect left_out.each_move == [chosen.totals[:once_off]]
+  expect unticked.totals[:once_off].gained.is_empty() and unticked.totals[:once_off].lost.is_empty()
+  expect unticked.each_row == [ticked.totals[:once_off]]
 }
 
 // These are the tilts that are suggested after the failure at Millbrook, with seed 2.
 test "each row of a long plan is what its tilt adds to all the others" {
   valley = Valley()
-  moves = [
-    Move { antenna: 4, tilt: 7 },
-    Move { antenna: 15, tilt: 0 },
-    Move { antenna: 13, tilt: 2 },
-    Move { antenna: beacon_hill_southwest, tilt: 2 },
+  rows = [
+    Row { antenna: 4, tilt: 7 },
+    Row { antenna: 15, tilt: 0 },
+    Row { antenna: 13, tilt: 2 },
+    Row { antenna: beacon_hill_southwest, tilt: 2 },
   ]
   var equipment = Equipment(:millbrook)
   equipment.break_down(quarry_northwest)
-  forecast = Forecast(valley, equipment, moves, :once_off)
+  forecast = Forecast(valley, equipment, rows, :once_off)
 
   equipment.obey(:cut_power)
-  for i, move in moves {
-    others = after_making(equipment, moves.filter(other => other != move))
-    expect_to_come_true(forecast.each_move[i], valley, others, [move])
+  for i, row in rows {
+    others = after_making(equipment, rows.filter(other => other != row))
+    expect_to_come_true(forecast.each_row[i], valley, others, [row])
   }
 }
 
@@ -114,7 +114,7 @@ fn in_five_networks() -> Equipment {
   equipment
 }
 
-test "a row is for the selected outlook, beside the other chosen rows" {
+test "a row is for the selected outlook, beside the other ticked rows" {
   (valley, equipment) = (Valley(), in_five_networks())
   (steps, selected): (List<PowerStep>, Outlook) = each(
     ([:cut_power], :once_off),
@@ -122,20 +122,22 @@ test "a row is for the selected outlook, beside the other chosen rows" {
     ([:fade_in, :wait(700)], :tower_back),
     ([:restart, :fade_in, :wait(700)], :all_on),
   )
-  (raven_crag, beacon_hill) = (Move { antenna: 4, tilt: 2 }, Move { antenna: 7, tilt: 1 })
-  left_out = Move { antenna: 15, tilt: 0, is_chosen: false }
-  rows = Forecast(valley, equipment, [raven_crag, beacon_hill, left_out], selected).each_move
+  (raven_crag, beacon_hill) = (Row { antenna: 4, tilt: 2 }, Row { antenna: 7, tilt: 1 })
+  unticked = Row { antenna: 15, tilt: 0, is_ticked: false }
+  changes = Forecast(valley, equipment, [raven_crag, beacon_hill, unticked], selected).each_row
 
   var later = copy equipment
   take_steps(edit later, steps)
-  expect_to_come_true(rows[1], valley, after_making(later, [raven_crag]), [beacon_hill])
-  expect_to_come_true(rows[2], valley, after_making(later, [raven_crag, beacon_hill]), [left_out])
+  expect_to_come_true(changes[1], valley, after_making(later, [raven_crag]), [beacon_hill])
+  expect_to_come_true(changes[2], valley, after_making(later, [raven_crag, beacon_hill]), [
+    unticked,
+  ])
 }
 
 test "the totals start with the tower off, or once the repair is done, with every antenna on" {
-  (valley, moves) = (Valley(), [Move { antenna: 4, tilt: 2 }])
+  (valley, rows) = (Valley(), [Row { antenna: 4, tilt: 2 }])
   var equipment = in_five_networks()
-  expect Forecast(valley, equipment, moves, :all_on).totals.keys() == Outlook.all
+  expect Forecast(valley, equipment, rows, :all_on).totals.keys() == Outlook.all
 
   equipment.obey(:cut_power)
   equipment.obey(:send_crew)
@@ -145,7 +147,7 @@ test "the totals start with the tower off, or once the repair is done, with ever
   expect opening_outlook(equipment) == :all_on
 
   // With nothing broken, the tower being back is the same network, and doesn't take its place.
-  expect Forecast(valley, equipment, moves, :all_on).totals.keys() == [:all_on, :once_off]
+  expect Forecast(valley, equipment, rows, :all_on).totals.keys() == [:all_on, :once_off]
 }
 
 test "while a motor is turning, the forecast is against where it will stop" {
@@ -153,13 +155,13 @@ test "while a motor is turning, the forecast is against where it will stop" {
   var equipment = Equipment(:millbrook)
   equipment.obey(:tilt(beacon_hill_southwest, 0))
   equipment.obey(:tilt(quarry_northwest, 8))
-  moves = [Move { antenna: quarry_northwest, tilt: 4 }]
-  forecast = Forecast(valley, equipment, moves, :once_off)
-  expect_to_come_true(forecast.totals[:right_away], valley, equipment, moves)
+  rows = [Row { antenna: quarry_northwest, tilt: 4 }]
+  forecast = Forecast(valley, equipment, rows, :once_off)
+  expect_to_come_true(forecast.totals[:right_away], valley, equipment, rows)
 
   equipment.obey(:cut_power)
-  expect_to_come_true(forecast.totals[:once_off], valley, equipment, moves)
-  expect forecast.each_move == [forecast.totals[:once_off]]
+  expect_to_come_true(forecast.totals[:once_off], valley, equipment, rows)
+  expect forecast.each_row == [forecast.totals[:once_off]]
 }
 
 type Seconds = Int where 0 <= it <= 700
@@ -199,11 +201,11 @@ test "whenever it's asked for, and wherever the powers then come to rest, the gr
   take_steps(edit equipment, earlier)
 
   // One antenna on every tower is raised, so that any change of power makes a difference.
-  moves = Tower.all.map(it => Move { antenna: it.antennas()[1], tilt: 1 })
-  forecast = Forecast(valley, equipment, moves, :once_off)
+  rows = Tower.all.map(it => Row { antenna: it.antennas()[1], tilt: 1 })
+  forecast = Forecast(valley, equipment, rows, :once_off)
 
   without = covered_at_rest(valley, equipment, later)
-  for move in moves { equipment.obey(:tilt(move.antenna, move.tilt)) }
+  for row in rows { equipment.obey(:tilt(row.antenna, row.tilt)) }
   with_tilts = covered_at_rest(valley, equipment, later)
   gained = grid.cells_where(cell => with_tilts.has(cell) and not without.has(cell))
   lost = grid.cells_where(cell => without.has(cell) and not with_tilts.has(cell))

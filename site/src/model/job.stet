@@ -5,9 +5,10 @@ import ./crew { Crew }
 import ./equipment { Equipment, Order, as_ordered }
 import ./exchange { Tally }
 import ./history { History, Reading }
-import ./planner
+import ./suggestion
 import ./progress
-import ./forecast { Forecast, Move, tilt_after }
+import ./forecast { Forecast, tilt_after }
+import ./plan { Row }
 import ./towers { AntennaId, Tilt, Tower, antenna_count, name_of, usual_tilt_of }
 import ./traffic { Traffic }
 import ./valley { Valley }
@@ -44,7 +45,7 @@ pub fn Job.new(valley: Valley, tower: Tower, seed: Int) -> Job {
   claim result.tilts_before_plan is none
 
   var rng = random.stream(seed, 1)
-  helpers = planner.suggest(valley, Equipment(tower)).moves
+  helpers = suggestion.suggest(valley, Equipment(tower)).rows
   victim = rng.choice(helpers) else panic("every tower has a neighbor that can help")
   Job {
     traffic: Traffic(valley, tower, seed),
@@ -151,56 +152,55 @@ fn Job.carry_out(edit self, valley: Valley, order: Order) {
   @write_changes_since(before)
 }
 
-// Makes a plan's chosen moves. It takes their forecast, so that none is made without one.
+// Applies a plan's ticked rows. It takes their forecast, so that none is applied without one.
 pub fn Job.adopt(edit self, valley: Valley, forecast: Forecast) {
   // The motors are sent to just the tilts that the forecast is for.
-  claim are_retilted(old @equipment(), @equipment(), forecast.moves)
+  claim are_retilted(old @equipment(), @equipment(), forecast.rows)
   claim @has_plan
   claim changes_only_headings(old self, self)
   claim @tilts_before_plan is some(tilts)
     and every id, was in (old @equipment()).antennas { tilts[id] == was.wanted_tilt }
 
   @tilts_before_plan = @equipment().antennas.map(antenna => antenna.wanted_tilt)
-  @make_moves(valley, forecast.moves)
+  @send_motors(valley, forecast.rows)
 }
 
-fn Job.make_moves(edit self, valley: Valley, moves: [Move]) {
-  claim @has_plan and are_retilted(old @equipment(), @equipment(), moves)
+fn Job.send_motors(edit self, valley: Valley, rows: [Row]) {
+  claim @has_plan and are_retilted(old @equipment(), @equipment(), rows)
   claim @equipment().crew == (old @equipment()).crew and @failure == old @failure
   claim @tilts_before_plan == old @tilts_before_plan
 
   @has_plan = true
-  for done, move in moves {
-    invariant @has_plan and are_retilted(old @equipment(), @equipment(), moves[..done])
+  for done, row in rows {
+    invariant @has_plan and are_retilted(old @equipment(), @equipment(), rows[..done])
     invariant @equipment().crew == (old @equipment()).crew
 
-    if not move.is_chosen { continue }
-    @carry_out(valley, :tilt(move.antenna, move.tilt)) catch _ { panic("a tilt is never refused") }
+    if not row.is_ticked { continue }
+    @carry_out(valley, :tilt(row.antenna, row.tilt)) catch _ { panic("a tilt is never refused") }
   }
 }
 
-// The moves that would undo the last plan, or none if there's nothing to undo.
-pub fn Job.way_back(self) -> List<Move>? {
+// The rows that would undo the last plan, or none if there's nothing to undo.
+pub fn Job.way_back(self) -> List<Row>? {
   claim (result is none) == (@tilts_before_plan is none)
-  claim if result is some(moves) and @tilts_before_plan is some(tilts) {
+  claim if result is some(rows) and @tilts_before_plan is some(tilts) {
     every id, antenna in @equipment().antennas {
-      tilt_after(moves, id, antenna.wanted_tilt) == tilts[id]
+      tilt_after(rows, id, antenna.wanted_tilt) == tilts[id]
     }
   }
 
-  claim if result is some(moves) and @tilts_before_plan is some(tilts) {
-    every move in moves {
-      move.tilt == tilts[move.antenna]
-        and move.tilt != @equipment().antennas[move.antenna].wanted_tilt
+  claim if result is some(rows) and @tilts_before_plan is some(tilts) {
+    every row in rows {
+      row.tilt == tilts[row.antenna] and row.tilt != @equipment().antennas[row.antenna].wanted_tilt
     }
   }
 
-  var moves = List<Move>()
+  var rows = List<Row>()
   for antenna, tilt in try @tilts_before_plan {
-    if @equipment().antennas[antenna].wanted_tilt != tilt { moves.push(Move { antenna, tilt }) }
+    if @equipment().antennas[antenna].wanted_tilt != tilt { rows.push(Row { antenna, tilt }) }
   }
 
-  moves
+  rows
 }
 
 // Undoes the last plan, unless that would send a motor anywhere but to its usual tilt, which takes
@@ -218,26 +218,26 @@ pub fn Job.undo(edit self, valley: Valley) -> Bool {
       or antenna.wanted_tilt == usual_tilt_of(id)
   }
 
-  moves = @way_back() else return false
-  if moves.any(move => move.tilt != usual_tilt_of(move.antenna)) { return false }
-  @go_back(valley, moves)
+  rows = @way_back() else return false
+  if rows.any(row => row.tilt != usual_tilt_of(row.antenna)) { return false }
+  @go_back(valley, rows)
   true
 }
 
-// Undoes the last plan, wherever that sends the motors. It takes the forecast on just those moves.
+// Undoes the last plan, wherever that sends the motors. It takes the forecast on just those rows.
 pub fn Job.adopt_undo(edit self, valley: Valley, forecast: Forecast) {
-  proved require @way_back() == forecast.moves
+  proved require @way_back() == forecast.rows
 
   claim is_undone(old self, self)
-  claim are_retilted(old @equipment(), @equipment(), forecast.moves)
+  claim are_retilted(old @equipment(), @equipment(), forecast.rows)
 
-  @go_back(valley, forecast.moves)
+  @go_back(valley, forecast.rows)
 }
 
-fn Job.go_back(edit self, valley: Valley, moves: [Move]) {
+fn Job.go_back(edit self, valley: Valley, rows: [Row]) {
   @tilts_before_plan = none
   @write("The last plan was undone.")
-  @make_moves(valley, moves)
+  @send_motors(valley, rows)
 }
 
 pub fn Job.go_without_tilts(edit self) {
@@ -246,9 +246,9 @@ pub fn Job.go_without_tilts(edit self) {
   @has_plan = true
 }
 
-spec fn are_retilted(before: Equipment, after: Equipment, moves: [Move]) -> Bool {
+spec fn are_retilted(before: Equipment, after: Equipment, rows: [Row]) -> Bool {
   every id, was in before.antennas {
-    after.antennas[id] == Antenna { ..was, wanted_tilt: tilt_after(moves, id, was.wanted_tilt) }
+    after.antennas[id] == Antenna { ..was, wanted_tilt: tilt_after(rows, id, was.wanted_tilt) }
   }
 }
 

@@ -43,8 +43,8 @@ test "one neighbor fails, once, and only while the crew is working" {
 test "the log tells what changed, and not what was asked twice" {
   valley = Valley()
   var job = started_job(valley)
-  moves = [Move { antenna: 4, tilt: 3 }, Move { antenna: 14, tilt: 3, is_chosen: false }]
-  job.adopt(valley, Forecast(valley, job.equipment(), moves, :once_off))
+  rows = [Row { antenna: 4, tilt: 3 }, Row { antenna: 14, tilt: 3, is_ticked: false }]
+  job.adopt(valley, Forecast(valley, job.equipment(), rows, :once_off))
   for _ in 0..2 { job.obey(valley, :fade_out) }
   job.run(valley, 180)
   for _ in 0..2 { job.obey(valley, :send_crew) }
@@ -59,7 +59,7 @@ test "the log tells what changed, and not what was asked twice" {
 
 test "the antenna that fails is one that's first suggested, and the seed decides which" {
   (valley, tower) = (Valley(), Tower.all[each(0..7)])
-  suggested = planner.suggest(valley, Equipment(tower)).moves.map(move => move.antenna)
+  suggested = suggestion.suggest(valley, Equipment(tower)).rows.map(row => row.antenna)
   jobs = List.filled_by(6, seed => Job(valley, tower, seed))
   expect jobs.all(job => suggested.has(job.victim) and job.fails_after < crew.repair_seconds)
   expect suggested.size == 1 or jobs.any(job => job.victim != jobs[0].victim)
@@ -90,30 +90,30 @@ test "a cut and a failure are each blamed for just the calls that were on their 
   }
 }
 
-fn Job.apply(edit self, valley: Valley, moves: [Move]) {
-  @adopt(valley, Forecast(valley, @equipment(), moves, :once_off))
+fn Job.apply(edit self, valley: Valley, rows: [Row]) {
+  @adopt(valley, Forecast(valley, @equipment(), rows, :once_off))
 }
 
 test "an undo with no forecast goes back to usual tilts, and to no others" {
   valley = Valley()
   var job = started_job(valley)
   expect not job.undo(valley)
-  job.apply(valley, [Move { antenna: 7, tilt: 1 }])
+  job.apply(valley, [Row { antenna: 7, tilt: 1 }])
   one_plan = copy job.equipment()
-  job.apply(valley, [Move { antenna: 14, tilt: 6 }, Move { antenna: 7, tilt: 1 }])
+  job.apply(valley, [Row { antenna: 14, tilt: 6 }, Row { antenna: 7, tilt: 1 }])
   expect job.undo(valley) and job.equipment() == one_plan
   expect not job.undo(valley) and job.equipment() == one_plan
 
-  job.apply(valley, [Move { antenna: 14, tilt: 6 }, Move { antenna: 7, tilt: 5 }])
+  job.apply(valley, [Row { antenna: 14, tilt: 6 }, Row { antenna: 7, tilt: 5 }])
   two_plans = copy job.equipment()
   expect not job.undo(valley) and job.equipment() == two_plans
-  expect job.way_back() == [Move { antenna: 7, tilt: 1 }, Move { antenna: 14, tilt: 11 }]
+  expect job.way_back() == [Row { antenna: 7, tilt: 1 }, Row { antenna: 14, tilt: 11 }]
 }
 
 test "restoring the tilts leaves nothing to undo, even if they were all usual" {
   valley = Valley()
   var job = started_job(valley)
-  for tilt in [1, 11] { job.apply(valley, [Move { antenna: 7, tilt }]) }
+  for tilt in [1, 11] { job.apply(valley, [Row { antenna: 7, tilt }]) }
   expect job.way_back() is not none
   job.obey(valley, :restore_tilts)
   expect job.way_back() is none
@@ -122,8 +122,8 @@ test "restoring the tilts leaves nothing to undo, even if they were all usual" {
 fn headings(job: Job) -> List<Tilt> { job.equipment().antennas.map(antenna => antenna.wanted_tilt) }
 
 test "whatever comes between a plan and its undo, the motors head back and no call is touched" (
-  earlier: [Move; 2],
-  last: [Move; 3],
+  earlier: [Row; 2],
+  last: [Row; 3],
   between: [(DirectOrder, u8); 2],
 ) {
   set_time_limit(120s)
@@ -138,10 +138,10 @@ test "whatever comes between a plan and its undo, the motors head back and no ca
   }
 
   expect (job.way_back() is none) == between.any(((order, _)) => order == :restore_tilts)
-  moves = job.way_back() else return
+  rows = job.way_back() else return
   calls = copy job.traffic.network.exchange
   if not job.undo(valley) {
-    job.adopt_undo(valley, Forecast(valley, job.equipment(), moves, :once_off))
+    job.adopt_undo(valley, Forecast(valley, job.equipment(), rows, :once_off))
   }
 
   expect headings(job) == before_plan and job.traffic.network.exchange == calls

@@ -1,55 +1,43 @@
 // The rows of a plan, as the technician edits them. What they'd do is in forecast.stet.
 import ./equipment { Equipment }
-import ./forecast { Move }
-import ./towers { AntennaId }
+import ./towers { AntennaId, Tilt }
 
-pub type Plan { pub readonly moves: List<Move> }
+// A row that's unticked isn't applied, but the technician still sees what it would do.
+pub data Row { antenna: AntennaId, tilt: Tilt, is_ticked: Bool = true }
+
+pub type Plan { pub readonly rows: List<Row> }
   // An antenna has one row at most.
-  claim every later in 0..@moves.size {
-    every earlier in 0..later { @moves[earlier].antenna != @moves[later].antenna }
+  claim every later in 0..@rows.size {
+    every earlier in 0..later { @rows[earlier].antenna != @rows[later].antenna }
   }
 
-pub fn Plan.new(moves: [Move]) -> Plan {
-  var plan = Plan { moves: [] }
-  for move in moves { plan.put(move) }
+pub fn Plan.new(rows: [Row]) -> Plan {
+  var plan = Plan { rows: [] }
+  for row in rows { plan.put(row) }
   plan
 }
 
-pub fn Plan.row_for(self, id: AntennaId) -> Move? { @moves.first_where(move => move.antenna == id) }
+pub fn Plan.row_for(self, id: AntennaId) -> Row? { @rows.first_where(row => row.antenna == id) }
 
 // Replaces the antenna's row where it stands, or else adds one at the end.
-pub fn Plan.put(edit self, move: Move) {
-  claim @moves.has(move)
-  claim every i, was in old @moves { was.antenna == move.antenna or @moves[i] == was }
-  claim every row in @moves { row == move or (old @moves).has(row) }
+pub fn Plan.put(edit self, row: Row) {
+  claim @rows.has(row)
+  claim every i, was in old @rows { was.antenna == row.antenna or @rows[i] == was }
+  claim every other in @rows { other == row or (old @rows).has(other) }
 
-  match @moves.find_where(row => row.antenna == move.antenna) {
-    some(i) => @moves[i] = move
-    none => @moves.push(move)
+  match @rows.find_where(other => other.antenna == row.antenna) {
+    some(i) => @rows[i] = row
+    none => @rows.push(row)
   }
 }
 
 pub fn Plan.remove(edit self, id: AntennaId) {
-  claim @moves == (old @moves).filter(move => move.antenna != id)
+  claim @rows == (old @rows).filter(row => row.antenna != id)
 
-  @moves.retain(move => move.antenna != id)
+  @rows.retain(row => row.antenna != id)
 }
 
 // How many motors applying it would send somewhere new.
 pub fn Plan.change_count(self, equipment: Equipment) -> Int {
-  @moves.count(move => move.is_chosen and move.tilt != equipment.antennas[move.antenna].wanted_tilt)
-}
-
-test "the count is of the antennas whose tilts would change, however the rows were put in" (
-  moves: List<Move>,
-  turning: Move,
-) {
-  plan = Plan(moves)
-  var equipment = Equipment(:millbrook)
-  equipment.obey(:tilt(turning.antenna, turning.tilt))
-  before = forecast.network_in(equipment, :right_away)
-  after = forecast.tilted(before, plan.moves)
-  expect plan.change_count(equipment)
-    == List.filled_by(21, id => before[id] != after[id]).count(it => it)
-  expect plan.moves.size == Set.of(moves.map(move => move.antenna)).size
+  @rows.count(row => row.is_ticked and row.tilt != equipment.antennas[row.antenna].wanted_tilt)
 }

@@ -2,6 +2,7 @@ import ./towers { Tower }
 import ./equipment
 import ./crew
 import ./forecast { Forecast }
+import ./plan { Row }
 
 fn started_job(valley: Valley, tower: Tower) -> Job {
   var job = Job(valley, tower, 1)
@@ -115,8 +116,8 @@ type Meddling = order(equipment.Order) | wait(u8)
 fn meddle(edit job: Job, valley: Valley, step: Meddling) {
   match step {
     :order(:tilt(antenna, tilt)) => {
-      moves = [forecast.Move { antenna, tilt }]
-      job.adopt(valley, Forecast(valley, job.equipment(), moves, :once_off))
+      rows = [Row { antenna, tilt }]
+      job.adopt(valley, Forecast(valley, job.equipment(), rows, :once_off))
     }
     :order(order) => job.obey(valley, order) catch _ {}
     :wait(seconds) => for _ in 0..seconds { job.tick(valley) }

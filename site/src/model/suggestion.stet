@@ -5,14 +5,15 @@ import ./crowds { people_per_antenna }
 import ./equipment { Equipment }
 import ./grid { Cell }
 import ./radio { Radio, Setting }
-import ./forecast { Forecast, Move }
+import ./forecast { Forecast }
+import ./plan { Row }
 import ./towers { AntennaId, Tilt, antenna_count, usual_tilt_of }
 import ./valley { Valley }
 
 // Keeping one person in touch is worth this many hectares of empty ground.
 const hectares_per_person = 25.0
 
-// A move has to win back at least this many hectares, or their worth in people.
+// A tilt has to win back at least this many hectares, or their worth in people.
 const least_worth = 25.0
 
 const most_rounds = 7
@@ -29,27 +30,27 @@ data Spot {
 }
 
 pub fn suggest(valley: Valley, equipment: Equipment) -> Forecast {
-  moves = search(valley, forecast.network_in(equipment, :once_off))
-  Forecast(valley, equipment, moves, :once_off)
+  rows = search(valley, forecast.network_in(equipment, :once_off))
+  Forecast(valley, equipment, rows, :once_off)
 }
 
-// Each round makes the one change of tilt that helps most. The moves are in that order.
-fn search(valley: Valley, start: [Setting]) -> List<Move> {
+// Each round makes the one change of tilt that helps most. The rows are in that order.
+fn search(valley: Valley, start: [Setting]) -> List<Row> {
   var settings: List<Setting> = start, tilts = Map<AntennaId, Tilt>()
   for _ in 0..most_rounds {
-    move = best_move(valley, settings) else break
-    settings[move.antenna].tilt = move.tilt
-    tilts[move.antenna] = move.tilt
+    row = best_row(valley, settings) else break
+    settings[row.antenna].tilt = row.tilt
+    tilts[row.antenna] = row.tilt
   }
 
   tilts
-    .map((antenna, tilt) => Move { antenna, tilt })
-    .filter(move => move.tilt != start[move.antenna].tilt)
+    .map((antenna, tilt) => Row { antenna, tilt })
+    .filter(row => row.tilt != start[row.antenna].tilt)
 }
 
-fn best_move(valley: Valley, settings: [Setting]) -> Move? {
+fn best_row(valley: Valley, settings: [Setting]) -> Row? {
   spots = spots_of(valley, settings)
-  var best: Move? = none
+  var best: Row? = none
   var best_worth = worth_covered(valley.radio, spots, 0, settings[0], settings[0]) + least_worth
   for antenna in 0..antenna_count {
     now = settings[antenna]
@@ -58,7 +59,7 @@ fn best_move(valley: Valley, settings: [Setting]) -> Move? {
     // An antenna is never sent below its usual tilt. Of equals, the one nearest to that wins.
     for tilt in reverse 0..=usual_tilt_of(antenna) {
       worth = worth_covered(valley.radio, spots, antenna, now, Setting { ..now, tilt })
-      if worth > best_worth { (best, best_worth) = (Move { antenna, tilt }, worth) }
+      if worth > best_worth { (best, best_worth) = (Row { antenna, tilt }, worth) }
     }
   }
 

@@ -23,9 +23,9 @@ test "the quick trial of a tilt agrees with a whole new survey" {
 test "for any tower, it tilts only neighbors, only upward, and gains more than it loses" {
   tower = Tower.all[each(0..7)]
   suggested = suggest(Valley(), Equipment(tower))
-  expect not suggested.moves.is_empty()
-  for move in suggested.moves {
-    expect tower_of(move.antenna) != tower and move.tilt < usual_tilt_of(move.antenna)
+  expect not suggested.rows.is_empty()
+  for row in suggested.rows {
+    expect tower_of(row.antenna) != tower and row.tilt < usual_tilt_of(row.antenna)
   }
 
   expect suggested.totals[:once_off].gained.size > suggested.totals[:once_off].lost.size
@@ -34,9 +34,9 @@ test "for any tower, it tilts only neighbors, only upward, and gains more than i
 test "it doesn't tilt an antenna that has failed" {
   valley = Valley()
   var equipment = Equipment(:millbrook)
-  favorite = suggest(valley, equipment).moves[0].antenna
+  favorite = suggest(valley, equipment).rows[0].antenna
   equipment.break_down(favorite)
-  expect suggest(valley, equipment).moves.all(move => move.antenna != favorite)
+  expect suggest(valley, equipment).rows.all(row => row.antenna != favorite)
 }
 
 test "it has nothing to suggest while every antenna is on as usual" {
@@ -48,7 +48,7 @@ test "its forecast is for the network as it is, and not as it usually is" {
   var equipment = Equipment(:millbrook)
   equipment.break_down(14)
   suggested = suggest(valley, equipment)
-  expect suggested == Forecast(valley, equipment, suggested.moves, :once_off)
+  expect suggested == Forecast(valley, equipment, suggested.rows, :once_off)
 }
 
 test "it doesn't make up for a neighbor that's already fading back in" {
@@ -59,5 +59,5 @@ test "it doesn't make up for a neighbor that's already fading back in" {
   equipment.obey(:restart(14))
   for now in 1..=490 { equipment.tick(now) }
   suggested = suggest(valley, equipment)
-  expect suggested.moves == usual.moves and suggested.each_move == usual.each_move
+  expect suggested.rows == usual.rows and suggested.each_row == usual.each_row
 }
