@@ -2,11 +2,11 @@
 import fields
 import extra/data_table
 import ./console
+import ./current_plan
 import ./inspector
 import ./model/census { Headcount }
 import ./model/exchange { channels_per_antenna }
 import ./model/towers { AntennaId, antenna_count, name_of, tower_of, usual_tilt_of }
-import ./offer
 import ./wording { headcount_text, power_text }
 
 data Line {
@@ -28,8 +28,8 @@ fn line_for(id: AntennaId) -> Line {
   Line {
     id,
     name: name_of(id),
-    before: offer.forecast.map(forecast => forecast.before.served[id]),
-    after: offer.forecast.map(forecast => forecast.after.served[id]),
+    before: current_plan.forecast.map(forecast => forecast.before.served[id]),
+    after: current_plan.forecast.map(forecast => forecast.after.served[id]),
     calls: console.loads[id],
     tilt: antenna.tilt,
     usual_tilt: usual_tilt_of(id),
@@ -40,8 +40,8 @@ fn line_for(id: AntennaId) -> Line {
 pub view AntennaTable() {
   live columns = [
     data_table.column("name", "Antenna"),
-    data_table.column("before", "People before", hidden: not offer.is_open, numeric: true),
-    data_table.column("after", "People after", hidden: not offer.is_open, numeric: true),
+    data_table.column("before", "People before", hidden: not current_plan.is_open, numeric: true),
+    data_table.column("after", "People after", hidden: not current_plan.is_open, numeric: true),
     data_table.column("calls", "Channels in use"),
     data_table.column("tilt", "Tilt"),
     data_table.column("usual_tilt", "Usual tilt"),
@@ -61,7 +61,7 @@ pub view AntennaTable() {
         </button>
         "before" => if line.before is some(count) { "{headcount_text(count)}" }
         "after" => if line.after is some(count) {
-          <span class.crowded={offer.is_crowded(line.id)}>{headcount_text(count)}</span>
+          <span class.crowded={current_plan.is_crowded(line.id)}>{headcount_text(count)}</span>
         }
         "calls" => <span class="load tower-{tower_of(line.id).name}">
           <span class="bar">

@@ -1,10 +1,9 @@
 import widgets/dialog
 import widgets/toasts
 import widgets/tooltips
-import ./briefing { Briefing }
 import ./checklist { Checklist }
 import ./console
-import ./debrief { Debrief }
+import ./current_plan
 import ./details { Details }
 import ./header { Header }
 import ./help { Help }
@@ -12,13 +11,14 @@ import ./logbook { Logbook }
 import ./map { ValleyMap }
 import ./model/job { Job }
 import ./model/playbook
-import ./offer
-import ./offer_panel { OfferPanel }
+import ./plan_panel { PlanPanel }
+import ./report { ClosedJob }
+import ./work_order { WorkOrder }
 import ./worksite { Worksite }
 
 // Only Apply makes a plan's tilts, apart from the replays, which have a job of their own.
-claim never uses Job.adopt except [offer.accept, playbook.replay_each_way]
-claim never uses Job.adopt_undo except [offer.accept]
+claim never uses Job.adopt except [current_plan.apply, playbook.replay_each_way]
+claim never uses Job.adopt_undo except [current_plan.apply]
 
 view Page() {
   <main class="console dark" on.keydown={help.press(event)}>
@@ -35,14 +35,14 @@ view Page() {
 
 view JobPanel() {
   <aside class="panel job" aria-label="The job" tabindex="-1">
-    if offer.forecast is some(forecast) {
-      <OfferPanel forecast={forecast}/>
+    if current_plan.forecast is some(forecast) {
+      <PlanPanel forecast={forecast}/>
     } else if console.opening is none {
       <Worksite/>
-      <Briefing/>
+      <WorkOrder/>
     } else {
       <Worksite/>
-      if console.is_closed { <Debrief/> } else { <Checklist/> }
+      if console.is_closed { <ClosedJob/> } else { <Checklist/> }
       <Logbook/>
     }
   </aside>

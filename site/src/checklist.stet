@@ -2,11 +2,11 @@
 // unsafe.
 import icons { Icon }
 import ./console
-import ./debrief
+import ./current_plan
 import ./model/job { DirectOrder }
 import ./model/playbook { Advice, Step }
 import ./model/progress
-import ./offer
+import ./report
 
 pub view Checklist() {
   <p class="advice" role="status">{playbook.words_for(console.job)}</p>
@@ -16,11 +16,15 @@ pub view Checklist() {
         class="small"
         class.primary={console.advice is :plan | :replan | :renew_plan}
         disabled={console.equipment.crew.has_finished()}
-        on.click={offer.open()}
+        on.click={current_plan.suggest()}
       >
         "Suggest tilts"
       </button>
-      <button class="small" disabled={console.job.way_back() is none} on.click={offer.undo()}>
+      <button
+        class="small"
+        disabled={console.job.way_back() is none}
+        on.click={current_plan.undo()}
+      >
         "Undo the last plan"
       </button>
       if progress.failed_antenna(console.equipment) is some(id) {
@@ -45,7 +49,7 @@ pub view Checklist() {
       <OrderButton order={:restore_tilts} advice={:restore_tilts}>"Restore the tilts"</OrderButton>
     </Item>
     <Item step={:close} is_done={false}>
-      <button class="small" class.primary={console.advice == :close} on.click={debrief.close_job()}>
+      <button class="small" class.primary={console.advice == :close} on.click={report.close_job()}>
         "Close the job"
       </button>
     </Item>

@@ -2,16 +2,16 @@
 import router
 import widgets/dialog
 import widgets/toasts
+import ./current_plan
 import ./help
 import ./model/coverage
+import ./model/forecast { Forecast }
 import ./model/job { DirectOrder, Job }
 import ./model/playbook
 import ./model/progress
 import ./model/radio
-import ./model/forecast { Forecast }
 import ./model/towers { Tower }
 import ./model/valley { Valley }
-import ./offer
 
 // `rate` is how many of the valley's seconds pass in one of ours.
 pub table Speed | label: Str | rate: F64 {
@@ -89,7 +89,7 @@ pub action start_over() {
     decline: "Keep going",
     is_destructive: true,
   ) {
-    offer.discard()
+    current_plan.cancel()
     take_job(@equipment.tower)
   }
 }
@@ -120,7 +120,7 @@ fn tick() {
 }
 
 // No calls are lost while the technician is reading something that the console has put up.
-live is_held = offer.is_open or help.is_open or start_over.running or @is_closed
+live is_held = current_plan.is_open or help.is_open or start_over.running or @is_closed
 
 task run_clock {
   run while @speed != :paused and not @is_held

@@ -1,9 +1,9 @@
 // The antenna that's been picked out, and the slider that plans a tilt for it.
 import ./console
+import ./current_plan
 import ./details
 import ./model/exchange { channels_per_antenna }
 import ./model/towers { AntennaId, Tilt, Tower, name_of, steepest_tilt, usual_tilt_of }
-import ./offer
 import ./side_view { SideView }
 import ./wording { power_text }
 
@@ -19,7 +19,7 @@ pub fn inspect(id: AntennaId) {
 
 pub view Inspector() {
   live antenna = console.equipment.antennas[@selected]
-  live planned_tilt: Tilt = offer.row_for(@selected)?.tilt else @antenna.wanted_tilt
+  live planned_tilt: Tilt = current_plan.row_for(@selected)?.tilt else @antenna.wanted_tilt
   live is_job_open = console.opening is not none and not console.is_closed
 
   <div class="inspector">
@@ -44,7 +44,7 @@ pub view Inspector() {
         max={steepest_tilt}
         disabled={not @is_job_open}
         value={@planned_tilt}
-        on.input={offer.slide(@selected, value)}
+        on.input={current_plan.slide(@selected, value)}
       />
       <small class="muted">
         if @is_job_open {

@@ -1,10 +1,10 @@
 // The key under the map. The two areas are in cells.
-import ./offer
+import ./current_plan
 import ./wording { area_text }
 
 pub view Legend(holes: Int, interference: Int) {
   <ul aria-label="Legend">
-    if offer.is_open {
+    if current_plan.is_open {
       <li><b>"Forecast, with the clock held"</b></li>
       <li><i class="key-gained"></i>"Gained"</li>
       <li><i class="key-lost"></i>"Lost"</li>

@@ -2,6 +2,7 @@
 import extra/zoomable { Zoomable }
 import ./alarm { Alarm }
 import ./console
+import ./current_plan
 import ./inspector
 import ./land { Land }
 import ./legend { Legend }
@@ -11,12 +12,11 @@ import ./model/grid { Cell }
 import ./model/places { Village }
 import ./model/slice
 import ./model/towers { Tower, tower_of }
-import ./offer
 import ./outline
 import ./phones { Phones }
 
-pub live survey = if offer.is_open {
-  coverage.survey(console.valley.radio, offer.shown_settings)
+pub live survey = if current_plan.is_open {
+  coverage.survey(console.valley.radio, current_plan.shown_settings)
 } else {
   console.survey
 }
@@ -47,7 +47,7 @@ fn territory_of(tower: Tower) -> List<Cell> {
 pub view ValleyMap() {
   <section class="panel" aria-label="Map">
     <Zoomable label="Map of the valley" most={4.0}>
-      <div class="layers" class.forecast={offer.is_open}>
+      <div class="layers" class.forecast={current_plan.is_open}>
         <Land valley={console.valley}/>
         <Coverage/>
         <Phones/>
@@ -72,7 +72,7 @@ view Sightline() {
 
 // Nothing is put over the map during a forecast, since it might hide ground that would be lost.
 view Banners() {
-  if offer.is_open { return }
+  if current_plan.is_open { return }
 
   <div class="banners">
     <Alarm/>
@@ -89,7 +89,7 @@ view Coverage() {
     <path class="usual-gaps" d={outline.around(usual_gaps())}/>
     <path class="holes" d={outline.around(@new_holes)}/>
     <path class="interference" d={outline.around(@new_interference)}/>
-    if offer.shown_change is some(change) {
+    if current_plan.shown_change is some(change) {
       <path class="gained" d={outline.around(change.gained)}/>
       <path class="lost" d={outline.around(change.lost)}/>
     }

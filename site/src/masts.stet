@@ -1,9 +1,9 @@
 // The towers on the map. Each antenna is a petal, which lengthens as it tilts upward.
 import ./console
+import ./current_plan
 import ./inspector
 import ./model/antenna { full_power }
 import ./model/towers { AntennaId, Tower, bearing_of, name_of, steepest_tilt }
-import ./offer
 
 pub view Mast(tower: Tower) {
   live calls = tower.antennas().sum(id => console.loads[id])
@@ -30,7 +30,7 @@ fn label_bearing(tower: Tower) -> F64 {
 
 // For a keyboard, the side view has a list of the same antennas.
 view Petal(id: AntennaId) {
-  live setting = offer.shown_settings[id]
+  live setting = current_plan.shown_settings[id]
   live scale = 2.6 + 0.28 * F64(steepest_tilt - @setting.tilt)
 
   <path
@@ -44,7 +44,7 @@ view Petal(id: AntennaId) {
     style.scale={@scale}
     style.fill-opacity={0.75 * F64(@setting.power) / F64(full_power)}
   />
-  if offer.is_crowded(id) { <CrowdMark id={id} meters={@scale * 70.0}/> }
+  if current_plan.is_crowded(id) { <CrowdMark id={id} meters={@scale * 70.0}/> }
 }
 
 // A warning sign. It stands on the petal, so as to hide little of the ground.

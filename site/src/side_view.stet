@@ -1,4 +1,5 @@
 // One antenna seen from the side, with its beam, the hills in its way and who serves the ground.
+import ./current_plan
 import ./map
 import ./model/antenna { full_power }
 import ./model/coverage { Reception }
@@ -6,7 +7,6 @@ import ./model/grid { Point }
 import ./model/radio { beam_height_degrees, mast_meters }
 import ./model/slice { Station, longest_meters, step_meters }
 import ./model/towers { AntennaId, name_of, tower_of }
-import ./offer
 import ./outline
 
 // The picture's units are meters across, but heights are stretched so that the hills show.
@@ -42,8 +42,8 @@ pub view SideView(id: AntennaId) {
       <text x={left_margin + F64(km) * 1000.0} y="1320">"{km} km"</text>
     }
     <text class="caption" x={longest_meters + left_margin} y="110">
-      if offer.is_open {
-        "Forecast, at {offer.shown_settings[id].tilt}° down"
+      if current_plan.is_open {
+        "Forecast, at {current_plan.shown_settings[id].tilt}° down"
       } else {
         "Heights are stretched, and the strip shows who serves the ground."
       }
@@ -53,7 +53,7 @@ pub view SideView(id: AntennaId) {
 
 // The beam is a fan of rays, which are brightest in its middle.
 view Beam(id: AntennaId, stations: [Station]) {
-  live setting = offer.shown_settings[id]
+  live setting = current_plan.shown_settings[id]
 
   <g opacity={F64(@setting.power) / F64(full_power)}>
     for ray in -14..=14 {

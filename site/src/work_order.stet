@@ -13,7 +13,7 @@ table story_of(tower: Tower) -> Str {
   :westmere    => "Ice has split a connector. Mereside and the ferry will have to be reached from afar."
 }
 
-pub view Briefing() {
+pub view WorkOrder() {
   live chosen = console.equipment.tower
 
   <p class="lead">

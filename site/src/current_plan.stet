@@ -1,28 +1,27 @@
-// The plan that's being looked at, if there is one. The clock is held meanwhile.
+// The plan that's open, if there is one. The clock is held meanwhile.
 import ./console
 import ./inspector
+import ./model/forecast { Forecast, GroundChange, Outlook, network_in, opening_outlook, tilted }
 import ./model/plan { Plan, Row }
-import ./model/suggestion
 import ./model/radio { Setting }
-import ./model/forecast { Forecast, GroundChange, Outlook }
+import ./model/suggestion
 import ./model/towers { AntennaId, Tilt }
 
 // How the plan came to be open.
 pub type Origin = suggested | nothing_to_suggest | slider | undo
 
-var draft: Plan? = none
+var plan: Plan? = none
 pub var origin = Origin.suggested
 pub var outlook = Outlook.once_off
 
 // The forecast is never stored, so it can't fall behind an edit.
-pub live forecast =
-  @draft.map(plan => Forecast(console.valley, console.equipment, plan.rows, @outlook))
+pub live forecast = @plan.map(it => Forecast(console.valley, console.equipment, it.rows, @outlook))
 
-pub live is_open = @draft is not none
+pub live is_open = @plan is not none
 
 // A way back whose rows have been changed is a plan like any other.
-pub live is_undo = @origin == :undo and @draft?.rows == console.job.way_back()
-pub live change_count = @draft?.change_count(console.equipment) else 0
+pub live is_undo = @origin == :undo and @plan?.rows == console.job.way_back()
+pub live change_count = @plan?.change_count(console.equipment) else 0
 pub live shown_change = change_to_show()
 
 // While a plan is open, the map shows what would come of it.
@@ -31,15 +30,15 @@ pub live shown_settings = forecast_settings() else console.settings
 fn change_to_show() -> GroundChange? { (try @forecast).totals[@outlook] }
 
 fn forecast_settings() -> List<Setting>? {
-  forecast.tilted(forecast.network_in(console.equipment, @outlook), (try @draft).rows)
+  tilted(network_in(console.equipment, @outlook), (try @plan).rows)
 }
 
-pub fn row_for(id: AntennaId) -> Row? { (try @draft).row_for(id) }
+pub fn row_for(id: AntennaId) -> Row? { (try @plan).row_for(id) }
 
 pub fn is_crowded(id: AntennaId) -> Bool { @forecast is some(shown) and shown.after.is_crowded(id) }
 
 // Opening, editing or cancelling a plan changes nothing in the job, as each of these claims.
-pub fn open() {
+pub fn suggest() {
   claim identical(console.job, old console.job)
 
   suggested = suggestion.suggest(console.valley, console.equipment).rows
@@ -63,13 +62,13 @@ pub fn undo() {
 }
 
 fn begin(rows: [Row], how: Origin) {
-  (@draft, @origin, @outlook) = (Plan(rows), how, forecast.opening_outlook(console.equipment))
+  (@plan, @origin, @outlook) = (Plan(rows), how, opening_outlook(console.equipment))
 }
 
 pub fn put(row: Row) {
   claim identical(console.job, old console.job)
 
-  if edit @draft is some(plan) { plan.put(row) }
+  if edit @plan is some(edited) { edited.put(row) }
 }
 
 pub fn add(id: AntennaId) {
@@ -81,7 +80,7 @@ pub fn add(id: AntennaId) {
 pub fn remove(id: AntennaId) {
   claim identical(console.job, old console.job)
 
-  if edit @draft is some(plan) { plan.remove(id) }
+  if edit @plan is some(edited) { edited.remove(id) }
 }
 
 pub fn look_at(chosen: Outlook) {
@@ -90,19 +89,19 @@ pub fn look_at(chosen: Outlook) {
   @outlook = chosen
 }
 
-pub fn discard() {
+pub fn cancel() {
   claim identical(console.job, old console.job)
 
-  @draft = none
+  @plan = none
 }
 
 // What's applied is the very forecast that's on the screen.
-pub fn accept() {
+pub fn apply() {
   shown = @forecast else return
   if @is_undo { console.adopt_undo(shown) } else { console.adopt(shown) }
-  discard()
+  cancel()
 }
 
-pub fn decline() {
-  if @draft.take() is not none { console.go_without_tilts() }
+pub fn go_without() {
+  if @plan.take() is not none { console.go_without_tilts() }
 }

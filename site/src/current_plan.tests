@@ -8,7 +8,7 @@ import ./wording { area_text, people_text }
 
 with test_tabs
 
-fn with_offer_open() -> BrowserTab {
+fn with_suggestion() -> BrowserTab {
   tab = started_console()
   tab.click("Suggest tilts")
   tab
@@ -30,7 +30,7 @@ fn new_trouble(tab: BrowserTab) -> List<List<Cell>> {
 }
 
 test "each tilt and each total shows its loss beside its gain, in figures and on the map" {
-  tab = with_offer_open()
+  tab = with_suggestion()
   expected = suggestion.suggest(Valley(), Equipment(:millbrook))
   expect rows_in(tab) == ["Beacon Hill SW: From 11° to 1°", "Quarry NW: From 11° to 6°"]
   expect text_of(tab, "li .ground span") == expected.each_row.map(in_words).join("|")
@@ -47,7 +47,7 @@ test "each tilt and each total shows its loss beside its gain, in figures and on
 }
 
 test "the forecast comes true once the tilts are made and the tower is off" {
-  tab = with_offer_open()
+  tab = with_suggestion()
   promised = new_trouble(tab)
   tab.click("Apply 2 tilts")
   expect tab.count(css("path.lost")) == 0
@@ -58,7 +58,7 @@ test "the forecast comes true once the tilts are made and the tower is off" {
 }
 
 test "a tilt that's left out leaves the total, and isn't made" {
-  tab = with_offer_open()
+  tab = with_suggestion()
   tab.click("Tilt Beacon Hill SW")
   quarry_alone =
     Forecast(Valley(), Equipment(:millbrook), [Row { antenna: 14, tilt: 6 }], :once_off)
@@ -71,7 +71,7 @@ test "a tilt that's left out leaves the total, and isn't made" {
 }
 
 test "asking again after applying has nothing to add" {
-  tab = with_offer_open()
+  tab = with_suggestion()
   tab.click("Apply 2 tilts")
   tab.click("Suggest tilts")
   expect tab.is_visible("No tilt would win back enough to be worth it. Carry on as you are.")
@@ -80,7 +80,7 @@ test "asking again after applying has nothing to add" {
 }
 
 test "the clock is held while a suggestion is open, and going without tilts nothing" {
-  tab = with_offer_open()
+  tab = with_suggestion()
   tab.click("Play")
   wait(3s)
   expect text_of(tab, "#job-time") == "0:00"
@@ -128,7 +128,7 @@ test "the forecast for a tower that's still on comes true, though a motor was tu
 }
 
 test "a row that's unticked still shows its loss, and the other rows no longer count on it" {
-  tab = with_offer_open()
+  tab = with_suggestion()
   tab.click("Tilt Quarry NW")
   one_left_out = [Row { antenna: 7, tilt: 1 }, Row { antenna: 14, tilt: 6, is_ticked: false }]
   expected = Forecast(Valley(), Equipment(:millbrook), one_left_out, :once_off)

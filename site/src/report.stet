@@ -12,7 +12,7 @@ var is_open = false
 pub fn close_job() { @is_open = console.close() }
 
 // This takes the checklist's place once the job is closed.
-pub view Debrief() {
+pub view ClosedJob() {
   var replays = List<Result>()
 
   task replay_the_day {

@@ -2,32 +2,32 @@
 import icons { Icon }
 import page
 import ./console
+import ./current_plan
 import ./model/forecast { Forecast, GroundChange, Outlook }
 import ./model/plan { Row }
 import ./model/towers { AntennaId, Tower, antenna_count, name_of, steepest_tilt, tower_of }
-import ./offer
 import ./wording { area_text, headcount_text, people_text }
 
 // No suggestion has more, so none of its rows starts out hidden.
 const most_rows_unscrolled = 7
 
-pub view OfferPanel(forecast: Forecast) {
-  is_carrying_on = offer.origin == :nothing_to_suggest and forecast.rows.is_empty()
+pub view PlanPanel(forecast: Forecast) {
+  is_carrying_on = current_plan.origin == :nothing_to_suggest and forecast.rows.is_empty()
   is_long = forecast.rows.size > most_rows_unscrolled
-  title = match offer.origin {
+  title = match current_plan.origin {
     :suggested | :nothing_to_suggest => "Suggested tilts"
-    :undo if offer.is_undo => "Undoing the last plan"
+    :undo if current_plan.is_undo => "Undoing the last plan"
     :undo | :slider => "Your tilts"
   }
 
   // A plan that the slider opened leaves the focus there, so that it can go on sliding.
   task take_focus {
-    if offer.origin != :slider { await show_from_heading() }
+    if current_plan.origin != :slider { await show_from_heading() }
   }
 
   <section aria-label={title}>
     <h3 id="plan-heading" tabindex="-1">{title}</h3>
-    if offer.origin == :undo {
+    if current_plan.origin == :undo {
       <p>
         "An undo to tilts that aren't the usual ones waits for Apply. "
         "If you change its rows, it's a new plan instead."
@@ -61,15 +61,19 @@ pub view OfferPanel(forecast: Forecast) {
       <button
         id="apply-plan"
         class.primary={not is_carrying_on}
-        disabled={offer.change_count == 0}
-        on.click={offer.accept()}
+        disabled={current_plan.change_count == 0}
+        on.click={current_plan.apply()}
       >
-        "Apply {offer.change_count.with_noun("tilt", "tilts")}"
+        "Apply {current_plan.change_count.with_noun("tilt", "tilts")}"
       </button>
-      if offer.origin is :slider | :undo {
-        <button on.click={offer.discard()}>"Cancel"</button>
+      if current_plan.origin is :slider | :undo {
+        <button on.click={current_plan.cancel()}>"Cancel"</button>
       } else {
-        <button id="decline-plan" class.primary={is_carrying_on} on.click={offer.decline()}>
+        <button
+          id="decline-plan"
+          class.primary={is_carrying_on}
+          on.click={current_plan.go_without()}
+        >
           if is_carrying_on { "Carry on" } else { "Go without" }
         </button>
       }
@@ -89,7 +93,9 @@ fn show_from_heading() {
   if buttons.y + buttons.height > F64(window_height) {
     Window.focus("plan-heading")
   } else {
-    Window.focus(if offer.origin == :nothing_to_suggest { "decline-plan" } else { "apply-plan" })
+    Window.focus(
+      if current_plan.origin == :nothing_to_suggest { "decline-plan" } else { "apply-plan" }
+    )
   }
 }
 
@@ -102,7 +108,7 @@ view PlanRow(row: Row, change: GroundChange) {
         type="checkbox"
         aria-label="Tilt {name}"
         checked={row.is_ticked}
-        on.change={offer.put(Row { ..row, is_ticked: checked })}
+        on.change={current_plan.put(Row { ..row, is_ticked: checked })}
       />
       <span class="what"><b>{name}</b></span>
     </label>
@@ -112,7 +118,7 @@ view PlanRow(row: Row, change: GroundChange) {
         id="row-tilt-{row.antenna}"
         aria-label="Degrees down for {name}"
         value={row.tilt}
-        on.change={offer.put(Row { ..row, tilt: value })}
+        on.change={current_plan.put(Row { ..row, tilt: value })}
       >
         for degrees in 0..=steepest_tilt { <option value="{degrees}">"{degrees}°"</option> }
       </select>
@@ -126,9 +132,9 @@ view PlanRow(row: Row, change: GroundChange) {
 
 // The focus goes on to whatever came after the row.
 fn remove(id: AntennaId) {
-  rows = copy (offer.forecast else return).rows
+  rows = copy (current_plan.forecast else return).rows
   place = rows.find_where(row => row.antenna == id) else return
-  offer.remove(id)
+  current_plan.remove(id)
   match rows.get(place + 1) {
     some(next) => Window.focus("row-tilt-{next.antenna}")
     none => Window.focus("antenna-to-add")
@@ -140,12 +146,16 @@ view AddRow() {
   var picked: AntennaId? = none
 
   // The slider may have given it a row since it was picked.
-  live to_add = if @picked is some(id) and offer.row_for(id) is none { @picked } else { none }
+  live to_add = if @picked is some(id) and current_plan.row_for(id) is none {
+    @picked
+  } else {
+    none
+  }
 
   fn add() {
     id = @to_add else return
     @picked = none
-    offer.add(id)
+    current_plan.add(id)
     Window.focus("row-tilt-{id}")
   }
 
@@ -158,7 +168,7 @@ view AddRow() {
     >
       <option value="">"Choose an antenna…"</option>
       for id in 0..antenna_count {
-        if offer.row_for(id) is none { <option value="{id}">{name_of(id)}</option> }
+        if current_plan.row_for(id) is none { <option value="{id}">{name_of(id)}</option> }
       }
     </select>
     <button class="small" disabled={@to_add is none}>"Add a row"</button>
@@ -180,8 +190,8 @@ view Total(outlook: Outlook, change: GroundChange) {
     <input
       type="radio"
       name="outlook"
-      checked={offer.outlook == outlook}
-      on.change={offer.look_at(outlook)}
+      checked={current_plan.outlook == outlook}
+      on.change={current_plan.look_at(outlook)}
     />
     <span class="what">{label_of(outlook, console.equipment.tower)}</span>
     <Ground change={change}/>
