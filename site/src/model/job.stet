@@ -5,18 +5,16 @@ import ./crew { Crew }
 import ./equipment { Equipment, Order, as_ordered }
 import ./exchange { Tally }
 import ./history { History, Reading }
+import ./log { Entry, Event }
 import ./suggestion
-import ./progress
 import ./forecast { Forecast, tilt_after }
 import ./plan { Row }
-import ./towers { AntennaId, Tilt, Tower, antenna_count, name_of, usual_tilt_of }
+import ./towers { AntennaId, Tilt, Tower, antenna_count, usual_tilt_of }
 import ./traffic { Traffic }
 import ./valley { Valley }
 
 // Once the failed antenna has faded back in to −30 dB, the tilts that covered for it do harm.
 const back_power = full_power - 30 / decibels_per_step
-
-pub data Entry { second: Int, text: Text, is_alarm: Bool = false }
 
 pub data Failure { antenna: AntennaId, second: Int, calls_dropped: Int }
 
@@ -93,7 +91,7 @@ pub fn Job.start(edit self) {
   @started_at = @traffic.now
   @traffic.restart_tally()
   @history.record(@reading())
-  @write("The job at {@equipment().tower.label} has started.")
+  @write([:started(@equipment().tower)])
 }
 
 pub fn Job.obey(edit self, valley: Valley, order: DirectOrder) {
@@ -133,23 +131,7 @@ pub fn Job.obey(edit self, valley: Valley, order: DirectOrder) {
 fn Job.carry_out(edit self, valley: Valley, order: Order) {
   (before, dropped_before) = (copy @equipment(), @tally().dropped)
   @traffic.obey(valley, order)
-  if @equipment() == before { return }
-
-  match order {
-    :tilt(id, degrees) => @write("{name_of(id)} is tilting to {degrees}°.")
-    :restore_tilts => @write("The antennas are going back to their usual tilts.")
-    :restart(id) => @write("{name_of(id)} is restarting.")
-    :cut_power => {
-      dropped = @tally().dropped - dropped_before
-      @write(
-        "The power was cut, which dropped {dropped.with_noun("call", "calls")}.",
-        is_alarm: dropped > 0,
-      )
-    }
-    else => {}
-  }
-
-  @write_changes_since(before)
+  @write(log.events_of(order, before, @equipment(), @tally().dropped - dropped_before))
 }
 
 // Applies a plan's ticked rows. It takes their forecast, so that none is applied without one.
@@ -236,7 +218,7 @@ pub fn Job.adopt_undo(edit self, valley: Valley, forecast: Forecast) {
 
 fn Job.go_back(edit self, valley: Valley, rows: [Row]) {
   @tilts_before_plan = none
-  @write("The last plan was undone.")
+  @write([:undone])
   @send_motors(valley, rows)
 }
 
@@ -280,7 +262,7 @@ pub fn Job.tick(edit self, valley: Valley) {
 
   (before, was_victim_back) = (copy @equipment(), @is_victim_back())
   @traffic.tick(valley)
-  @write_changes_since(before)
+  @write(log.events_between(before, @equipment()))
   if @is_victim_back() and not was_victim_back and not @equipment().crew.has_finished() {
     @has_plan = false
   }
@@ -296,26 +278,9 @@ fn Job.spring_surprise(edit self, valley: Valley) {
   calls_dropped = @traffic.break_down(valley, @victim)
   @failure = Failure { antenna: @victim, second: @seconds(), calls_dropped }
   @has_plan = false
-  @write(
-    "{name_of(@victim)} failed, and dropped {calls_dropped.with_noun("call", "calls")}.",
-    is_alarm: true,
-  )
+  @write([:failed(@victim, calls_dropped)])
 }
 
-fn Job.write_changes_since(edit self, before: Equipment) {
-  (tower, crew) = (progress.tower_state(@equipment()), progress.crew_state(@equipment()))
-  if tower != progress.tower_state(before) { @write("{before.tower.label} {tower.news}.") }
-  if @equipment().crew.has_finished() and not before.crew.has_finished() {
-    @write("The repair is done.")
-  }
-
-  if crew != progress.crew_state(before) { @write("The crew {crew.news}.") }
-  if @equipment().antennas[@victim].health == :working
-      and before.antennas[@victim].health != :working {
-    @write("{name_of(@victim)} is working again, and fading in.")
-  }
-}
-
-fn Job.write(edit self, text: Str, is_alarm: Bool = false) {
-  @log.push(Entry { second: @seconds(), text, is_alarm })
+fn Job.write(edit self, events: [Event]) {
+  @log.append(events.map(event => event.entry_at(@seconds())))
 }

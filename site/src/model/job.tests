@@ -1,4 +1,5 @@
 import ./crew
+import ./progress
 
 fn Job.run(edit self, valley: Valley, seconds: Int) {
   for _ in 0..seconds { @tick(valley) }

@@ -4,18 +4,18 @@ import ./crew { climb_seconds }
 import ./equipment { Equipment }
 import ./towers { AntennaId, antenna_count, usual_tilt_of }
 
-pub table TowerState | label: Str    | news: Str {
-  on_air             | "On the air"  | "is at full power"
-  fading_out         | "Fading out"  | "is fading out"
-  off                | "Off the air" | "is off the air"
-  fading_in          | "Fading in"   | "is fading in"
+pub table TowerState | label: Str {
+  on_air             | "On the air"
+  fading_out         | "Fading out"
+  off                | "Off the air"
+  fading_in          | "Fading in"
 }
 
-pub table CrewState | label: Str      | news: Str {
-  on_ground         | "On the ground" | "is on the ground, and the lockout is lifted"
-  climbing          | "Climbing"      | "is climbing, and the tower is locked out"
-  repairing         | "Repairing"     | "is at the top, and working"
-  descending        | "Coming down"   | "is coming down"
+pub table CrewState | label: Str {
+  on_ground         | "On the ground"
+  climbing          | "Climbing"
+  repairing         | "Repairing"
+  descending        | "Coming down"
 }
 
 // The tower's three antennas fade together.
