@@ -17,8 +17,8 @@ import ./work_order { WorkOrder }
 import ./worksite { Worksite }
 
 // Only Apply makes a plan's tilts, apart from the replays, which have a job of their own.
-claim never uses Job.adopt except [current_plan.apply, playbook.replay_each_way]
-claim never uses Job.adopt_undo except [current_plan.apply]
+claim never uses Job.apply_plan except [current_plan.apply, playbook.replay_each_way]
+claim never uses Job.apply_undo except [current_plan.apply]
 
 view Page() {
   <main class="console dark" on.keydown={help.press(event)}>

@@ -22,7 +22,7 @@ pub view Checklist() {
       </button>
       <button
         class="small"
-        disabled={console.job.way_back() is none}
+        disabled={console.job.undo_rows() is none}
         on.click={current_plan.undo()}
       >
         "Undo the last plan"

@@ -98,14 +98,14 @@ pub fn give(order: DirectOrder) {
   @job.obey(@valley, order) catch refusal { toasts.show(refusal.reason, kind: :warning) }
 }
 
-pub fn adopt(forecast: Forecast) { @job.adopt(@valley, forecast) }
+pub fn apply_plan(forecast: Forecast) { @job.apply_plan(@valley, forecast) }
 
-pub fn undo() -> Bool { @job.undo(@valley) }
+pub fn undo_at_once() -> Bool { @job.undo_at_once(@valley) }
 
-pub fn adopt_undo(forecast: Forecast) {
-  proved require @job.way_back() == forecast.rows
+pub fn apply_undo(forecast: Forecast) {
+  proved require @job.undo_rows() == forecast.rows
 
-  @job.adopt_undo(@valley, forecast)
+  @job.apply_undo(@valley, forecast)
 }
 
 pub fn go_without_tilts() { @job.go_without_tilts() }

@@ -19,8 +19,8 @@ pub live forecast = @plan.map(it => Forecast(console.valley, console.equipment, 
 
 pub live is_open = @plan is not none
 
-// A way back whose rows have been changed is a plan like any other.
-pub live is_undo = @origin == :undo and @plan?.rows == console.job.way_back()
+// An undo whose rows have been changed is a plan like any other.
+pub live is_undo = @origin == :undo and @plan?.rows == console.job.undo_rows()
 pub live change_count = @plan?.change_count(console.equipment) else 0
 pub live shown_change = change_to_show()
 
@@ -56,9 +56,9 @@ pub fn slide(id: AntennaId, tilt: Tilt) {
 
 // An undo that needs a forecast opens as a plan, and waits for Apply.
 pub fn undo() {
-  claim if console.job.way_back() is not none { identical(console.job, old console.job) }
+  claim if console.job.undo_rows() is not none { identical(console.job, old console.job) }
 
-  if not console.undo() { begin(console.job.way_back() else return, :undo) }
+  if not console.undo_at_once() { begin(console.job.undo_rows() else return, :undo) }
 }
 
 fn begin(rows: [Row], how: Origin) {
@@ -98,7 +98,7 @@ pub fn cancel() {
 // What's applied is the very forecast that's on the screen.
 pub fn apply() {
   shown = @forecast else return
-  if @is_undo { console.adopt_undo(shown) } else { console.adopt(shown) }
+  if @is_undo { console.apply_undo(shown) } else { console.apply_plan(shown) }
   cancel()
 }
 

@@ -194,8 +194,8 @@ test "an undo to an earlier plan's tilt shows what it loses, and is made by Appl
 
   var equipment = Equipment(:millbrook)
   for (id, tilt) in [(7, 9), (14, 6), (15, 0)] { equipment.obey(:tilt(id, tilt)) }
-  way_back = [Row { antenna: 7, tilt: 1 }, Row { antenna: 15, tilt: 11 }]
-  expected = Forecast(Valley(), equipment, way_back, :once_off).totals[:once_off]
+  undo_rows = [Row { antenna: 7, tilt: 1 }, Row { antenna: 15, tilt: 11 }]
+  expected = Forecast(Valley(), equipment, undo_rows, :once_off).totals[:once_off]
   expect driver.cells_of(tab, "path.lost") == expected.lost and not expected.lost.is_empty()
   expect driver.cells_of(tab, "path.gained") == expected.gained
 

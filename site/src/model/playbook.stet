@@ -116,7 +116,7 @@ fn follow(edit job: Job, valley: Valley, method: Method) {
   is_careful = method == :by_the_book
   match advise(job) {
     :plan | :replan | :renew_plan if is_careful =>
-      job.adopt(valley, suggestion.suggest(valley, job.equipment()))
+      job.apply_plan(valley, suggestion.suggest(valley, job.equipment()))
     :plan | :replan | :renew_plan => job.go_without_tilts()
     :restart => job.obey(valley, :restart(progress.failed_antenna(job.equipment()) else return))
     :fade_out => job.obey(valley, if is_careful { :fade_out } else { :cut_power })

@@ -1,18 +1,12 @@
-import ./towers { Tower }
-import ./equipment
 import ./crew
-import ./forecast { Forecast }
+import ./equipment
+import ./job_driver { apply_rows, run_job, started_job }
 import ./plan { Row }
-
-fn started_job(valley: Valley, tower: Tower) -> Job {
-  var job = Job(valley, tower, 1)
-  job.start()
-  job
-}
+import ./towers { Tower }
 
 test "the advice leads through the whole job, in order" {
   valley = Valley()
-  var job = started_job(valley, :millbrook), given: List<Advice> = [advise(job)]
+  var job = started_job(valley), given: List<Advice> = [advise(job)]
   while advise(job) != :close {
     follow(edit job, valley, :by_the_book)
     if given.last() != advise(job) { given.push(advise(job)) }
@@ -27,7 +21,7 @@ test "the advice leads through the whole job, in order" {
 
 test "at every tower, following the advice loses fewer calls than just cutting the power" {
   valley = Valley()
-  job = started_job(valley, Tower.all[each(0..7)])
+  job = started_job(valley, tower: Tower.all[each(0..7)])
   expect replay(valley, job, :by_the_book).tally.lost()
     < replay(valley, job, :plain_cut).tally.lost()
 }
@@ -36,7 +30,7 @@ test "at every tower, following the advice loses fewer calls than just cutting t
 // for a run of tilts.
 fn log_of(method: Method) -> List<Text> {
   valley = Valley()
-  var job = started_job(valley, :millbrook)
+  var job = started_job(valley)
   replayed = replay(valley, job, method)
   while advise(job) != :close { follow(edit job, valley, method) }
   expect replayed == Result { tally: job.tally(), seconds: job.seconds() }
@@ -92,8 +86,7 @@ test "just cutting the power neither fades the tower out nor tilts anything" {
 
 test "a new plan is asked for once, at −30 dB, unless the repair is done by then" {
   valley = Valley()
-  var job = Job(valley, :millbrook, 2)
-  job.start()
+  var job = started_job(valley, seed: 2)
   while advise(job) != :restart { follow(edit job, valley, :by_the_book) }
 
   // The restart and the fade take about 567 seconds, so the later two fall on either side of the
@@ -115,19 +108,16 @@ type Meddling = order(equipment.Order) | wait(u8)
 
 fn meddle(edit job: Job, valley: Valley, step: Meddling) {
   match step {
-    :order(:tilt(antenna, tilt)) => {
-      rows = [Row { antenna, tilt }]
-      job.adopt(valley, Forecast(valley, job.equipment(), rows, :once_off))
-    }
+    :order(:tilt(antenna, tilt)) => apply_rows(edit job, valley, [Row { antenna, tilt }])
     :order(order) => job.obey(valley, order) catch _ {}
-    :wait(seconds) => for _ in 0..seconds { job.tick(valley) }
+    :wait(seconds) => run_job(edit job, valley, seconds)
   }
 }
 
 test "whatever has been done, the advice still gets the job closed" (steps: [Meddling; 8]) {
   set_time_limit(120s)
   valley = Valley()
-  var job = started_job(valley, :millbrook)
+  var job = started_job(valley)
   for step in steps { meddle(edit job, valley, step) }
   expect replay(valley, job, :plain_cut).seconds >= crew.repair_seconds
 }
@@ -177,7 +167,9 @@ test "whatever has been done, and however late, the advice is true in every seco
 ) {
   set_time_limit(120s)
   valley = Valley()
-  var job = started_job(valley, tower), to_restart = restart_delay, to_restore = restore_delay
+  var job = started_job(valley, tower: tower)
+  var to_restart = restart_delay
+  var to_restore = restore_delay
   for step in steps {
     meddle(edit job, valley, step)
     expect is_true(words_for(job), job.equipment())
