@@ -19,8 +19,8 @@ pub table Advice | step: Step | words: Str {
   replan         | :cover     | "Ask for tilts that make up for the antennas that are down."
   renew_plan     | :cover     | "The failed antenna is coming back, and tilts that covered for it will jam its callers. Ask for a new plan."
   watch_tilts    | :cover     | "The motors are turning. Watch the map until they stop."
-  fade_out       | :fade      | "Fade the tower, so that its calls have time to row. A cut drops them all."
-  watch_fade     | :fade      | "As the signal sinks, each phone rows to a neighbor."
+  fade_out       | :fade      | "Fade the tower, so that its calls have time to move. A cut drops them all."
+  watch_fade     | :fade      | "As the signal sinks, each phone moves to a neighbor."
   send_crew      | :repair    | "The antennas are silent, so it's safe to climb."
   watch_crew     | :repair    | "The tower is locked out while the crew is aloft. Keep an eye on the map."
   fade_in        | :restore   | "The crew is down. Bring the tower back before the neighbors tilt away."

@@ -189,3 +189,33 @@ test "whatever has been done, and however late, the advice is true in every seco
     expect is_true(words_for(job), job.equipment())
   }
 }
+
+test "the advice for a whole job is in just these words" {
+  valley = Valley()
+  var job = started_job(valley), said: List<Text> = [words_for(job)]
+  while advise(job) != :close {
+    follow(edit job, valley, :by_the_book)
+    if said.last() != words_for(job) { said.push(words_for(job)) }
+  }
+
+  locked_out = "The tower is locked out while the crew is aloft. Keep an eye on the map."
+  expect said == [
+    "Neighbors can tilt upward to reach this tower's callers. Ask what that would gain and lose.",
+    "The motors are turning. Watch the map until they stop.",
+    "Fade the tower, so that its calls have time to move. A cut drops them all.",
+    "As the signal sinks, each phone moves to a neighbor.",
+    "The antennas are silent, so it's safe to climb.",
+    locked_out,
+    "A neighbor has failed. Restart it now, since that takes eight minutes.",
+    "Ask for tilts that make up for the antennas that are down.",
+    locked_out,
+    "The failed antenna is coming back, and tilts that covered for it will jam its callers. "
+      + "Ask for a new plan.",
+    locked_out,
+    "The crew is down. Bring the tower back before the neighbors tilt away.",
+    "Calls are coming back to the tower.",
+    "The tilts now only cause interference, so put them back.",
+    "The last antennas are on their way back to normal.",
+    "Everything is as it was. Close the job to see how you did.",
+  ]
+}
