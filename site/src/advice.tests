@@ -4,7 +4,7 @@ import ./driver {
   apply_suggestion, job_seconds, open_console, run_until, started_console, text_of,
   work_until_failure,
 }
-import ./model/playbook
+import ./model/job { Advice }
 
 with test_tabs
 
@@ -83,13 +83,7 @@ test "on a phone on its side, the step that's lit can restart the neighbor" {
 }
 
 // The advice that asks for nothing.
-const waits = [
-  playbook.Advice.watch_tilts,
-  :watch_fade,
-  :watch_crew,
-  :watch_return,
-  :watch_settling,
-]
+const waits = [Advice.watch_tilts, :watch_fade, :watch_crew, :watch_return, :watch_settling]
 
 test "the lit step always has the button for its advice, which is enough to finish a job" {
   set_time_limit(120s)

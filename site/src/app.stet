@@ -10,14 +10,14 @@ import ./help { Help }
 import ./logbook { Logbook }
 import ./map { ValleyMap }
 import ./model/job { Job }
-import ./model/playbook
+import ./model/replay
 import ./plan_panel { PlanPanel }
 import ./report { ClosedJob }
 import ./work_order { WorkOrder }
 import ./worksite { Worksite }
 
 // Only Apply makes a plan's tilts, apart from the replays, which have a job of their own.
-claim never uses Job.apply_plan except [current_plan.apply, playbook.replay_each_way]
+claim never uses Job.apply_plan except [current_plan.apply, replay.run_each_way]
 claim never uses Job.apply_undo except [current_plan.apply]
 
 view Page() {

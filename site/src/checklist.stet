@@ -3,15 +3,14 @@
 import icons { Icon }
 import ./console
 import ./current_plan
-import ./model/job { DirectOrder }
-import ./model/playbook { Advice, Step }
+import ./model/job { Advice, DirectOrder, Step }
 import ./model/progress
 import ./report
 
 pub view Checklist() {
-  <p class="advice" role="status">{playbook.words_for(console.job)}</p>
+  <p class="advice" role="status">{console.job.advice_in_words()}</p>
   <ol>
-    <Item step={:cover} is_done={console.job.has_plan}>
+    <Item step={:cover} is_done={console.job.is_plan_advice_answered}>
       <button
         class="small"
         class.primary={console.advice is :plan | :replan | :renew_plan}

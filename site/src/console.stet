@@ -7,7 +7,6 @@ import ./help
 import ./model/coverage
 import ./model/forecast { Forecast }
 import ./model/job { DirectOrder, Job }
-import ./model/playbook
 import ./model/progress
 import ./model/radio
 import ./model/towers { Tower }
@@ -37,7 +36,7 @@ var spare_time = 0.0
 
 pub live clock = F64(@job.traffic.now) + @spare_time
 pub live equipment = @job.equipment()
-pub live advice = playbook.advise(@job)
+pub live advice = @job.advice()
 pub live tally = @job.tally()
 pub live loads = @job.traffic.network.exchange.loads
 pub live settings = radio.settings_of(@equipment.antennas)
@@ -108,13 +107,13 @@ pub fn apply_undo(forecast: Forecast) {
   @job.apply_undo(@valley, forecast)
 }
 
-pub fn go_without_tilts() { @job.go_without_tilts() }
+pub fn answer_plan_advice() { @job.answer_plan_advice() }
 
 // The fast speed is for waiting, so it ends when there's something new to do.
 fn tick() {
-  before = playbook.things_to_do(@job)
+  before = @job.things_to_do()
   @job.tick(@valley)
-  if @speed == :fast and playbook.things_to_do(@job).any(advice => not before.has(advice)) {
+  if @speed == :fast and @job.things_to_do().any(advice => not before.has(advice)) {
     (@speed, @spare_time) = (:normal, 0.0)
   }
 }

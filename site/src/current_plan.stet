@@ -103,5 +103,5 @@ pub fn apply() {
 }
 
 pub fn go_without() {
-  if @plan.take() is not none { console.go_without_tilts() }
+  if @plan.take() is not none { console.answer_plan_advice() }
 }

@@ -4,7 +4,7 @@ import worker
 import extra/data_table
 import widgets/dialog
 import ./console
-import ./model/playbook { Method, Result }
+import ./model/replay { Method, Result }
 import ./wording { clock_text }
 
 var is_open = false
@@ -19,8 +19,8 @@ pub view ClosedJob() {
     (valley, opening) = (console.valley, console.opening else return)
 
     // If the worker can't be loaded, the page does the work itself.
-    @replays = await worker.run(() => playbook.replay_each_way(valley, opening))
-      else playbook.replay_each_way(valley, opening)
+    @replays = await worker.run(() => replay.run_each_way(valley, opening))
+      else replay.run_each_way(valley, opening)
   }
 
   <p>"The job is closed, and the network is as it was."</p>

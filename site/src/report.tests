@@ -26,11 +26,11 @@ test "a whole job, from the first suggestion to the report, and then the same da
   (dropped, blocked) = (number_in(tab, "#dropped"), number_in(tab, "#blocked"))
   var opening = model_job(valley)
   opening.start()
-  plain_cut = playbook.replay(valley, opening, :plain_cut)
+  plain_cut = replay.run(valley, opening, :plain_cut)
   expect text_of(tab, "dialog tbody td")
     == [
       "You|{dropped}|{blocked}|{dropped + blocked}|{text_of(tab, "#job-time")}",
-      cells_for("Following all the advice", playbook.replay(valley, opening, :by_the_book)),
+      cells_for("Following all the advice", replay.run(valley, opening, :by_the_book)),
       cells_for("Just cutting the power", plain_cut),
     ].join("|")
 

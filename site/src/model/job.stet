@@ -9,20 +9,19 @@ import ./forecast { Forecast, tilt_after }
 import ./history { History, Reading }
 import ./log { Entry, Event }
 import ./plan { Row }
+import ./progress
 import ./suggestion
 import ./towers { AntennaId, Tilt, Tower, antenna_count, usual_tilt_of }
 import ./traffic { Traffic }
 import ./valley { Valley }
 
-part job/orders, job/plans, job/readings, job/surprise
+part job/advice, job/orders, job/plans, job/readings, job/surprise
 
 pub type Job {
   pub readonly traffic: Traffic,
   pub readonly started_at: Int? = none,
   pub readonly failure: Failure? = none,
-  // Whether the technician has answered the advice to plan. The failure asks again, and so does
-  // that antenna's return.
-  pub readonly has_plan: Bool = false,
+  pub readonly is_plan_advice_answered: Bool = false,
   pub readonly log: List<Entry> = [],
   pub readonly history: History = History(),
   // Where each motor was heading just before the last plan, for as long as that can be undone.
@@ -54,12 +53,6 @@ pub fn Job.start(edit self) {
   @write([:started(@equipment().tower)])
 }
 
-pub fn Job.go_without_tilts(edit self) {
-  claim identical(self, Job { ..old self, has_plan: true })
-
-  @has_plan = true
-}
-
 pub fn Job.tick(edit self, valley: Valley) {
   // Neither time nor the failure sends a motor anywhere.
   claim every id, was in (old @equipment()).antennas {
@@ -68,14 +61,11 @@ pub fn Job.tick(edit self, valley: Valley) {
 
   claim @tilts_before_plan == old @tilts_before_plan
 
-  (before, was_victim_back) = (copy @equipment(), @is_victim_back())
+  (before, victim_before) = (copy @equipment(), @victim_state())
   @traffic.tick(valley)
   @write(log.events_between(before, @equipment()))
-  if @is_victim_back() and not was_victim_back and not @equipment().crew.has_finished() {
-    @has_plan = false
-  }
-
   if @is_surprise_due() { @spring_surprise(valley) }
+  @renew_plan_advice(victim_before)
   if @started_at is not none { @history.record(@reading()) }
 }
 

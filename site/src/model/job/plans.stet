@@ -6,7 +6,7 @@ part of job
 pub fn Job.apply_plan(edit self, valley: Valley, forecast: Forecast) {
   // The motors are sent to just the tilts that the forecast is for.
   claim are_retilted(old @equipment(), @equipment(), forecast.rows)
-  claim @has_plan
+  claim @is_plan_advice_answered
   claim changes_only_headings(old self, self)
   claim @tilts_before_plan is some(tilts)
     and every id, was in (old @equipment()).antennas { tilts[id] == was.wanted_tilt }
@@ -71,13 +71,14 @@ fn Job.send_motors_back(edit self, valley: Valley, rows: [Row]) {
 }
 
 fn Job.send_motors(edit self, valley: Valley, rows: [Row]) {
-  claim @has_plan and are_retilted(old @equipment(), @equipment(), rows)
+  claim @is_plan_advice_answered and are_retilted(old @equipment(), @equipment(), rows)
   claim @equipment().crew == (old @equipment()).crew and @failure == old @failure
   claim @tilts_before_plan == old @tilts_before_plan
 
-  @has_plan = true
+  @answer_plan_advice()
   for done, row in rows {
-    invariant @has_plan and are_retilted(old @equipment(), @equipment(), rows[..done])
+    invariant @is_plan_advice_answered
+      and are_retilted(old @equipment(), @equipment(), rows[..done])
     invariant @equipment().crew == (old @equipment()).crew
 
     if not row.is_ticked { continue }
@@ -117,5 +118,5 @@ spec fn is_undone(before: Job, after: Job) -> Bool {
     and (every id, antenna in after.equipment().antennas { antenna.wanted_tilt == tilts[id] })
     and changes_only_headings(before, after)
     and after.tilts_before_plan is none
-    and after.has_plan
+    and after.is_plan_advice_answered
 }

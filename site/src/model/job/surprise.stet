@@ -24,10 +24,13 @@ fn Job.is_surprise_due(self) -> Bool {
 fn Job.spring_surprise(edit self, valley: Valley) {
   calls_dropped = @traffic.break_down(valley, @surprise.victim)
   @failure = Failure { antenna: @surprise.victim, second: @seconds(), calls_dropped }
-  @has_plan = false
   @write([:failed(@surprise.victim, calls_dropped)])
 }
 
-pub fn Job.is_victim_back(self) -> Bool {
-  @failure is not none and @equipment().antennas[@surprise.victim].power >= back_power
+// The victim is down from its failure until it has faded back in to `back_power`.
+type VictimState = unharmed | down | back
+
+fn Job.victim_state(self) -> VictimState {
+  if @failure is none { return :unharmed }
+  if @equipment().antennas[@surprise.victim].power >= back_power { :back } else { :down }
 }

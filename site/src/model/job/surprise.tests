@@ -1,6 +1,5 @@
 import ../crew
 import ../job_driver { run_job, started_job }
-import ../progress
 
 test "one neighbor fails, once, and only while the crew is working" {
   valley = Valley()

@@ -1,9 +1,5 @@
-// What to do next at each point of a job, and replays of a job that are run by rote.
-import ./exchange { Tally }
-import ./job { Job }
-import ./suggestion
-import ./progress
-import ./valley { Valley }
+// What the console advises at each point of a job.
+part of job
 
 pub table Step | title: Str {
   cover        | "Cover the gap"
@@ -34,13 +30,13 @@ fn Advice.is_to_wait(self) -> Bool {
   self is :watch_tilts | :watch_fade | :watch_crew | :watch_return | :watch_settling
 }
 
-pub fn advise(job: Job) -> Advice { all_advice(job)[0] }
+pub fn Job.advice(self) -> Advice { @all_advice()[0] }
 
 // The advice as the technician reads it. After a late restart there's the same thing to do, but the
 // tilts may still be covering for the antenna that failed.
-pub fn words_for(job: Job) -> Str {
-  advice = advise(job)
-  if advice == :restore_tilts and not job.is_victim_back() {
+pub fn Job.advice_in_words(self) -> Str {
+  advice = @advice()
+  if advice == :restore_tilts and @victim_state() != :back {
     "The tower is back, but a neighbor isn't yet. Restoring the tilts ends their interference, and any cover that they give it."
   } else {
     advice.words
@@ -48,29 +44,45 @@ pub fn words_for(job: Job) -> Str {
 }
 
 // Everything that could be done now. A step that's been skipped doesn't hide those that follow it.
-pub fn things_to_do(job: Job) -> List<Advice> {
-  all_advice(job).filter(advice => not advice.is_to_wait())
+pub fn Job.things_to_do(self) -> List<Advice> {
+  @all_advice().filter(advice => not advice.is_to_wait())
 }
 
 // The most pressing comes first.
-fn all_advice(job: Job) -> List<Advice> {
-  equipment = job.equipment()
+fn Job.all_advice(self) -> List<Advice> {
+  equipment = @equipment()
   var advice = List<Advice>()
   if progress.failed_antenna(equipment) is not none { advice.push(:restart) }
-  if equipment.crew.has_finished() { return advice + [advise_after_repair(job)] }
+  if equipment.crew.has_finished() { return advice + [advice_after_repair(equipment)] }
 
-  if not job.has_plan { advice.push(advise_on_plan(job)) }
-  advice + [advise_on_repair(job)]
+  if not @is_plan_advice_answered { advice.push(@plan_advice()) }
+  advice + [advice_on_repair(equipment)]
 }
 
-fn advise_on_plan(job: Job) -> Advice {
-  if job.is_victim_back() { return :renew_plan }
-  is_untouched = job.failure is none and progress.tower_state(job.equipment()) == :on_air
-  if is_untouched { :plan } else { :replan }
+// The advice asks for a plan at the start, and keeps asking until it's answered.
+fn Job.plan_advice(self) -> Advice {
+  match @victim_state() {
+    :unharmed if progress.tower_state(@equipment()) == :on_air => :plan
+    :unharmed | :down => :replan
+    :back => :renew_plan
+  }
 }
 
-fn advise_on_repair(job: Job) -> Advice {
-  equipment = job.equipment()
+// Applying a plan answers it, and so do an undo, "Go without" and "Carry on".
+pub fn Job.answer_plan_advice(edit self) {
+  claim identical(self, Job { ..old self, is_plan_advice_answered: true })
+
+  @is_plan_advice_answered = true
+}
+
+// It asks again when the neighbor fails, and when that's back, unless the repair is done by then.
+fn Job.renew_plan_advice(edit self, victim_before: VictimState) {
+  if @victim_state() != victim_before and not @equipment().crew.has_finished() {
+    @is_plan_advice_answered = false
+  }
+}
+
+fn advice_on_repair(equipment: Equipment) -> Advice {
   if equipment.crew.is_aloft() { return :watch_crew }
   match progress.tower_state(equipment) {
     :on_air | :fading_in => if progress.is_turning(equipment) { :watch_tilts } else { :fade_out }
@@ -79,50 +91,12 @@ fn advise_on_repair(job: Job) -> Advice {
   }
 }
 
-fn advise_after_repair(job: Job) -> Advice {
-  equipment = job.equipment()
+fn advice_after_repair(equipment: Equipment) -> Advice {
   if equipment.crew.is_aloft() { return :watch_crew }
   match progress.tower_state(equipment) {
     :off | :fading_out => :fade_in
     :fading_in => :watch_return
     :on_air if progress.tilted_count(equipment) > 0 => :restore_tilts
     :on_air => if progress.unfinished_work(equipment) is none { :close } else { :watch_settling }
-  }
-}
-
-pub table Method | label: Str {
-  by_the_book    | "Following all the advice"
-  plain_cut      | "Just cutting the power"
-}
-
-pub data Result { tally: Tally, seconds: Int }
-
-// Runs a job to its close, acting on each piece of advice at once.
-pub fn replay(valley: Valley, take job: Job, method: Method) -> Result {
-  while advise(job) != :close {
-    follow(edit job, valley, method) catch refusal {
-      panic("the advice was refused: {refusal.reason}")
-    }
-  }
-
-  Result { tally: job.tally(), seconds: job.seconds() }
-}
-
-pub fn replay_each_way(valley: Valley, job: Job) -> List<Result> {
-  Method.all.map(method => replay(valley, copy job, method))
-}
-
-fn follow(edit job: Job, valley: Valley, method: Method) {
-  is_careful = method == :by_the_book
-  match advise(job) {
-    :plan | :replan | :renew_plan if is_careful =>
-      job.apply_plan(valley, suggestion.suggest(valley, job.equipment()))
-    :plan | :replan | :renew_plan => job.go_without_tilts()
-    :restart => job.obey(valley, :restart(progress.failed_antenna(job.equipment()) else return))
-    :fade_out => job.obey(valley, if is_careful { :fade_out } else { :cut_power })
-    :send_crew => job.obey(valley, :send_crew)
-    :fade_in => job.obey(valley, :fade_in)
-    :restore_tilts => job.obey(valley, :restore_tilts)
-    else => job.tick(valley)
   }
 }
