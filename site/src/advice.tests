@@ -4,7 +4,6 @@ import ./driver {
   apply_suggestion, job_seconds, open_console, run_until, started_console, text_of,
   work_until_failure,
 }
-import ./model/job { Advice }
 
 with test_tabs
 
@@ -82,15 +81,21 @@ test "on a phone on its side, the step that's lit can restart the neighbor" {
   expect tab.count("Restart it") == 0 and text_of(tab, "aside .primary") == "Suggest tilts"
 }
 
-// The advice that asks for nothing.
-const waits = [Advice.watch_tilts, :watch_fade, :watch_crew, :watch_return, :watch_settling]
+// How each piece of advice that asks for nothing begins.
+const waits: List<Text> = [
+  "The motors are turning.",
+  "As the signal sinks",
+  "The tower is locked out",
+  "Calls are coming back",
+  "The last antennas are on their way",
+]
 
 test "the lit step always has the button for its advice, which is enough to finish a job" {
   set_time_limit(120s)
   (tab, is_restart_late) = (started_console(seed: 2), each(false, true))
   while not tab.is_visible(css("dialog")) {
     advice = text_of(tab, ".advice")
-    if waits.any(it => it.words == advice) {
+    if waits.any(opening => advice.starts_with(opening)) {
       expect tab.count(css("aside .primary")) == 0
       tab.click("Fast")
       expect becomes_true(60s, () => text_of(tab, ".advice") != advice)

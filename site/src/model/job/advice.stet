@@ -9,43 +9,50 @@ pub table Step | title: Str {
   close        | "Count the cost"
 }
 
-pub table Advice | step: Step | words: Str {
-  plan           | :cover     | "Neighbors can tilt upward to reach this tower's callers. Ask what that would gain and lose."
-  restart        | :cover     | "A neighbor has failed. Restart it now, since that takes eight minutes."
-  replan         | :cover     | "Ask for tilts that make up for the antennas that are down."
-  renew_plan     | :cover     | "The failed antenna is coming back, and tilts that covered for it will jam its callers. Ask for a new plan."
-  watch_tilts    | :cover     | "The motors are turning. Watch the map until they stop."
-  fade_out       | :fade      | "Fade the tower, so that its calls have time to move. A cut drops them all."
-  watch_fade     | :fade      | "As the signal sinks, each phone moves to a neighbor."
-  send_crew      | :repair    | "The antennas are silent, so it's safe to climb."
-  watch_crew     | :repair    | "The tower is locked out while the crew is aloft. Keep an eye on the map."
-  fade_in        | :restore   | "The crew is down. Bring the tower back before the neighbors tilt away."
-  watch_return   | :restore   | "Calls are coming back to the tower."
-  restore_tilts  | :restore   | "The tilts now only cause interference, so put them back."
-  watch_settling | :restore   | "The last antennas are on their way back to normal."
-  close          | :close     | "Everything is as it was. Close the job to see how you did."
+pub table Advice | step: Step | is_to_wait: Bool {
+  plan           | :cover     | false
+  restart        | :cover     | false
+  replan         | :cover     | false
+  renew_plan     | :cover     | false
+  watch_tilts    | :cover     | true
+  fade_out       | :fade      | false
+  watch_fade     | :fade      | true
+  send_crew      | :repair    | false
+  watch_crew     | :repair    | true
+  fade_in        | :restore   | false
+  watch_return   | :restore   | true
+  restore_tilts  | :restore   | false
+  watch_settling | :restore   | true
+  close          | :close     | false
 }
 
-fn Advice.is_to_wait(self) -> Bool {
-  self is :watch_tilts | :watch_fade | :watch_crew | :watch_return | :watch_settling
+// After a late restart the tilts may still be covering for the antenna that failed. That changes
+// the words for restoring them, but it's the same advice, so Fast doesn't stop for it.
+table words_for(advice: Advice, victim: VictimState) -> Str {
+  :plan           | _     => "Neighbors can tilt upward to reach this tower's callers. Ask what that would gain and lose."
+  :restart        | _     => "A neighbor has failed. Restart it now, since that takes eight minutes."
+  :replan         | _     => "Ask for tilts that make up for the antennas that are down."
+  :renew_plan     | _     => "The failed antenna is coming back, and tilts that covered for it will jam its callers. Ask for a new plan."
+  :watch_tilts    | _     => "The motors are turning. Watch the map until they stop."
+  :fade_out       | _     => "Fade the tower, so that its calls have time to move. A cut drops them all."
+  :watch_fade     | _     => "As the signal sinks, each phone moves to a neighbor."
+  :send_crew      | _     => "The antennas are silent, so it's safe to climb."
+  :watch_crew     | _     => "The tower is locked out while the crew is aloft. Keep an eye on the map."
+  :fade_in        | _     => "The crew is down. Bring the tower back before the neighbors tilt away."
+  :watch_return   | _     => "Calls are coming back to the tower."
+  :restore_tilts  | :back => "The tilts now only cause interference, so put them back."
+  :restore_tilts  | _     => "The tower is back, but a neighbor isn't yet. Restoring the tilts ends their interference, and any cover that they give it."
+  :watch_settling | _     => "The last antennas are on their way back to normal."
+  :close          | _     => "Everything is as it was. Close the job to see how you did."
 }
 
 pub fn Job.advice(self) -> Advice { @all_advice()[0] }
 
-// The advice as the technician reads it. After a late restart there's the same thing to do, but the
-// tilts may still be covering for the antenna that failed.
-pub fn Job.advice_in_words(self) -> Str {
-  advice = @advice()
-  if advice == :restore_tilts and @victim_state() != :back {
-    "The tower is back, but a neighbor isn't yet. Restoring the tilts ends their interference, and any cover that they give it."
-  } else {
-    advice.words
-  }
-}
+pub fn Job.advice_in_words(self) -> Str { words_for(@advice(), @victim_state()) }
 
 // Everything that could be done now. A step that's been skipped doesn't hide those that follow it.
 pub fn Job.things_to_do(self) -> List<Advice> {
-  @all_advice().filter(advice => not advice.is_to_wait())
+  @all_advice().filter(advice => not advice.is_to_wait)
 }
 
 // The most pressing comes first.
