@@ -37,12 +37,12 @@ view JobPanel() {
   <aside class="panel job" aria-label="The job" tabindex="-1">
     if current_plan.forecast is some(forecast) {
       <PlanPanel forecast={forecast}/>
-    } else if console.opening is none {
+    } else if console.stage == :work_order {
       <Worksite/>
       <WorkOrder/>
     } else {
       <Worksite/>
-      if console.is_closed { <ClosedJob/> } else { <Checklist/> }
+      if console.stage == :closed { <ClosedJob/> } else { <Checklist/> }
       <Logbook/>
     }
   </aside>

@@ -19,20 +19,31 @@ pub table Speed | label: Str | rate: F64 {
   fast          | "Fast"     | 60.0
 }
 
+// The work order shows until the job starts, and the job is then open until it's closed.
+pub type Stage = work_order | open | closed
+
 pub var valley = Valley()
 pub var job = new_job(:millbrook)
-pub var is_closed = false
+var is_closed = false
 
 // Whatever is pressed, a job that's closed has no work left to do.
 tested claim if @is_closed { progress.unfinished_work(@job.equipment()) is none }
 
-// The job as it was when it started, for replays.
-pub var opening: Job? = none
+// The copy that `start` takes, from which the replays and a new try begin.
+pub var job_at_start = @job
 
 pub var speed = Speed.normal
 
 // The part of a second that has passed since the last tick, by which the phones move smoothly.
 var spare_time = 0.0
+
+pub live stage: Stage = if @is_closed {
+  :closed
+} else if @job.started_at is none {
+  :work_order
+} else {
+  :open
+}
 
 pub live clock = F64(@job.traffic.now) + @spare_time
 pub live equipment = @job.equipment()
@@ -50,9 +61,9 @@ fn new_job(tower: Tower) -> Job {
 pub fn set_speed(chosen: Speed) { @speed = chosen }
 
 pub fn start() {
-  if @opening is not none { return }
+  if @stage != :work_order { return }
   @job.start()
-  @opening = @job
+  @job_at_start = @job
 }
 
 // Returns whether the job is now closed, and otherwise says what's left to do.
@@ -65,14 +76,11 @@ pub fn close() -> Bool {
   @is_closed
 }
 
-pub fn try_again() {
-  @job = @opening else return
-  (@is_closed, @speed) = (false, :normal)
-}
+pub fn try_again() { (@job, @is_closed, @speed) = (@job_at_start, false, :normal) }
 
 // Goes back to the work order, on a new day.
 pub fn take_job(tower: Tower) {
-  (@job, @is_closed, @opening, @speed) = (new_job(tower), false, none, :normal)
+  (@job, @is_closed, @speed) = (new_job(tower), false, :normal)
 }
 
 pub fn next_job() {

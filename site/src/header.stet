@@ -24,7 +24,7 @@ pub view Header() {
         class="ghost icon"
         aria-label="Start over"
         data-tip="Start over"
-        disabled={console.opening is none or console.is_closed}
+        disabled={console.stage != :open}
         on.click={console.start_over()}
       >
         <Icon name={icons.rotate_ccw}/>

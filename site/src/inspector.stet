@@ -20,7 +20,7 @@ pub fn inspect(id: AntennaId) {
 pub view Inspector() {
   live antenna = console.equipment.antennas[@selected]
   live planned_tilt: Tilt = current_plan.row_for(@selected)?.tilt else @antenna.wanted_tilt
-  live is_job_open = console.opening is not none and not console.is_closed
+  live is_job_open = console.stage == :open
 
   <div class="inspector">
     <div class="controls">

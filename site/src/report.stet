@@ -16,11 +16,11 @@ pub view ClosedJob() {
   var replays = List<Result>()
 
   task replay_the_day {
-    (valley, opening) = (console.valley, console.opening else return)
+    (valley, job) = (console.valley, console.job_at_start)
 
     // If the worker can't be loaded, the page does the work itself.
-    @replays = await worker.run(() => replay.run_each_way(valley, opening))
-      else replay.run_each_way(valley, opening)
+    @replays =
+      await worker.run(() => replay.run_each_way(valley, job)) else replay.run_each_way(valley, job)
   }
 
   <p>"The job is closed, and the network is as it was."</p>

@@ -24,18 +24,18 @@ test "a whole job, from the first suggestion to the report, and then the same da
   restore_and_close(tab)
 
   (dropped, blocked) = (number_in(tab, "#dropped"), number_in(tab, "#blocked"))
-  var opening = model_job(valley)
-  opening.start()
-  plain_cut = replay.run(valley, opening, :plain_cut)
+  var at_start = model_job(valley)
+  at_start.start()
+  plain_cut = replay.run(valley, at_start, :plain_cut)
   expect text_of(tab, "dialog tbody td")
     == [
       "You|{dropped}|{blocked}|{dropped + blocked}|{text_of(tab, "#job-time")}",
-      cells_for("Following all the advice", replay.run(valley, opening, :by_the_book)),
+      cells_for("Following all the advice", replay.run(valley, at_start, :by_the_book)),
       cells_for("Just cutting the power", plain_cut),
     ].join("|")
 
   // The same people dial whatever is done to the network, so an untouched day has as many calls.
-  var untouched = copy opening
+  var untouched = copy at_start
   for _ in 0..driver.job_seconds(tab) { untouched.tick(valley) }
   dialed = untouched.tally().dialed.with_commas()
   expect text_of(tab, "dialog h2") == "You lost {dropped + blocked} of {dialed} calls"
