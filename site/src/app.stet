@@ -36,7 +36,7 @@ view Page() {
 view JobPanel() {
   <aside class="panel job" aria-label="The job" tabindex="-1">
     if current_plan.forecast is some(forecast) {
-      <PlanPanel forecast={forecast}/>
+      <PlanPanel forecast={forecast} kind={current_plan.kind}/>
     } else if console.stage == :work_order {
       <Worksite/>
       <WorkOrder/>

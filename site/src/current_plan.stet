@@ -6,12 +6,10 @@ import ./model/plan { Plan, Row }
 import ./model/radio { Setting }
 import ./model/suggestion
 import ./model/towers { AntennaId, Tilt }
-
-// How the plan came to be open.
-pub type Origin = suggested | nothing_to_suggest | slider | undo
+import ./plan_kind { Kind }
 
 var plan: Plan? = none
-pub var origin = Origin.suggested
+var opened_as = Kind.suggestion
 pub var outlook = Outlook.once_off
 
 // The forecast is never stored, so it can't fall behind an edit.
@@ -19,8 +17,9 @@ pub live forecast = @plan.map(it => Forecast(console.valley, console.equipment, 
 
 pub live is_open = @plan is not none
 
-// An undo whose rows have been changed is a plan like any other.
-pub live is_undo = @origin == :undo and @plan?.rows == console.job.undo_rows()
+pub live kind =
+  @plan.map(it => @opened_as.with_rows(it.rows, console.job.undo_rows())) else @opened_as
+
 pub live change_count = @plan?.change_count(console.equipment) else 0
 pub live shown_change = change_to_show()
 
@@ -43,7 +42,7 @@ pub fn suggest() {
 
   suggested = suggestion.suggest(console.valley, console.equipment).rows
   if suggested.first() is some(row) { inspector.select(row.antenna) }
-  begin(suggested, if suggested.is_empty() { :nothing_to_suggest } else { :suggested })
+  begin(suggested, if suggested.is_empty() { :empty_suggestion } else { :suggestion })
 }
 
 // Sets and ticks the antenna's row, in a new plan if none is open.
@@ -61,8 +60,8 @@ pub fn undo() {
   if not console.undo_at_once() { begin(console.job.undo_rows() else return, :undo) }
 }
 
-fn begin(rows: [Row], how: Origin) {
-  (@plan, @origin, @outlook) = (Plan(rows), how, opening_outlook(console.equipment))
+fn begin(rows: [Row], opening_kind: Kind) {
+  (@plan, @opened_as, @outlook) = (Plan(rows), opening_kind, opening_outlook(console.equipment))
 }
 
 pub fn put(row: Row) {
@@ -98,10 +97,15 @@ pub fn cancel() {
 // What's applied is the very forecast that's on the screen.
 pub fn apply() {
   shown = @forecast else return
-  if @is_undo { console.apply_undo(shown) } else { console.apply_plan(shown) }
+  if @kind == :undo { console.apply_undo(shown) } else { console.apply_plan(shown) }
   cancel()
 }
 
-pub fn go_without() {
-  if @plan.take() is not none { console.answer_plan_advice() }
+// This is behind the button beside Apply.
+pub fn take_way_out() {
+  // For the slider's plan and for an undo it's Cancel, whatever has been done to the rows.
+  claim if old @opened_as is :slider | :undo { identical(console.job, old console.job) }
+
+  if @is_open and @kind.way_out.answers_advice { console.answer_plan_advice() }
+  cancel()
 }

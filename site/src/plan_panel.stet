@@ -1,43 +1,33 @@
-// A plan to edit and judge, in which no gain is ever shown without its loss.
+// A plan to edit and judge, in which no gain is ever shown without its loss. How one kind of
+// plan differs from another is in plan_kind.stet.
 import icons { Icon }
-import page
 import ./console
 import ./current_plan
 import ./model/forecast { Forecast, GroundChange, Outlook }
 import ./model/plan { Row }
 import ./model/towers { AntennaId, Tower, antenna_count, name_of, steepest_tilt, tower_of }
+import ./plan_kind { Kind }
+import ./plan_opening
 import ./wording { area_text, headcount_text, people_text }
 
 // No suggestion has more, so none of its rows starts out hidden.
 const most_rows_unscrolled = 7
 
-pub view PlanPanel(forecast: Forecast) {
-  is_carrying_on = current_plan.origin == :nothing_to_suggest and forecast.rows.is_empty()
+pub view PlanPanel(forecast: Forecast, kind: Kind) {
   is_long = forecast.rows.size > most_rows_unscrolled
-  title = match current_plan.origin {
-    :suggested | :nothing_to_suggest => "Suggested tilts"
-    :undo if current_plan.is_undo => "Undoing the last plan"
-    :undo | :slider => "Your tilts"
-  }
+  way_out = kind.way_out
 
-  // A plan that the slider opened leaves the focus there, so that it can go on sliding.
   task take_focus {
-    if current_plan.origin != :slider { await show_from_heading() }
+    if not kind.takes_focus { return }
+    await plan_opening.show_from_heading(
+      if kind.way_out.is_advised { "decline-plan" } else { "apply-plan" }
+    )
   }
 
-  <section aria-label={title}>
-    <h3 id="plan-heading" tabindex="-1">{title}</h3>
-    if current_plan.origin == :undo {
-      <p>
-        "An undo to tilts that aren't the usual ones waits for Apply. "
-        "If you change its rows, it's a new plan instead."
-      </p>
-    }
-    if is_carrying_on {
-      <p>"No tilt would win back enough to be worth it. Carry on as you are."</p>
-    } else if forecast.rows.is_empty() {
-      <p class="muted">"This plan has no rows. Add an antenna to try a tilt."</p>
-    } else {
+  <section aria-label={kind.title}>
+    <h3 id="plan-heading" tabindex="-1">{kind.title}</h3>
+    if kind.note is some(note) { <p>{note}</p> }
+    if not forecast.rows.is_empty() {
       <p class="muted">
         if is_long { "There are {forecast.rows.size} rows. " }
         "Each row shows what it adds to the selected total. "
@@ -48,6 +38,8 @@ pub view PlanPanel(forecast: Forecast) {
           <PlanRow row={row} change={forecast.each_row[i]}/>
         }
       </ul>
+    } else if not way_out.is_advised {
+      <p class="muted">"This plan has no rows. Add an antenna to try a tilt."</p>
     }
     <AddRow/>
     <h3>"Together"</h3>
@@ -60,43 +52,21 @@ pub view PlanPanel(forecast: Forecast) {
     <div id="plan-buttons" class="row">
       <button
         id="apply-plan"
-        class.primary={not is_carrying_on}
+        class.primary={not way_out.is_advised}
         disabled={current_plan.change_count == 0}
         on.click={current_plan.apply()}
       >
         "Apply {current_plan.change_count.with_noun("tilt", "tilts")}"
       </button>
-      if current_plan.origin is :slider | :undo {
-        <button on.click={current_plan.cancel()}>"Cancel"</button>
-      } else {
-        <button
-          id="decline-plan"
-          class.primary={is_carrying_on}
-          on.click={current_plan.go_without()}
-        >
-          if is_carrying_on { "Carry on" } else { "Go without" }
-        </button>
-      }
+      <button
+        id="decline-plan"
+        class.primary={way_out.is_advised}
+        on.click={current_plan.take_way_out()}
+      >
+        {way_out.label}
+      </button>
     </div>
   </section>
-}
-
-// Shows as much of the plan as fits, from its heading down. The browser scrolls to whatever takes
-// the focus, so a button gets it only if the whole plan is in view.
-fn show_from_heading() {
-  Window.scroll_into_view("plan-buttons")
-  Window.scroll_into_view("plan-heading")
-  await next_draw()
-
-  buttons = page.rect("#plan-buttons") else return
-  (_, window_height) = Window.size()
-  if buttons.y + buttons.height > F64(window_height) {
-    Window.focus("plan-heading")
-  } else {
-    Window.focus(
-      if current_plan.origin == :nothing_to_suggest { "decline-plan" } else { "apply-plan" }
-    )
-  }
 }
 
 view PlanRow(row: Row, change: GroundChange) {
