@@ -1,27 +1,11 @@
 // What the advice says on the page, and the button that it leads to.
-import test_tabs { BrowserTab, becomes_true, css }
+import test_tabs { becomes_true, css }
 import ./driver {
-  apply_suggestion, job_seconds, open_console, run_until, started_console, text_of,
-  work_until_failure,
+  apply_suggestion, cut_and_climb, go_without, log_of, restart_in_banner, run_to, run_until,
+  started_console, text_of, work_until_failure,
 }
 
 with test_tabs
-
-// Runs the clock to just this time, and pauses again. It uses the keys, so as not to scroll.
-fn run_to(tab: BrowserTab, minutes: Int, seconds: Int) {
-  goal = minutes * 60 + seconds
-  if job_seconds(tab) < goal - 30 {
-    tab.press("f")
-    expect becomes_true(60s, () => job_seconds(tab) >= goal - 30)
-    tab.press("p")
-  }
-
-  tab.set_frame_rate(30)
-  tab.press("p")
-  expect becomes_true(5s, () => job_seconds(tab) == goal)
-  tab.press("p")
-  tab.set_frame_rate(4)
-}
 
 test "the advice to restore says that the tilts give cover, until a late restart is over" {
   set_time_limit(120s)
@@ -31,7 +15,7 @@ test "the advice to restore says that the tilts give cover, until a late restart
   apply_suggestion(tab)
   run_to(tab, 22, 1)
   expect text_of(tab, ".log li:first-child > *") == "22:01|The repair is done."
-  tab.click(driver.restart_in_banner)
+  tab.click(restart_in_banner)
   run_until(tab, ".advice", "The crew is down")
   tab.click("Fade in")
   run_until(tab, "aside .primary", "Restore the tilts")
@@ -65,7 +49,7 @@ test "on a phone on its side, the step that's lit can restart the neighbor" {
   tab = started_console(seed: 2)
   tab.resize(844, 390)
   apply_suggestion(tab)
-  for button in ["Cut the power", "Send the crew up"] { tab.click(button) }
+  cut_and_climb(tab)
   run_to(tab, 6, 14)
   cover_buttons = "aside li:first-child button"
   expect text_of(tab, cover_buttons) == "Suggest tilts|Undo the last plan"
@@ -77,7 +61,7 @@ test "on a phone on its side, the step that's lit can restart the neighbor" {
   expect 0.0 <= restart.y <= 390.0 - restart.height
 
   tab.click(css(cover_buttons, text: "Restart it"))
-  expect tab.texts(css(".log span"))[0] == "Quarry NW is restarting."
+  expect log_of(tab).last() == "Quarry NW is restarting."
   expect tab.count("Restart it") == 0 and text_of(tab, "aside .primary") == "Suggest tilts"
 }
 
@@ -115,15 +99,13 @@ test "the lit step always has the button for its advice, which is enough to fini
 
 test "the failure unticks the first step, and going without ticks it, though it's still lit" {
   tab = started_console(seed: 2)
-  for button in ["Suggest tilts", "Go without", "Cut the power", "Send the crew up"] {
-    tab.click(button)
-  }
-
+  go_without(tab)
+  cut_and_climb(tab)
   run_to(tab, 6, 14)
   expect text_of(tab, ".done h3") == "Cover the gap|Take the tower off the air"
   run_to(tab, 6, 15)
   expect text_of(tab, ".done h3") == "Take the tower off the air"
 
-  for button in ["Suggest tilts", "Go without"] { tab.click(button) }
+  go_without(tab)
   expect text_of(tab, ".done.current h3, aside .primary") == "Cover the gap|Restart it"
 }

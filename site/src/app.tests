@@ -1,5 +1,7 @@
 import test_tabs { css, open_tab, role, wait }
-import ./driver { job_seconds, number_in, open_console, started_console, text_of }
+import ./driver {
+  cut_and_climb, go_without, job_seconds, number_in, open_console, started_console, text_of,
+}
 
 with test_tabs
 
@@ -26,8 +28,7 @@ test "the keys pause and speed up the clock, and the help holds it" {
 test "starting over asks first, and then leaves nothing of the old job behind" {
   tab = started_console()
   tab.click("Cut the power")
-  tab.click("Suggest tilts")
-  tab.click("Go without")
+  go_without(tab)
   tab.click("Play")
   tab.click("Start over")
   asked_at = job_seconds(tab)
@@ -46,7 +47,7 @@ test "starting over asks first, and then leaves nothing of the old job behind" {
 
 test "a reload gives up the job without asking" {
   tab = started_console()
-  for button in ["Cut the power", "Send the crew up"] { tab.click(button) }
+  cut_and_climb(tab)
   tab.reload()
   expect tab.browser_messages().is_empty() and tab.is_visible("Start the job")
   expect text_of(tab, "#dropped, #tower-state") == "0|On the air"

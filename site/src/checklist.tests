@@ -1,11 +1,13 @@
-import test_tabs { BrowserTab, becomes_true, css, role }
+import test_tabs { becomes_true, css }
 import ./drawings { pieces_of }
 import ./driver {
-  cells_of, job_seconds, model_job, number_in, open_console, path_of, run_for, run_until,
-  started_console, text_of,
+  cells_of, cut_and_climb, go_without, job_seconds, model_job, news_after_waiting, number_in,
+  open_console, path_of, restart_in_banner, run_for, run_until, started_console, text_of,
+  tilt_by_hand,
 }
 import ./model/coverage
 import ./model/grid
+import ./model/job_driver { run_job, started_job }
 import ./model/radio
 import ./model/towers { Tower }
 import ./model/valley { Valley }
@@ -53,10 +55,9 @@ test "the counts along the top are those of the same job run without the page" {
   (tab, valley) = (started_console(), Valley())
   tab.click("Fade out")
   run_for(tab, 100)
-  var job = model_job(valley)
-  job.start()
+  var job = started_job(valley)
   job.obey(valley, :fade_out)
-  for _ in 0..job_seconds(tab) { job.tick(valley) }
+  run_job(edit job, valley, job_seconds(tab))
   tally = job.tally()
   expect tally.dropped != tally.blocked
   expect text_of(tab, "#handovers, #dropped, #blocked")
@@ -79,8 +80,7 @@ test "the crew won't climb a tower that's on, or one that's still fading" {
 
 test "the tower stays locked out until a crew that's called down has landed" {
   tab = started_console()
-  tab.click("Cut the power")
-  tab.click("Send the crew up")
+  cut_and_climb(tab)
   run_until(tab, "#crew", "Repairing")
   tab.click("Call them down")
   tab.click("Fade in")
@@ -98,26 +98,24 @@ test "the tower stays locked out until a crew that's called down has landed" {
 
 test "the lockout doesn't stop a motor on the crew's own tower" {
   tab = started_console()
-  for button in ["Cut the power", "Send the crew up"] { tab.click(button) }
-  tab.type("Antenna", "Millbrook NE")
-  driver.tilt_by_hand(tab, 0)
+  cut_and_climb(tab)
+  tilt_by_hand(tab, 0, antenna: "Millbrook NE")
   run_for(tab, 60)
   expect text_of(tab, "#tower-state, #antenna-tilt") == "Locked out|0° down, usually 7°"
 }
 
 test "the failure raises an alarm, ends the fast speed, and clears after a restart" {
   tab = started_console()
-  tab.click("Cut the power")
-  tab.click("Send the crew up")
+  cut_and_climb(tab)
   tab.click("Fast")
-  expect becomes_true(20s, () => tab.is_visible(driver.restart_in_banner))
+  expect becomes_true(20s, () => tab.is_visible(restart_in_banner))
   expect tab.attribute("Play", "aria-pressed") == "true"
   expect tab.count(css(".petal.broken")) == 1
   expect text_of(tab, ".alarm p") == "Beacon Hill SW has failed. It dropped 3 calls."
 
   // The crew climbed for 100 seconds, and the repair takes 1,000.
   expect text_of(tab, "#repaired") == "{(job_seconds(tab) - 100) / 10}%"
-  tab.click(driver.restart_in_banner)
+  tab.click(restart_in_banner)
   expect text_of(tab, ".alarm").ends_with("is restarting. 8:00 to go.")
   tab.click("Fast")
   expect becomes_true(9s, () => tab.count(css(".alarm, .petal.broken")) == 0)
@@ -126,8 +124,7 @@ test "the failure raises an alarm, ends the fast speed, and clears after a resta
 test "a step is ticked once it's done, and the advised button stands out" {
   tab = started_console()
   expect text_of(tab, ".done h3") == "" and text_of(tab, "aside .primary") == "Suggest tilts"
-  tab.click("Suggest tilts")
-  tab.click("Go without")
+  go_without(tab)
   expect text_of(tab, ".done h3") == "Cover the gap"
     and text_of(tab, "aside .primary") == "Fade out"
   tab.click("Cut the power")
@@ -143,31 +140,18 @@ test "the fast speed ends when the tower is silent, though no suggestion was ask
   expect tab.attribute("Play", "aria-pressed") == "true"
 }
 
-// Goes fast until the console slows down by itself, and returns the log's newest line.
-fn news_after_waiting(tab: BrowserTab) -> Text {
-  tab.click("Fast")
-  expect becomes_true(20s, () => tab.attribute("Play", "aria-pressed") == "true")
-  tab.click("Pause")
-  tab.texts(css(".log span"))[0]
-}
-
-fn press_if(tab: BrowserTab, is_heeded: Bool, buttons: [Str]) {
-  if not is_heeded { return }
-  for button in buttons { tab.click(button) }
-}
-
 test "whichever advice is ignored, the fast speed ends just when the next order is due" {
   set_time_limit(120s)
   tab = started_console()
-  press_if(tab, each(true, false), ["Suggest tilts", "Go without"])
+  if each(true, false) { go_without(tab) }
   tab.click("Fade out")
   expect news_after_waiting(tab) == "Millbrook is off the air."
   tab.click("Send the crew up")
   expect news_after_waiting(tab).starts_with("Beacon Hill SW failed")
 
   is_restarted = each(true, false)
-  press_if(tab, is_restarted, [driver.restart_in_banner])
-  press_if(tab, each(true, false), ["Suggest tilts", "Go without"])
+  if is_restarted { tab.click(restart_in_banner) }
+  if each(true, false) { go_without(tab) }
   tab.click("Call them down")
   expect news_after_waiting(tab).starts_with("The crew is on the ground")
   tab.click("Send the crew up")
@@ -177,7 +161,7 @@ test "whichever advice is ignored, the fast speed ends just when the next order 
   }
 
   expect news_after_waiting(tab).starts_with("The crew is on the ground")
-  driver.tilt_by_hand(tab, 5)
+  tilt_by_hand(tab, 5)
   tab.click("Fade in")
   expect news_after_waiting(tab) == "Millbrook is at full power."
 }

@@ -1,5 +1,8 @@
 import test_tabs { BrowserTab, css, wait }
-import ./driver { cells_of, rows_in, run_for, run_until, started_console, text_of }
+import ./driver {
+  cells_of, cut_until_failure, fade_in, go_without, job_seconds, restart_in_banner, rows_in,
+  run_for, run_until, started_console, text_of, tilt_by_hand, with_suggestion,
+}
 import ./model/equipment { Equipment, Order }
 import ./model/forecast { Forecast }
 import ./model/grid { Cell }
@@ -7,12 +10,6 @@ import ./model/valley { Valley }
 import ./wording { area_text, people_text }
 
 with test_tabs
-
-fn with_suggestion() -> BrowserTab {
-  tab = started_console()
-  tab.click("Suggest tilts")
-  tab
-}
 
 fn in_words(change: GroundChange) -> Text {
   "Gains {area_text(change.gained.size)}, {people_text(change.people_gained)}|"
@@ -90,12 +87,10 @@ test "the clock is held while a suggestion is open, and going without tilts noth
 }
 
 test "after the failure, each of four tilts shows its own ground, and the forecast comes true" {
-  (tab, valley) = (started_console(seed: 2), Valley())
-  for button in ["Suggest tilts", "Apply 2 tilts", "Cut the power", "Send the crew up"] {
-    tab.click(button)
-  }
-
-  run_until(tab, ".alarm", "Quarry NW has failed.")
+  (tab, valley) = (with_suggestion(seed: 2), Valley())
+  tab.click("Apply 2 tilts")
+  cut_until_failure(tab)
+  expect text_of(tab, ".alarm b") == "Quarry NW has failed."
   tab.click("Suggest tilts")
 
   var equipment = Equipment(:millbrook)
@@ -116,8 +111,7 @@ test "after the failure, each of four tilts shows its own ground, and the foreca
 
 test "the forecast for a tower that's still on comes true, though a motor was turning" {
   tab = started_console()
-  tab.type("Antenna", "Raven Crag SE")
-  driver.tilt_by_hand(tab, 0)
+  tilt_by_hand(tab, 0, antenna: "Raven Crag SE")
   tab.click("Suggest tilts")
   tab.click(css(".right_away input"))
   promised = new_trouble(tab)
@@ -139,10 +133,9 @@ test "a row that's unticked still shows its loss, and the other rows no longer c
 
 test "a row starts from the tilt that was last asked for, which is what it's compared with" {
   tab = started_console()
-  driver.tilt_by_hand(tab, 5)
-  tab.type("Degrees down", "1")
-  tab.type("Antenna", "Quarry NW")
-  tab.type("Degrees down", "6")
+  tilt_by_hand(tab, 5)
+  driver.slide(tab, 1)
+  driver.slide(tab, 6, antenna: "Quarry NW")
   expect rows_in(tab) == ["Beacon Hill SW: From 5° to 1°", "Quarry NW: From 11° to 6°"]
 }
 
@@ -154,7 +147,7 @@ test "partway through a fade, the ground is forecast at the power that the tower
 
   var equipment = Equipment(:millbrook)
   equipment.obey(:fade_out)
-  for now in 2..=driver.job_seconds(tab) + 1 { equipment.tick(now) }
+  for now in 2..=job_seconds(tab) + 1 { equipment.tick(now) }
   expected = suggestion.suggest(valley, equipment)
   expect expected.totals[:right_away]
     != suggestion.suggest(valley, Equipment(:millbrook)).totals[:right_away]
@@ -180,23 +173,20 @@ fn every_forecast(tab: BrowserTab) -> List<List<List<Cell>>> {
 
 test "tilts that are suggested during a restart show what they lose once it's over" {
   set_time_limit(120s)
-  tab = started_console()
-  for button in ["Suggest tilts", "Apply 2 tilts", "Cut the power", "Send the crew up"] {
-    tab.click(button)
-  }
-
-  run_until(tab, ".alarm", "Beacon Hill SW has failed.")
-  tab.click(driver.restart_in_banner)
+  tab = with_suggestion()
+  tab.click("Apply 2 tilts")
+  cut_until_failure(tab)
+  expect text_of(tab, ".alarm b") == "Beacon Hill SW has failed."
+  tab.click(restart_in_banner)
   tab.click("Suggest tilts")
   promised = every_forecast(tab)
   tab.click("Apply 5 tilts")
   run_until(tab, ".advice", "Ask for a new plan")
-  for button in ["Suggest tilts", "Go without"] { tab.click(button) }
+  go_without(tab)
   run_until(tab, ".advice", "The crew is down")
   expect promised.has(new_trouble(tab))
 
-  tab.click("Fade in")
-  run_until(tab, ".advice", "put them back")
+  fade_in(tab)
   expect promised.has(new_trouble(tab))
 }
 
@@ -210,11 +200,11 @@ test "tilts that are suggested during a fade in show what they lose at full powe
 }
 
 test "each network that the tilts will meet has one total, in figures and on the map" {
-  (tab, valley) = (started_console(), Valley())
-  tab.click("Suggest tilts")
+  (tab, valley) = (with_suggestion(), Valley())
   expect text_of(tab, ".total .what") == "With Millbrook off|As things are now"
-  for button in ["Go without", "Cut the power", "Send the crew up"] { tab.click(button) }
-  run_until(tab, ".alarm", "Beacon Hill SW has failed.")
+  tab.click("Go without")
+  cut_until_failure(tab)
+  expect text_of(tab, ".alarm b") == "Beacon Hill SW has failed."
   tab.click("Suggest tilts")
   expect tab.texts(css(".total .what")) == [
     "With Millbrook off",

@@ -1,6 +1,9 @@
 import test_tabs { BrowserTab, css }
 import ./drawings { pieces_of }
-import ./driver { number_in, open_console, path_of, run_until, started_console, text_of }
+import ./driver {
+  cut_until_failure, job_seconds, model_job, number_in, open_console, path_of, slide,
+  started_console, text_of,
+}
 import ./model/valley { Valley }
 
 with test_tabs
@@ -23,9 +26,7 @@ test "the timeline draws the calls, the losses, the climb and the failure where 
   tab = started_console()
   calls = number_in(tab, "#tower-calls")
   tab.click("Timeline")
-  tab.click("Cut the power")
-  tab.click("Send the crew up")
-  run_until(tab, ".advice", "A neighbor has failed")
+  cut_until_failure(tab)
 
   // A point is rounded to a whole unit, which is under 6 calls on this scale.
   (dropped, blocked) = (number_in(tab, "#dropped"), number_in(tab, "#blocked"))
@@ -35,7 +36,7 @@ test "the timeline draws the calls, the losses, the climb and the failure where 
   tops = pieces_of(path_of(tab, "path.calls"))[0]
   expect tops[1].y == (72.0 - 52.0 * F64(calls) / 60.0).round()
     and tops[2..].all(at => at.y == 72.0)
-  second = driver.job_seconds(tab)
+  second = job_seconds(tab)
   expect path_of(tab, ".failure") == "M{(40.0 + 740.0 * F64(second) / 1800.0).round()} 20V148"
 
   // The crew set off at once, and the first reading after that is at five seconds.
@@ -45,7 +46,7 @@ test "the timeline draws the calls, the losses, the climb and the failure where 
 
 test "the log has the newest first, and one line for a slider that's dragged" {
   tab = started_console()
-  for degrees in ["9", "7", "5"] { tab.type("Degrees down", degrees) }
+  for degrees in [9, 7, 5] { slide(tab, degrees) }
   tab.click("Apply 1 tilt")
   calls = number_in(tab, "#tower-calls")
   tab.click("Cut the power")
@@ -59,7 +60,7 @@ test "the log has the newest first, and one line for a slider that's dragged" {
 
 test "the table has each antenna's own figures, sorts by load, and leads to the side view" {
   tab = started_console()
-  loads = driver.model_job(Valley()).traffic.network.exchange.loads
+  loads = model_job(Valley()).traffic.network.exchange.loads
   tab.click("Antennas")
   expect tab.texts(css(".load")) == loads.map(load => "{load} of 36")
   expect text_of(tab, "tbody tr:nth-child(5) td") == "Raven Crag SE|{loads[4]} of 36|11°|11°|Full"

@@ -1,7 +1,8 @@
 import test_tabs { BrowserTab, css, role }
 import ./drawings { pieces_of }
 import ./driver {
-  model_job, open_console, path_of, run_for, started_console, text_of, tilt_by_hand,
+  cells_of, model_job, open_console, path_of, run_for, slide, started_console, text_of,
+  tilt_by_hand, with_suggestion,
 }
 import ./model/coverage
 import ./model/equipment { Equipment }
@@ -46,16 +47,14 @@ test "tilting up by hand takes time, reaches farther, and is undone by restoring
 }
 
 test "an open suggestion is worked out again when the slider adds a row for another antenna" {
-  tab = started_console()
-  tab.click("Suggest tilts")
-  tab.type("Antenna", "Raven Crag SE")
-  tab.type("Degrees down", "0")
+  tab = with_suggestion()
+  slide(tab, 0, antenna: "Raven Crag SE")
 
   rows = [(7, 1), (14, 6), (4, 0)].map(((antenna, tilt)) => Row { antenna, tilt })
   expected = Forecast(Valley(), Equipment(:millbrook), rows, :once_off).totals[:once_off]
   expect text_of(tab, ".once_off .loss")
     == "Loses {wording.area_text(expected.lost.size)}, {wording.people_text(expected.people_lost)}"
-  expect driver.cells_of(tab, "path.lost") == expected.lost
+  expect cells_of(tab, "path.lost") == expected.lost
 }
 
 test "the strip under the side view says who serves the ground along the beam" {
@@ -82,8 +81,7 @@ test "an antenna's petal grows as it tilts up" {
   tab = started_console()
   tab.set_reduced_motion(true)
   usual = petal_length(tab)
-  tab.type("Antenna", "Westmere E")
-  tilt_by_hand(tab, 0)
+  tilt_by_hand(tab, 0, antenna: "Westmere E")
   run_for(tab, 60)
   expect petal_length(tab) > usual * 1.4
 }

@@ -1,6 +1,6 @@
 // What the log says.
-import test_tabs { css }
-import ./driver { logged_by, number_in, started_console, text_of }
+import test_tabs
+import ./driver { log_of, started_console, text_of }
 
 with test_tabs
 
@@ -8,7 +8,7 @@ test "the log leaves out orders that change nothing, and a cut is an alarm only 
   tab = started_console(seed: 2)
   for button in ["Restore the tilts", "Cut the power", "Cut the power"] { tab.click(button) }
   for button in ["Fade out", "Fade in", "Cut the power"] { tab.click(button) }
-  expect tab.texts(css(".log span")).reversed() == [
+  expect log_of(tab) == [
     "The job at Millbrook has started.",
     "The power was cut, which dropped 53 calls.",
     "Millbrook is off the air.",

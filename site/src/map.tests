@@ -1,4 +1,4 @@
-import test_tabs { css, wait }
+import test_tabs { wait }
 import ./drawings { pieces_of }
 import ./driver { cells_of, model_job, number_in, open_console, path_of, run_for, text_of }
 import ./model/coverage

@@ -1,6 +1,8 @@
 // How the kinds of plan differ in their words and buttons, and how an edit turns one into another.
 import test_tabs { BrowserTab, css }
-import ./driver { add_row, apply_suggestion, logged_by, slide, started_console, text_of }
+import ./driver {
+  add_row, apply_suggestion, log_of, set_row, slide, started_console, text_of, tilt_by_hand,
+}
 
 with test_tabs
 
@@ -11,19 +13,18 @@ fn heading_and_buttons(tab: BrowserTab) -> Text {
 test "an undo is a new plan while a row is changed, and an undo again once it's changed back" {
   tab = started_console(seed: 2)
   apply_suggestion(tab)
-  slide(tab, "Beacon Hill SW", 9)
-  tab.click("Apply 1 tilt")
+  tilt_by_hand(tab, 9, antenna: "Beacon Hill SW")
   lines_before = tab.count(css(".log li"))
   tab.click("Undo the last plan")
-  tab.type("Degrees down for Beacon Hill SW", "3°")
+  set_row(tab, "Beacon Hill SW", 3)
   expect heading_and_buttons(tab) == "Your tilts|Apply 1 tilt|Cancel"
   expect text_of(tab, "aside p")
     .starts_with("An undo to tilts that aren't the usual ones waits for Apply.")
 
-  tab.type("Degrees down for Beacon Hill SW", "1°")
+  set_row(tab, "Beacon Hill SW", 1)
   expect heading_and_buttons(tab) == "Undoing the last plan|Apply 1 tilt|Cancel"
   tab.click("Apply 1 tilt")
-  expect tab.texts(css(".log span")).reversed()[lines_before..]
+  expect log_of(tab)[lines_before..]
     == ["The last plan was undone.", "Beacon Hill SW is tilting to 1°."]
   expect tab.is_disabled("Undo the last plan")
 }
@@ -45,7 +46,7 @@ test "an empty suggestion says to carry on only while it has no rows" {
 
 test "the slider's plan stays open with no rows, and Cancel doesn't answer the advice" {
   tab = started_console(seed: 2)
-  slide(tab, "Beacon Hill SW", 5)
+  slide(tab, 5, antenna: "Beacon Hill SW")
   tab.click("Remove Beacon Hill SW")
   expect heading_and_buttons(tab) == "Your tilts|Apply 0 tilts|Cancel"
   expect tab.is_visible("This plan has no rows. Add an antenna to try a tilt.")

@@ -1,10 +1,9 @@
 // What's in view when a plan opens, and what has the focus.
 import test_tabs { BrowserTab, css, role }
 import ./driver {
-  apply_suggestion, cut_until_failure, expect_caveat, rows_in, started_console, text_of,
-  tilt_by_hand,
+  apply_suggestion, cut_until_failure, expect_caveat, restart_in_banner, rows_in, slide,
+  started_console, text_of, tilt_all_21, tilt_by_hand,
 }
-import ./model/towers
 
 with test_tabs
 
@@ -20,9 +19,10 @@ test "on a phone, the plan for the failure starts at its heading, and Apply is p
   set_time_limit(120s)
   tab = started_console(seed: 2)
   tab.resize(375, 667)
+  apply_suggestion(tab)
   cut_until_failure(tab)
   expect text_of(tab, "#job-time, .alarm b") == "6:15|Quarry NW has failed."
-  for button in [driver.restart_in_banner, "Suggest tilts"] { tab.click(button) }
+  for button in [restart_in_banner, "Suggest tilts"] { tab.click(button) }
   heading = role(:heading, "Suggested tilts")
   expect is_in_view(tab, heading, 667) and not tab.is_focused("Apply 4 tilts")
 
@@ -43,7 +43,7 @@ test "on a phone, the slider keeps the focus, and an undo starts at its heading"
   tab = started_console(seed: 2)
   tab.resize(375, 667)
   apply_suggestion(tab)
-  tab.type("Degrees down", "9")
+  slide(tab, 9)
   expect tab.is_focused("Degrees down") and is_in_view(tab, "Degrees down", 667)
   for button in ["Apply 1 tilt", "Undo the last plan"] { tab.click(button) }
   expect is_in_view(tab, role(:heading, "Undoing the last plan"), 667)
@@ -61,6 +61,7 @@ fn prepare(tab: BrowserTab, kind: Kind) -> (Text, Text) {
       ("Suggest tilts", "Carry on")
     }
     :four_totals => {
+      apply_suggestion(tab)
       cut_until_failure(tab)
       ("Suggest tilts", "Go without")
     }
@@ -70,12 +71,7 @@ fn prepare(tab: BrowserTab, kind: Kind) -> (Text, Text) {
     }
     :longest_undo => {
       apply_suggestion(tab)
-      for id in 0..21 {
-        tab.type("Antenna", towers.name_of(id))
-        tab.type("Degrees down", "12")
-      }
-
-      tab.click("Apply 21 tilts")
+      tilt_all_21(tab)
       ("Undo the last plan", "Cancel")
     }
   }
@@ -123,6 +119,6 @@ test "every kind of plan says what its figures leave out, as it opens and once i
   (opener, _) = prepare(tab, Kind.all[each(0..Kind.all.size)])
   tab.click(opener)
   expect_caveat(tab)
-  tab.type("Degrees down", "4")
+  slide(tab, 4)
   expect_caveat(tab)
 }

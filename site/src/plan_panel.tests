@@ -1,8 +1,8 @@
 // The figures here are the owner's, for Millbrook with seed 2.
 import test_tabs { BrowserTab, css }
 import ./driver {
-  add_row, slide, cells_of, expect_caveat, rows_in, run_for, run_until, started_console, text_of,
-  tilt_by_hand,
+  add_row, cells_of, expect_caveat, fade_out, figures, log_of, rows_in, run_for, run_until, set_row,
+  slide, started_console, text_of, tilt_by_hand, with_suggestion,
 }
 import ./model/crowds { Crowds }
 import ./model/equipment { Equipment }
@@ -11,16 +11,8 @@ import ./model/valley { Valley }
 
 with test_tabs
 
-fn with_suggestion() -> BrowserTab {
-  tab = started_console(seed: 2)
-  tab.click("Suggest tilts")
-  tab
-}
-
-fn figures(tab: BrowserTab, selector: Str) -> Text { text_of(tab, "{selector} .ground span") }
-
 test "gains and losses give people beside km²" {
-  tab = with_suggestion()
+  tab = with_suggestion(seed: 2)
   expect figures(tab, ".once_off") == "Gains 5.61 km², 133 people|Loses 0.96 km², under 1 person"
   expect figures(tab, ".right_away") == "Gains 1.02 km², 0 people|Loses 1.32 km², 3 people"
   expect figures(tab, "li.tower-quarry")
@@ -28,7 +20,7 @@ test "gains and losses give people beside km²" {
 }
 
 test "the rows follow the total that's selected" {
-  tab = with_suggestion()
+  tab = with_suggestion(seed: 2)
   tab.click(css(".right_away input"))
   expect figures(tab, "li.tower-quarry") == "Gains 0.59 km², 0 people|Loses 0.94 km², 2 people"
   tab.click(css(".once_off input"))
@@ -41,7 +33,7 @@ fn people_under(tab: BrowserTab, id: Int) -> Text {
 }
 
 test "unticking Beacon Hill SW crowds Quarry NW, which warns and doesn't refuse" {
-  tab = with_suggestion()
+  tab = with_suggestion(seed: 2)
   expect text_of(tab, "#unserved") == "People with no service go from 134 to under 1."
   expect tab.count(css(".crowding, .crowd-mark")) == 0
 
@@ -56,12 +48,12 @@ test "unticking Beacon Hill SW crowds Quarry NW, which warns and doesn't refuse"
     == ["Millbrook NE|0|0", "Millbrook SE|0|0", "Millbrook W|0|0"]
 
   tab.click("Apply 1 tilt")
-  expect tab.texts(css(".log span"))[0] == "Quarry NW is tilting to 6°."
+  expect log_of(tab).last() == "Quarry NW is tilting to 6°."
   expect tab.count(css(".crowd-mark")) == 0 and not tab.is_visible("People after")
 }
 
 test "the people follow the total that's selected, and the table sorts by them" {
-  tab = with_suggestion()
+  tab = with_suggestion(seed: 2)
   tab.click("Tilt Beacon Hill SW")
   tab.click("Antennas")
   tab.click("People after")
@@ -84,7 +76,7 @@ test "the people follow the total that's selected, and the table sorts by them" 
 }
 
 test "a row is added, set and removed, and the figures and the map follow" {
-  tab = with_suggestion()
+  tab = with_suggestion(seed: 2)
   suggested = text_of(tab, "aside .ground, #unserved")
   add_row(tab, "Larch Wood NE")
   expect rows_in(tab)[2] == "Larch Wood NE: From 11° to 11°"
@@ -93,7 +85,7 @@ test "a row is added, set and removed, and the figures and the map follow" {
   expect tab.is_visible("Apply 2 tilts")
   expect not tab.texts(css("#antenna-to-add option")).has("Larch Wood NE")
 
-  tab.type("Degrees down for Larch Wood NE", "0°")
+  set_row(tab, "Larch Wood NE", 0)
   expect figures(tab, "li.tower-larch_wood")
     == "Gains 0.58 km², under 1 person|Loses 1.56 km², 13 people"
   expect figures(tab, ".once_off") == "Gains 5.74 km², 131 people|Loses 2.07 km², 11 people"
@@ -106,9 +98,9 @@ test "a row is added, set and removed, and the figures and the map follow" {
 }
 
 test "a row that's unticked stays so when its tilt is set, and a plan can be emptied" {
-  tab = with_suggestion()
+  tab = with_suggestion(seed: 2)
   tab.click("Tilt Quarry NW")
-  tab.type("Degrees down for Quarry NW", "12°")
+  set_row(tab, "Quarry NW", 12)
   expect not tab.is_checked("Tilt Quarry NW") and tab.is_visible("Apply 1 tilt")
   for name in ["Beacon Hill SW", "Quarry NW"] { tab.click("Remove {name}") }
   expect tab.is_visible("This plan has no rows. Add an antenna to try a tilt.")
@@ -117,18 +109,18 @@ test "a row that's unticked stays so when its tilt is set, and a plan can be emp
 }
 
 test "an empty suggestion takes a row, which starts where its motor is heading" {
-  tab = with_suggestion()
+  tab = with_suggestion(seed: 2)
   for button in ["Apply 2 tilts", "Suggest tilts"] { tab.click(button) }
   expect tab.is_focused("Carry on") and tab.is_disabled("Apply 0 tilts")
   add_row(tab, "Quarry NW")
   expect rows_in(tab) == ["Quarry NW: From 6° to 6°"] and tab.is_disabled("Apply 0 tilts")
-  tab.type("Degrees down for Quarry NW", "4°")
+  set_row(tab, "Quarry NW", 4)
   tab.click("Apply 1 tilt")
-  expect tab.texts(css(".log span"))[0] == "Quarry NW is tilting to 4°."
+  expect log_of(tab).last() == "Quarry NW is tilting to 4°."
 }
 
 fn with_every_row() -> BrowserTab {
-  tab = with_suggestion()
+  tab = with_suggestion(seed: 2)
   for _ in 0..19 { add_row(tab, tab.texts(css("#antenna-to-add option"))[1]) }
   tab
 }
@@ -160,14 +152,14 @@ test "with 21 rows, the totals and Apply stay on a desk's screen, and it fits a 
   tab.click("Remove Westmere SW")
   tab.click("Tilt Beacon Hill SW")
   tab.click("Apply 1 tilt")
-  expect tab.texts(css(".log span"))[0] == "Quarry NW is tilting to 6°."
+  expect log_of(tab).last() == "Quarry NW is tilting to 6°."
 }
 
 test "the slider sets and ticks a suggested row, and 90.3 people aren't a crowd" {
-  tab = with_suggestion()
+  tab = with_suggestion(seed: 2)
   expect tab.value("Degrees down") == "1"
   if each(false, true) { tab.click("Tilt Quarry NW") }
-  slide(tab, "Quarry NW", 0)
+  slide(tab, 0, antenna: "Quarry NW")
   expect rows_in(tab) == ["Beacon Hill SW: From 11° to 1°", "Quarry NW: From 11° to 0°"]
   expect figures(tab, ".once_off") == "Gains 5.45 km², 133 people|Loses 1.58 km², 4 people"
   expect tab.is_visible("Go without") and text_of(tab, "#antenna-tilt") == "11° down, usually 11°"
@@ -179,7 +171,7 @@ test "the slider sets and ticks a suggested row, and 90.3 people aren't a crowd"
 test "the slider opens a plan of one row, and Cancel leaves everything as it was" {
   tab = started_console(seed: 2)
   before = tab.screen()
-  slide(tab, "Beacon Hill N", 12)
+  slide(tab, 12, antenna: "Beacon Hill N")
   expect rows_in(tab) == ["Beacon Hill N: From 4° to 12°"] and not tab.is_visible("Go without")
   expect figures(tab, "li") == "Gains 0.05 km², 0 people|Loses 2.81 km², 0 people"
   tab.click("Cancel")
@@ -192,13 +184,13 @@ test "the slider opens a plan of one row, and Cancel leaves everything as it was
 
 test "a tilt on the tower itself matters only while it's on" {
   tab = started_console(seed: 2)
-  slide(tab, "Millbrook NE", 0)
+  slide(tab, 0, antenna: "Millbrook NE")
   expect figures(tab, "li") == "Gains 0.00 km², 0 people|Loses 0.00 km², 0 people"
   tab.click(css(".right_away input"))
   expect figures(tab, "li") == "Gains 0.46 km², 0 people|Loses 0.28 km², under 1 person"
 
   // Sliding again keeps the total that was selected.
-  tab.type("Degrees down", "1")
+  slide(tab, 1)
   expect tab.is_checked(css(".right_away input"))
 }
 
@@ -214,8 +206,8 @@ test "the slider keeps the keys and holds the clock, and applying its plan answe
 
   // Each plan that's applied has its own line.
   tilt_by_hand(tab, 7)
-  expect tab.texts(css(".log span"))[..2]
-    == ["Beacon Hill SW is tilting to 7°.", "Beacon Hill SW is tilting to 9°."]
+  expect log_of(tab)[1..]
+    == ["Beacon Hill SW is tilting to 9°.", "Beacon Hill SW is tilting to 7°."]
 }
 
 test "on a phone, the slider stays under the finger as its plan opens" {
@@ -235,23 +227,22 @@ test "on a phone, the slider stays under the finger as its plan opens" {
 }
 
 test "an antenna that was picked to add, and then got a row from the slider, isn't added again" {
-  tab = with_suggestion()
+  tab = with_suggestion(seed: 2)
   tab.type("Antenna to add", "Larch Wood NE")
-  slide(tab, "Larch Wood NE", 3)
+  slide(tab, 3, antenna: "Larch Wood NE")
   expect tab.is_disabled("Add a row") and tab.value("Antenna to add") == ""
   expect rows_in(tab)[2..] == ["Larch Wood NE: From 11° to 3°"]
 }
 
 test "just after an undo, a plan keeps its figures and says what they leave out" {
-  tab = with_suggestion()
+  tab = with_suggestion(seed: 2)
   expect_caveat(tab)
   tab.click("Apply 2 tilts")
   run_until(tab, ".advice", "Fade the tower")
-  tab.click("Fade out")
-  run_until(tab, ".advice", "safe to climb")
+  fade_out(tab)
   expect text_of(tab, "#job-time") == "3:59"
   tab.click("Undo the last plan")
-  slide(tab, "Beacon Hill SW", 10)
+  slide(tab, 10, antenna: "Beacon Hill SW")
   expect text_of(tab, "#unserved") == "People with no service go from 134 to 124."
   expect_caveat(tab)
 }

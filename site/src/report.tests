@@ -1,8 +1,11 @@
-import test_tabs { BrowserTab, becomes_true, css, open_tab }
+import test_tabs { BrowserTab, css, open_tab }
 import ./driver {
-  apply_suggestion, finish_repair, model_job, number_in, repair_with_care, restore_and_close,
-  run_for, run_until, started_console, text_of, work_until_failure,
+  apply_suggestion, cut_until_failure, fade_in, finish_repair, handle_failure, job_seconds,
+  news_after_waiting, number_in, path_of, repair_with_care, report_cells, restart_in_banner,
+  restore_and_close, rows_in, run_for, run_until, slide, started_console, text_of,
+  work_until_failure,
 }
+import ./model/job_driver { run_job, started_job }
 import ./model/valley { Valley }
 
 with test_tabs
@@ -24,8 +27,7 @@ test "a whole job, from the first suggestion to the report, and then the same da
   restore_and_close(tab)
 
   (dropped, blocked) = (number_in(tab, "#dropped"), number_in(tab, "#blocked"))
-  var at_start = model_job(valley)
-  at_start.start()
+  at_start = started_job(valley)
   plain_cut = replay.run(valley, at_start, :plain_cut)
   expect text_of(tab, "dialog tbody td")
     == [
@@ -36,7 +38,7 @@ test "a whole job, from the first suggestion to the report, and then the same da
 
   // The same people dial whatever is done to the network, so an untouched day has as many calls.
   var untouched = copy at_start
-  for _ in 0..driver.job_seconds(tab) { untouched.tick(valley) }
+  run_job(edit untouched, valley, job_seconds(tab))
   dialed = untouched.tally().dialed.with_commas()
   expect text_of(tab, "dialog h2") == "You lost {dropped + blocked} of {dialed} calls"
   expect text_of(tab, "#verdict")
@@ -52,18 +54,15 @@ test "the plan goes stale when Quarry NW is back, and a new one saves calls" {
   tab = started_console(seed: 2)
   work_until_failure(tab)
   expect text_of(tab, "#job-time, .alarm b") == "10:14|Quarry NW has failed."
-  tab.click(driver.restart_in_banner)
+  tab.click(restart_in_banner)
   apply_suggestion(tab)
 
-  tab.click("Fast")
-  expect becomes_true(20s, () => tab.attribute("Play", "aria-pressed") == "true")
-  tab.click("Pause")
-  expect text_of(tab, ".log li:first-child > *")
-    == "18:14|Quarry NW is working again, and fading in."
+  expect news_after_waiting(tab) == "Quarry NW is working again, and fading in."
+  expect text_of(tab, ".log li:first-child time") == "18:14"
   expect text_of(tab, "#job-time, aside .primary") == "19:41|Suggest tilts"
   expect text_of(tab, ".advice").ends_with("will jam its callers. Ask for a new plan.")
   tab.click("Suggest tilts")
-  expect driver.rows_in(tab) == [
+  expect rows_in(tab) == [
     "Larch Wood NE: From 0° to 11°",
     "Beacon Hill SW: From 2° to 6°",
     "Raven Crag SE: From 7° to 6°",
@@ -74,7 +73,7 @@ test "the plan goes stale when Quarry NW is back, and a new one saves calls" {
   expect text_of(tab, ".advice") == "The tilts now only cause interference, so put them back."
   restore_and_close(tab)
   expect text_of(tab, "dialog h2") == "You lost 73 of 2,635 calls"
-  expect tab.texts(css("dialog tbody td"))[..13].join("|")
+  expect report_cells(tab)
     == "You|33|40|73|27:29|Following all the advice|33|40|73|27:29|Just cutting the power|117|554"
 }
 
@@ -84,8 +83,8 @@ test "a restart after the repair brings no advice to plan, and a plan opens with
   work_until_failure(tab)
   apply_suggestion(tab)
   run_until(tab, "#repaired", "100%")
-  tab.click(driver.restart_in_banner)
-  tab.type("Degrees down", "12")
+  tab.click(restart_in_banner)
+  slide(tab, 12)
   expect text_of(tab, ".total:has(:checked) .what") == "With every antenna back on"
   tab.click("Cancel")
 
@@ -107,10 +106,8 @@ fn expect_to_stay_open(tab: BrowserTab, reason: Str) {
 test "once the repair is done, the job stays open until the crew is down and the tower is on" {
   set_time_limit(120s)
   tab = started_console()
-  tab.click("Cut the power")
-  tab.click("Send the crew up")
-  run_until(tab, ".advice", "A neighbor has failed")
-  tab.click(driver.restart_in_banner)
+  cut_until_failure(tab)
+  tab.click(restart_in_banner)
   run_until(tab, "#crew", "Coming down")
   expect_to_stay_open(tab, "The crew is still aloft.")
   run_until(tab, "#crew", "On the ground")
@@ -122,11 +119,11 @@ test "with no seed in the address, each job is a new day, but trying again is th
   tab = open_tab("/")
   tab.click("Pause")
   tab.set_frame_rate(4)
-  first_day = driver.path_of(tab, ".idle")
+  first_day = path_of(tab, ".idle")
   tab.click("Quarry")
   tab.click("Millbrook")
   tab.click("Pause")
-  expect driver.path_of(tab, ".idle") != first_day
+  expect path_of(tab, ".idle") != first_day
 
   run_for(tab, 30)
   tab.click("Start the job")
@@ -159,14 +156,10 @@ test "following all the advice at Westmere ties with its replay, and the next jo
   tab = started_console(seed: 2, tower: :westmere)
   work_until_failure(tab)
   expect text_of(tab, "#job-time, .alarm p") == "9:56|Raven Crag SW has failed. It dropped 6 calls."
-  tab.click(driver.restart_in_banner)
-  apply_suggestion(tab)
-  run_until(tab, ".advice", "Ask for a new plan")
-  apply_suggestion(tab)
+  handle_failure(tab)
   run_until(tab, ".advice", "The crew is down")
   expect tab.is_disabled("Suggest tilts")
-  tab.click("Fade in")
-  run_until(tab, ".advice", "put them back")
+  fade_in(tab)
   restore_and_close(tab)
   expect text_of(tab, "dialog h2, #verdict")
     == "You lost 49 of 2,627 calls|That's 78 fewer than just cutting the power."

@@ -1,6 +1,6 @@
 // Which tilts "Suggest tilts" comes up with.
 import test_tabs { css }
-import ./driver { rows_in, started_console }
+import ./driver { started_console }
 import ./model/towers { Tower }
 
 with test_tabs

@@ -1,13 +1,15 @@
 // The numbered cases and their figures are the owner's, for Millbrook with seed 2.
-import test_tabs { BrowserTab, becomes_true, css }
+import test_tabs { BrowserTab, css }
 import ./driver {
-  logged_by, report_cells, apply_suggestion, finish_repair, job_seconds, repair_with_care,
-  restore_and_close, rows_in, run_until, started_console, text_of, tilt_by_hand, work_until_failure,
+  add_row, apply_suggestion, cells_of, climb_until_failure, close_and_report, cut_until_failure,
+  fade_out, finish_repair, go_without, handle_failure, job_seconds, logged_by, repair_with_care,
+  report_cells, restart_in_banner, restore_and_close, restore_tilts, rows_in, run_until, slide,
+  started_console, step_until, text_of, tilt_all_21, tilt_by_hand, with_suggestion,
+  work_until_failure,
 }
 import ./model/equipment { Equipment }
 import ./model/forecast { Forecast }
 import ./model/plan { Row }
-import ./model/towers
 import ./model/valley { Valley }
 
 with test_tabs
@@ -29,7 +31,7 @@ test "case 1: a plan that's undone at once is as good as going without" {
   set_time_limit(120s)
   tab = started_console(seed: 2)
   expect tab.is_disabled(undo)
-  for button in ["Suggest tilts", "Go without"] { tab.click(button) }
+  go_without(tab)
   expect tab.is_disabled(undo)
   for button in ["Suggest tilts", "Apply 2 tilts"] { tab.click(button) }
   expect not tab.is_disabled(undo)
@@ -41,29 +43,14 @@ test "case 1: a plan that's undone at once is as good as going without" {
   expect tab.is_disabled(undo) and job_seconds(tab) == 0
   expect text_of(tab, ".advice").starts_with("Fade the tower")
 
-  tab.click("Fade out")
-  run_until(tab, ".advice", "safe to climb")
-  tab.click("Send the crew up")
-  run_until(tab, ".advice", "A neighbor has failed")
-  tab.click(driver.restart_in_banner)
-  apply_suggestion(tab)
-  run_until(tab, ".advice", "Ask for a new plan")
-  apply_suggestion(tab)
+  fade_out(tab)
+  climb_until_failure(tab)
+  handle_failure(tab)
   finish_repair(tab)
   restore_and_close(tab)
   expect text_of(tab, "dialog h2") == "You lost 304 of 2,599 calls"
   expect report_cells(tab)
     == "You|59|245|304|27:05|Following all the advice|33|40|73|27:29|Just cutting the power|117|554"
-}
-
-// Plays until the antenna has stopped at 11°, with no more than a second in each frame.
-fn time_back_at_11(tab: BrowserTab, name: Str) -> Text {
-  tab.type("Antenna", name)
-  tab.set_frame_rate(30)
-  tab.click("Play")
-  expect becomes_true(5s, () => text_of(tab, "#antenna-tilt") == "11° down, usually 11°")
-  tab.click("Pause")
-  text_of(tab, "#job-time")
 }
 
 test "case 2: the motors turn back at their usual speed, and the log says so" {
@@ -77,16 +64,18 @@ test "case 2: the motors turn back at their usual speed, and the log says so" {
   ]
 
   expect text_of(tab, ".advice").starts_with("The motors are turning.")
-  expect time_back_at_11(tab, "Quarry NW") == "1:29"
-  expect time_back_at_11(tab, "Beacon Hill SW") == "1:59"
+  for (name, time_back) in [("Quarry NW", "1:29"), ("Beacon Hill SW", "1:59")] {
+    tab.type("Antenna", name)
+    tab.focus("Pause")
+    step_until(tab, () => text_of(tab, "#antenna-tilt") == "11° down, usually 11°")
+    expect text_of(tab, "#job-time") == time_back
+  }
 }
 
 test "case 3: only the last plan that was applied is undone" {
   tab = with_first_plan()
-  tab.type("Antenna", "Beacon Hill N")
-  tilt_by_hand(tab, 12)
-  tab.type("Antenna", "Larch Wood NE")
-  tab.type("Degrees down", "0")
+  tilt_by_hand(tab, 12, antenna: "Beacon Hill N")
+  slide(tab, 0, antenna: "Larch Wood NE")
   for button in ["Cancel", undo] { tab.click(button) }
   expect tilt_of(tab, "Beacon Hill N") == "4° down, usually 4°"
   expect tilt_of(tab, "Beacon Hill SW") == "11° down, turning to 1°"
@@ -95,10 +84,10 @@ test "case 3: only the last plan that was applied is undone" {
 }
 
 test "case 4: the log has nothing for a row that changed no tilt" {
-  tab = started_console(seed: 2)
-  for button in ["Suggest tilts", "Tilt Beacon Hill SW"] { tab.click(button) }
-  tab.type("Antenna to add", "Larch Wood NE")
-  for button in ["Add a row", "Apply 1 tilt"] { tab.click(button) }
+  tab = with_suggestion(seed: 2)
+  tab.click("Tilt Beacon Hill SW")
+  add_row(tab, "Larch Wood NE")
+  tab.click("Apply 1 tilt")
   expect logged_by(tab, [undo]) == ["The last plan was undone.", "Quarry NW is tilting to 11°."]
 }
 
@@ -107,7 +96,7 @@ test "case 5: an undo answers the advice to ask for tilts, and leaves the crew a
   tab = started_console(seed: 2)
   work_until_failure(tab)
   expect text_of(tab, "#job-time, .alarm b") == "10:14|Quarry NW has failed."
-  tab.click(driver.restart_in_banner)
+  tab.click(restart_in_banner)
   expect text_of(tab, ".advice").starts_with("Ask for tilts")
   tab.click(undo)
   expect tilt_of(tab, "Beacon Hill SW") == "1° down, turning to 11°"
@@ -136,8 +125,7 @@ test "case 6: there's nothing to undo after the tilts are restored, or in a new 
 fn with_all_as_it_was() -> BrowserTab {
   tab = started_console(seed: 2)
   repair_with_care(tab)
-  tab.click("Restore the tilts")
-  run_until(tab, ".advice", "Everything is as it was")
+  restore_tilts(tab)
   tab.type("Antenna", "Millbrook NE")
   tab
 }
@@ -149,8 +137,8 @@ test "case 7: a plan can be undone after the repair, which lets the job close" {
   tilt_by_hand(tab, 0)
   tab.click("Close the job")
   expect tab.is_visible("Not every antenna is back at its usual tilt.")
-  for button in [undo, "Close the job"] { tab.click(button) }
-  expect becomes_true(1s, () => tab.count(css("#verdict")) == 1)
+  tab.click(undo)
+  close_and_report(tab)
   expect report_cells(tab).starts_with("You|33|40|")
 }
 
@@ -166,7 +154,7 @@ test "there's nothing to undo in a new try at the same day" {
 test "carrying on and going without leave the last plan to be undone" {
   tab = with_first_plan()
   for button in ["Suggest tilts", "Carry on", "Suggest tilts"] { tab.click(button) }
-  tab.type("Degrees down", "5")
+  slide(tab, 5)
   tab.click("Go without")
   expect logged_by(tab, [undo]).size == 3
 }
@@ -175,9 +163,8 @@ test "carrying on and going without leave the last plan to be undone" {
 // time.
 fn with_two_plans() -> BrowserTab {
   tab = with_first_plan()
-  tab.type("Degrees down", "9")
-  tab.type("Antenna", "Larch Wood NE")
-  tab.type("Degrees down", "0")
+  slide(tab, 9)
+  slide(tab, 0, antenna: "Larch Wood NE")
   tab.click("Apply 2 tilts")
   tab
 }
@@ -196,8 +183,8 @@ test "an undo to an earlier plan's tilt shows what it loses, and is made by Appl
   for (id, tilt) in [(7, 9), (14, 6), (15, 0)] { equipment.obey(:tilt(id, tilt)) }
   undo_rows = [Row { antenna: 7, tilt: 1 }, Row { antenna: 15, tilt: 11 }]
   expected = Forecast(Valley(), equipment, undo_rows, :once_off).totals[:once_off]
-  expect driver.cells_of(tab, "path.lost") == expected.lost and not expected.lost.is_empty()
-  expect driver.cells_of(tab, "path.gained") == expected.gained
+  expect cells_of(tab, "path.lost") == expected.lost and not expected.lost.is_empty()
+  expect cells_of(tab, "path.gained") == expected.gained
 
   tab.click("Cancel")
   expect logged_by(tab, [undo, "Apply 2 tilts"]) == [
@@ -231,9 +218,8 @@ test "sliding back by hand is a new plan, though it has the rows of an undo" {
 
 test "an undo that waits for Apply answers the advice only then" {
   tab = with_two_plans()
-  for button in ["Cut the power", "Send the crew up"] { tab.click(button) }
-  run_until(tab, ".advice", "A neighbor has failed")
-  for button in [driver.restart_in_banner, undo, "Cancel"] { tab.click(button) }
+  cut_until_failure(tab)
+  for button in [restart_in_banner, undo, "Cancel"] { tab.click(button) }
   expect text_of(tab, ".advice").starts_with("Ask for tilts")
   for button in [undo, "Apply 2 tilts"] { tab.click(button) }
   expect text_of(tab, ".advice").starts_with("The tower is locked out")
@@ -243,12 +229,8 @@ test "a plan that changed all 21 antennas can be undone, on a phone" {
   set_time_limit(120s)
   tab = with_first_plan()
   tab.resize(360, 740)
-  for id in 0..21 {
-    tab.type("Antenna", towers.name_of(id))
-    tab.type("Degrees down", "12")
-  }
-
-  for button in ["Apply 21 tilts", undo] { tab.click(button) }
+  tilt_all_21(tab)
+  tab.click(undo)
   expect rows_in(tab).size == 21 and not tab.overflows_horizontally(css("html"))
   tab.click("Cancel")
   expect logged_by(tab, [undo, "Apply 21 tilts"]).size == 22
