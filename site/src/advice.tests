@@ -1,7 +1,8 @@
-// What the advice says on the page, and the button that it leads to.
+// What the advice says, the step and the button that it leads to, and when it asks for a new plan.
 import test_tabs { becomes_true, css }
 import ./driver {
-  apply_suggestion, cut_and_climb, go_without, log_of, restart_in_banner, run_to, run_until,
+  apply_suggestion, cut_and_climb, finish_repair, go_without, log_of, news_after_waiting,
+  report_cells, restart_in_banner, restore_and_close, rows_in, run_to, run_until, slide,
   started_console, text_of, work_until_failure,
 }
 
@@ -98,6 +99,7 @@ test "the lit step always has the button for its advice, which is enough to fini
 }
 
 test "the failure unticks the first step, and going without ticks it, though it's still lit" {
+  set_time_limit(120s)
   tab = started_console(seed: 2)
   go_without(tab)
   cut_and_climb(tab)
@@ -108,4 +110,64 @@ test "the failure unticks the first step, and going without ticks it, though it'
 
   go_without(tab)
   expect text_of(tab, ".done.current h3, aside .primary") == "Cover the gap|Restart it"
+}
+
+test "a step is ticked once it's done, and the advised button stands out" {
+  tab = started_console()
+  expect text_of(tab, ".done h3") == "" and text_of(tab, "aside .primary") == "Suggest tilts"
+  go_without(tab)
+  expect text_of(tab, ".done h3") == "Cover the gap"
+    and text_of(tab, "aside .primary") == "Fade out"
+  tab.click("Cut the power")
+  expect text_of(tab, ".done h3") == "Cover the gap|Take the tower off the air"
+  expect text_of(tab, ".current h3, aside .primary") == "Repair it|Send the crew up"
+}
+
+test "the plan goes stale when Quarry NW is back, and a new one saves calls" {
+  set_time_limit(120s)
+  tab = started_console(seed: 2)
+  work_until_failure(tab)
+  expect text_of(tab, "#job-time, .alarm b") == "10:14|Quarry NW has failed."
+  tab.click(restart_in_banner)
+  apply_suggestion(tab)
+
+  expect news_after_waiting(tab) == "Quarry NW is working again, and fading in."
+  expect text_of(tab, ".log li:first-child time") == "18:14"
+  expect text_of(tab, "#job-time, aside .primary") == "19:41|Suggest tilts"
+  expect text_of(tab, ".advice").ends_with("will jam its callers. Ask for a new plan.")
+  tab.click("Suggest tilts")
+  expect rows_in(tab) == [
+    "Larch Wood NE: From 0° to 11°",
+    "Beacon Hill SW: From 2° to 6°",
+    "Raven Crag SE: From 7° to 6°",
+  ]
+
+  tab.click("Apply 3 tilts")
+  finish_repair(tab)
+  expect text_of(tab, ".advice") == "The tilts now only cause interference, so put them back."
+  restore_and_close(tab)
+  expect text_of(tab, "dialog h2") == "You lost 73 of 2,635 calls"
+  expect report_cells(tab)
+    == "You|33|40|73|27:29|Following all the advice|33|40|73|27:29|Just cutting the power|117|554"
+}
+
+test "a restart after the repair brings no advice to plan, and a plan opens with every antenna on" {
+  set_time_limit(120s)
+  tab = started_console(seed: 2)
+  work_until_failure(tab)
+  apply_suggestion(tab)
+  run_until(tab, "#repaired", "100%")
+  tab.click(restart_in_banner)
+  slide(tab, 12)
+  expect text_of(tab, ".total:has(:checked) .what") == "With every antenna back on"
+  tab.click("Cancel")
+
+  finish_repair(tab)
+  tab.click("Restore the tilts")
+  always(
+    () => not text_of(tab, ".advice").contains("Ask"),
+    () => { run_until(tab, ".advice", "Everything is as it was") },
+  )
+
+  expect text_of(tab, ".done h3").starts_with("Cover the gap")
 }

@@ -1,8 +1,9 @@
+// The Timeline and Antennas tabs.
 import test_tabs { BrowserTab, css }
 import ./drawings { pieces_of }
 import ./driver {
-  cut_until_failure, job_seconds, model_job, number_in, open_console, path_of, slide,
-  started_console, text_of,
+  cut_until_failure, job_seconds, model_job, number_in, open_console, path_of, started_console,
+  text_of,
 }
 import ./model/valley { Valley }
 
@@ -42,20 +43,6 @@ test "the timeline draws the calls, the losses, the climb and the failure where 
   // The crew set off at once, and the first reading after that is at five seconds.
   expect path_of(tab, ".aloft").starts_with("M{40.0 + 740.0 * 5.0 / 1800.0} 72H")
   expect path_of(tab, ".aloft").split('M').list().size == 2
-}
-
-test "the log has the newest first, and one line for a slider that's dragged" {
-  tab = started_console()
-  for degrees in [9, 7, 5] { slide(tab, degrees) }
-  tab.click("Apply 1 tilt")
-  calls = number_in(tab, "#tower-calls")
-  tab.click("Cut the power")
-  expect tab.texts(css(".log span")) == [
-    "Millbrook is off the air.",
-    "The power was cut, which dropped {calls} calls.",
-    "Beacon Hill SW is tilting to 5°.",
-    "The job at Millbrook has started.",
-  ]
 }
 
 test "the table has each antenna's own figures, sorts by load, and leads to the side view" {

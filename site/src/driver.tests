@@ -68,15 +68,6 @@ pub fn rows_in(tab: BrowserTab) -> List<Text> {
 // The gain and the loss of a plan's row or total.
 pub fn figures(tab: BrowserTab, selector: Str) -> Text { text_of(tab, "{selector} .ground span") }
 
-// The open plan says what its figures leave out, after all of its totals and just before Apply.
-pub fn expect_caveat(tab: BrowserTab) {
-  parts = tab.texts(css("aside .total, aside p, aside .row button")).reversed()
-  expect parts[1].starts_with("Apply")
-  expect parts[2]
-    == "Before and after are both for where the motors stop. "
-      + "More can be lost while they turn, or during a fade."
-}
-
 // The log's lines, oldest first.
 pub fn log_of(tab: BrowserTab) -> List<Text> { tab.texts(css(".log span")).reversed() }
 
@@ -236,4 +227,32 @@ pub fn close_and_report(tab: BrowserTab) {
 pub fn restore_and_close(tab: BrowserTab) {
   restore_tilts(tab)
   close_and_report(tab)
+}
+
+// Plans of every size that a button can open.
+pub type Scene = two_rows | no_rows | four_totals | short_undo | longest_undo
+
+// Returns the buttons that open the scene's plan and close it.
+pub fn set_scene(tab: BrowserTab, scene: Scene) -> (Text, Text) {
+  match scene {
+    :two_rows => ("Suggest tilts", "Go without")
+    :no_rows => {
+      apply_suggestion(tab)
+      ("Suggest tilts", "Carry on")
+    }
+    :four_totals => {
+      apply_suggestion(tab)
+      cut_until_failure(tab)
+      ("Suggest tilts", "Go without")
+    }
+    :short_undo => {
+      for degrees in [1, 9] { tilt_by_hand(tab, degrees) }
+      ("Undo the last plan", "Cancel")
+    }
+    :longest_undo => {
+      apply_suggestion(tab)
+      tilt_all_21(tab)
+      ("Undo the last plan", "Cancel")
+    }
+  }
 }

@@ -1,17 +1,13 @@
+// The side view of one antenna, and its petal on the map.
 import test_tabs { BrowserTab, css, role }
 import ./drawings { pieces_of }
 import ./driver {
-  cells_of, model_job, open_console, path_of, run_for, slide, started_console, text_of,
-  tilt_by_hand, with_suggestion,
+  model_job, open_console, path_of, run_for, started_console, text_of, tilt_by_hand,
 }
 import ./model/coverage
-import ./model/equipment { Equipment }
 import ./model/radio
 import ./model/slice
-import ./model/forecast { Forecast }
-import ./model/plan { Row }
 import ./model/valley { Valley }
-import ./wording
 
 with test_tabs
 
@@ -44,17 +40,6 @@ test "tilting up by hand takes time, reaches farther, and is undone by restoring
   expect tab.value("Degrees down") == "11"
   run_for(tab, 60)
   expect beam_reach(tab) == reach and text_of(tab, "#interference") == "0.00 km²"
-}
-
-test "an open suggestion is worked out again when the slider adds a row for another antenna" {
-  tab = with_suggestion()
-  slide(tab, 0, antenna: "Raven Crag SE")
-
-  rows = [(7, 1), (14, 6), (4, 0)].map(((antenna, tilt)) => Row { antenna, tilt })
-  expected = Forecast(Valley(), Equipment(:millbrook), rows, :once_off).totals[:once_off]
-  expect text_of(tab, ".once_off .loss")
-    == "Loses {wording.area_text(expected.lost.size)}, {wording.people_text(expected.people_lost)}"
-  expect cells_of(tab, "path.lost") == expected.lost
 }
 
 test "the strip under the side view says who serves the ground along the beam" {

@@ -1,6 +1,6 @@
 // What the log says.
-import test_tabs
-import ./driver { log_of, started_console, text_of }
+import test_tabs { css }
+import ./driver { log_of, number_in, slide, started_console, text_of }
 
 with test_tabs
 
@@ -18,4 +18,18 @@ test "the log leaves out orders that change nothing, and a cut is an alarm only 
   ]
 
   expect text_of(tab, ".log .danger span") == "The power was cut, which dropped 53 calls."
+}
+
+test "the log has the newest first, and one line for a slider that's dragged" {
+  tab = started_console()
+  for degrees in [9, 7, 5] { slide(tab, degrees) }
+  tab.click("Apply 1 tilt")
+  calls = number_in(tab, "#tower-calls")
+  tab.click("Cut the power")
+  expect tab.texts(css(".log span")) == [
+    "Millbrook is off the air.",
+    "The power was cut, which dropped {calls} calls.",
+    "Beacon Hill SW is tilting to 5°.",
+    "The job at Millbrook has started.",
+  ]
 }

@@ -14,7 +14,7 @@ test "an undo is a new plan while a row is changed, and an undo again once it's 
   tab = started_console(seed: 2)
   apply_suggestion(tab)
   tilt_by_hand(tab, 9, antenna: "Beacon Hill SW")
-  lines_before = tab.count(css(".log li"))
+  lines_before = log_of(tab).size
   tab.click("Undo the last plan")
   set_row(tab, "Beacon Hill SW", 3)
   expect heading_and_buttons(tab) == "Your tilts|Apply 1 tilt|Cancel"

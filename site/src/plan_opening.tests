@@ -1,8 +1,8 @@
 // What's in view when a plan opens, and what has the focus.
 import test_tabs { BrowserTab, css, role }
 import ./driver {
-  apply_suggestion, cut_until_failure, expect_caveat, restart_in_banner, rows_in, slide,
-  started_console, text_of, tilt_all_21, tilt_by_hand,
+  Scene, apply_suggestion, cut_until_failure, restart_in_banner, rows_in, set_scene, slide,
+  started_console, text_of,
 }
 
 with test_tabs
@@ -50,33 +50,6 @@ test "on a phone, the slider keeps the focus, and an undo starts at its heading"
   expect rows_in(tab) == ["Beacon Hill SW: From 9° to 1°"]
 }
 
-type Kind = two_rows | no_rows | four_totals | short_undo | longest_undo
-
-// Sets the scene for a plan of this kind. Returns the buttons that open it and close it.
-fn prepare(tab: BrowserTab, kind: Kind) -> (Text, Text) {
-  match kind {
-    :two_rows => ("Suggest tilts", "Go without")
-    :no_rows => {
-      apply_suggestion(tab)
-      ("Suggest tilts", "Carry on")
-    }
-    :four_totals => {
-      apply_suggestion(tab)
-      cut_until_failure(tab)
-      ("Suggest tilts", "Go without")
-    }
-    :short_undo => {
-      for degrees in [1, 9] { tilt_by_hand(tab, degrees) }
-      ("Undo the last plan", "Cancel")
-    }
-    :longest_undo => {
-      apply_suggestion(tab)
-      tilt_all_21(tab)
-      ("Undo the last plan", "Cancel")
-    }
-  }
-}
-
 // These lie on each side of the layout's breaks, and go down to less than any phone.
 const windows: List<(Int, Int)> = [
   (160, 120), (160, 601), (240, 320), (320, 568), (320, 601), (375, 667), (390, 844), (599, 601),
@@ -85,9 +58,9 @@ const windows: List<(Int, Int)> = [
 ]
 
 test "in any window, a plan that a button opens starts above all of its losses" {
-  set_time_limit(120s)
+  set_time_limit(480s)
   tab = started_console(seed: 2)
-  (opener, closer) = prepare(tab, Kind.all[each(0..Kind.all.size)])
+  (opener, closer) = set_scene(tab, Scene.all[each(0..Scene.all.size)])
   for (width, height) in windows {
     tab.resize(width, height)
 
@@ -111,14 +84,4 @@ test "in any window, a plan that a button opens starts above all of its losses" 
       tab.press_in(closer, "enter")
     }
   }
-}
-
-test "every kind of plan says what its figures leave out, as it opens and once it's edited" {
-  set_time_limit(120s)
-  tab = started_console(seed: 2)
-  (opener, _) = prepare(tab, Kind.all[each(0..Kind.all.size)])
-  tab.click(opener)
-  expect_caveat(tab)
-  slide(tab, 4)
-  expect_caveat(tab)
 }

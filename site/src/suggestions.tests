@@ -1,6 +1,6 @@
 // Which tilts "Suggest tilts" comes up with.
 import test_tabs { css }
-import ./driver { started_console }
+import ./driver { started_console, text_of, with_suggestion }
 import ./model/towers { Tower }
 
 with test_tabs
@@ -23,4 +23,13 @@ test "each tower's first suggestion has just its own rows, in order" {
   rows =
     tab.texts(css("li .what b")).map(name => "{name} to {tab.value("Degrees down for {name}")}°")
   expect rows.join(", ") == first_suggestion_at(tower)
+}
+
+test "asking again after applying has nothing to add" {
+  tab = with_suggestion()
+  tab.click("Apply 2 tilts")
+  tab.click("Suggest tilts")
+  expect tab.is_visible("No tilt would win back enough to be worth it. Carry on as you are.")
+  tab.click("Carry on")
+  expect text_of(tab, ".advice").starts_with("The motors are turning.")
 }

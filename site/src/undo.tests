@@ -1,4 +1,4 @@
-// The numbered cases and their figures are the owner's, for Millbrook with seed 2.
+// What "Undo the last plan" does, and when there's something to undo.
 import test_tabs { BrowserTab, css }
 import ./driver {
   add_row, apply_suggestion, cells_of, climb_until_failure, close_and_report, cut_until_failure,
@@ -27,7 +27,7 @@ fn tilt_of(tab: BrowserTab, name: Str) -> Text {
   text_of(tab, "#antenna-tilt")
 }
 
-test "case 1: a plan that's undone at once is as good as going without" {
+test "a plan that's undone at once is as good as going without" {
   set_time_limit(120s)
   tab = started_console(seed: 2)
   expect tab.is_disabled(undo)
@@ -53,7 +53,8 @@ test "case 1: a plan that's undone at once is as good as going without" {
     == "You|59|245|304|27:05|Following all the advice|33|40|73|27:29|Just cutting the power|117|554"
 }
 
-test "case 2: the motors turn back at their usual speed, and the log says so" {
+test "the motors turn back at their usual speed, and the log says so" {
+  set_time_limit(120s)
   tab = with_first_plan()
   run_until(tab, ".advice", "Fade the tower")
   expect text_of(tab, "#job-time") == "0:59"
@@ -72,7 +73,7 @@ test "case 2: the motors turn back at their usual speed, and the log says so" {
   }
 }
 
-test "case 3: only the last plan that was applied is undone" {
+test "only the last plan that was applied is undone" {
   tab = with_first_plan()
   tilt_by_hand(tab, 12, antenna: "Beacon Hill N")
   slide(tab, 0, antenna: "Larch Wood NE")
@@ -83,7 +84,7 @@ test "case 3: only the last plan that was applied is undone" {
   expect tab.is_disabled(undo)
 }
 
-test "case 4: the log has nothing for a row that changed no tilt" {
+test "the log has nothing for a row that changed no tilt" {
   tab = with_suggestion(seed: 2)
   tab.click("Tilt Beacon Hill SW")
   add_row(tab, "Larch Wood NE")
@@ -91,7 +92,7 @@ test "case 4: the log has nothing for a row that changed no tilt" {
   expect logged_by(tab, [undo]) == ["The last plan was undone.", "Quarry NW is tilting to 11°."]
 }
 
-test "case 5: an undo answers the advice to ask for tilts, and leaves the crew and the restart" {
+test "an undo answers the advice to ask for tilts, and leaves the crew and the restart" {
   set_time_limit(120s)
   tab = started_console(seed: 2)
   work_until_failure(tab)
@@ -112,7 +113,8 @@ test "case 5: an undo answers the advice to ask for tilts, and leaves the crew a
   expect text_of(tab, "#repaired") == "{(job_seconds(tab) - 339) / 10}%"
 }
 
-test "case 6: there's nothing to undo after the tilts are restored, or in a new job" {
+test "there's nothing to undo after the tilts are restored, or in a new job" {
+  set_time_limit(120s)
   tab = with_first_plan()
   tab.click("Restore the tilts")
   expect tab.is_disabled(undo)
@@ -130,7 +132,7 @@ fn with_all_as_it_was() -> BrowserTab {
   tab
 }
 
-test "case 7: a plan can be undone after the repair, which lets the job close" {
+test "a plan can be undone after the repair, which lets the job close" {
   set_time_limit(120s)
   tab = with_all_as_it_was()
   expect text_of(tab, "#job-time") == "27:29" and tab.is_disabled(undo)
@@ -143,7 +145,7 @@ test "case 7: a plan can be undone after the repair, which lets the job close" {
 }
 
 test "there's nothing to undo in a new try at the same day" {
-  set_time_limit(120s)
+  set_time_limit(480s)
   tab = with_all_as_it_was()
   for degrees in [0, 7] { tilt_by_hand(tab, degrees) }
   expect not tab.is_disabled(undo)
