@@ -39,6 +39,8 @@ pub fn Census.density(self) -> List<F64> {
 
 // The nearest whole number of people. A half goes up.
 pub fn whole_people(count: Headcount) -> Int {
+  // A person is 50 sightings, and half of one is 25. These are written out so as to check
+  // `samples`, and not share it.
   claim if count >= 0 { result * 50 - 25 <= count < result * 50 + 25 }
 
   (count + samples / 2) / samples

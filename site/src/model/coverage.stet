@@ -12,6 +12,8 @@ const least_share_of_rest = 0.7
 pub type Service = clear | interference | hole
 
 pub fn service_from(signal: F64, total: F64) -> Service {
+  // These are the weakest usable signal and its least share of the rest. They're written out so as
+  // to check the two constants above, and not share them.
   claim (result == :hole) == (signal < 2.5e-11)
   claim (result == :interference) == (result != :hole and signal < (total - signal) * 0.7)
 
@@ -21,6 +23,7 @@ pub fn service_from(signal: F64, total: F64) -> Service {
 
 // A call that's already up can make do with less than it takes to start one.
 pub fn can_hold_call(signal: F64, total: F64) -> Bool {
+  // It takes half the signal and a third of the share, which are written out as in `service_from`.
   claim result == (signal >= 1.25e-11 and signal >= (total - signal) * 0.7 / 3.0)
 
   signal >= weakest_usable / 2.0 and signal >= (total - signal) * least_share_of_rest / 3.0

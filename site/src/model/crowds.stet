@@ -57,6 +57,8 @@ spec fn people_under(server: AntennaId?, valley: Valley, settings: [Setting], en
 
 // This goes by the figure that's shown, so 90.3 people aren't a crowd.
 pub fn Crowds.is_crowded(self, id: AntennaId) -> Bool {
+  // A crowd is 181 halves of a person, or 90.5, and a person is 50 sightings. These are written out
+  // so as to check the limit and the rounding, and not share them.
   claim result == (@served[id] * 2 >= 181 * 50)
 
   census.whole_people(@served[id]) > people_per_antenna

@@ -1,7 +1,7 @@
 // The antennas, the crew, and the lockout that keeps the two apart.
 import ./antenna { Antenna, restart_seconds }
 import ./crew { Crew }
-import ./towers { AntennaId, Tilt, Tower, antenna_count, tower_of, usual_tilt_of }
+import ./towers { AntennaId, Tilt, Tower, antenna_count, stands_on, tower_of, usual_tilt_of }
 
 // All that the technician can ask for. The orders about power are for the tower under repair.
 pub type Order =
@@ -34,7 +34,7 @@ pub type Equipment {
   }
   // The same from the climbers' side, without the helpers that the code uses.
   claim every id in 0..antenna_count {
-    if (@crew.is_sent_up or @crew.height > 0) and id / 3 == Int(@tower) {
+    if (@crew.is_sent_up or @crew.height > 0) and stands_on(id, @tower) {
       @antennas[id].power == 0 and not @antennas[id].is_switched_on
     }
   }
@@ -51,7 +51,7 @@ pub fn Equipment.new(tower: Tower) -> Equipment {
 
 pub fn Equipment.is_tower_dead(self) -> Bool {
   claim result == every id, antenna in @antennas {
-    id / 3 != Int(@tower) or (antenna.power == 0 and not antenna.is_switched_on)
+    not stands_on(id, @tower) or (antenna.power == 0 and not antenna.is_switched_on)
   }
 
   @tower.antennas().all(id => @antennas[id].is_dead())
@@ -63,7 +63,7 @@ pub fn Equipment.obey(edit self, order: Order) {
   claim @crew.seconds_worked == old @crew.seconds_worked
   claim if succeeds {
     every id in 0..antenna_count {
-      @antennas[id] == as_ordered(order, id, id / 3 == Int(@tower), (old @antennas)[id])
+      @antennas[id] == as_ordered(order, id, stands_on(id, @tower), (old @antennas)[id])
     }
   }
 

@@ -28,6 +28,8 @@ pub type Exchange {
     @loads[id] == @carriers.values().count(carrier => carrier == id)
   }
   claim @loads.sum() == @carriers.size
+  // An antenna has 36 channels. That's written out so as to check `channels_per_antenna`, and not
+  // share it.
   claim every load in @loads { load <= 36 }
   // No call goes uncounted, and none is counted twice.
   claim @tally.dialed == @carriers.size + @tally.completed + @tally.dropped + @tally.blocked
@@ -37,6 +39,7 @@ pub fn Exchange.new() -> Exchange {
 }
 
 pub fn Exchange.has_room(self, antenna: AntennaId) -> Bool {
+  // The 36 is its channels, written out as in the claim on Exchange.
   claim result == (@loads[antenna] < 36)
 
   @loads[antenna] < channels_per_antenna

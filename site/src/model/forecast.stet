@@ -7,7 +7,7 @@ import ./equipment { Equipment }
 import ./grid { Cell, cell_count }
 import ./plan { Row }
 import ./radio { Radio, Setting }
-import ./towers { AntennaId, Tilt, antenna_count, tower_of }
+import ./towers { AntennaId, Tilt, antenna_count, stands_on, tower_of }
 import ./valley { Valley }
 
 pub type GroundChange {
@@ -166,10 +166,11 @@ pub fn network_in(equipment: Equipment, outlook: Outlook) -> List<Setting> {
   claim result.size == antenna_count
   claim every id, antenna in equipment.antennas { result[id].tilt == antenna.wanted_tilt }
 
+  // Full power is 30 steps. It's written out so as to check `full_power`, and not share it.
   spec is_tower_on = outlook is :tower_back | :all_on
   spec is_restarted = outlook is :off_and_restarted | :all_on
   claim every id, antenna in equipment.antennas {
-    is_on = (is_tower_on or id / 3 != Int(equipment.tower))
+    is_on = (is_tower_on or not stands_on(id, equipment.tower))
       and (is_restarted or antenna.health == :working)
     result[id].power
       == (if outlook == :right_away { antenna.power } else if is_on { 30 } else { 0 })

@@ -11,7 +11,7 @@ import ./log { Entry, Event }
 import ./plan { Row }
 import ./progress
 import ./suggestion
-import ./towers { AntennaId, Tilt, Tower, antenna_count, usual_tilt_of }
+import ./towers { AntennaId, Tilt, Tower, antenna_count, stands_on, usual_tilt_of }
 import ./traffic { Traffic }
 import ./valley { Valley }
 

@@ -4,21 +4,21 @@ import ./equipment { Equipment, Order }
 import ./exchange { Ending, Exchange, PhoneId, Tally }
 import ./grid { Cell }
 import ./radio { Radio }
-import ./towers { AntennaId, Tower }
+import ./towers { AntennaId, Tower, stands_on }
 
 pub type Network { pub readonly equipment: Equipment, pub readonly exchange: Exchange }
   // No call is ever on a silent antenna.
   claim every _, carrier in @exchange.carriers { @equipment.antennas[carrier].power > 0 }
   // So nothing goes through the tower that the crew is on.
   claim every _, carrier in @exchange.carriers {
-    not (@equipment.crew.is_aloft() and carrier / 3 == Int(@equipment.tower))
+    not (@equipment.crew.is_aloft() and stands_on(carrier, @equipment.tower))
   }
 
 // The lockout from end to end: while the crew is aloft, nothing from their tower reaches any cell,
 // no ground is served by it, and none of its channels is in use.
 pub proof fn crew_is_safe(network: Network, waves: Radio, id: AntennaId, cell: Cell) {
   require network.equipment.crew.is_sent_up or network.equipment.crew.height > 0
-  require id / 3 == Int(network.equipment.tower)
+  require stands_on(id, network.equipment.tower)
 
   spec settings = radio.settings_of(network.equipment.antennas)
   spec heard = coverage.reception_at(waves, settings, cell)

@@ -41,6 +41,7 @@ pub type Radio {
   power_shares: List<F64>,
 }
   // The tables have an entry for every antenna, cell, tilt and power, so a lookup can't miss.
+  // A tilt is multiplied by 10 because angles are in tenths of a degree.
   claim @best_signals.size == antenna_count
     and every row in @best_signals { row.size == cell_count }
   claim @angles.size == Tower.all.size and every row in @angles { row.size == cell_count }

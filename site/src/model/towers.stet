@@ -21,8 +21,12 @@ pub type Tilt = Int where 0 <= it <= steepest_tilt
 
 pub type AntennaId = Int where 0 <= it < antenna_count
 
+// How a claim says that an antenna is on a tower. The 3 is the number of antennas on each. It's
+// written out so that a slip in `antennas_per_tower` or `tower_of` can't change the claims too.
+pub spec fn stands_on(antenna: Int, tower: Tower) -> Bool { antenna / 3 == Int(tower) }
+
 pub fn tower_of(antenna: AntennaId) -> Tower {
-  claim Int(result) == antenna / 3
+  claim stands_on(antenna, result)
 
   Tower.all[antenna / antennas_per_tower]
 }

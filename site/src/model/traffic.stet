@@ -98,7 +98,8 @@ fn Traffic.dial(edit self, valley: Valley, settings: [Setting], id: PhoneId) {
   proved require settings == radio.settings_of(@network.equipment.antennas)
 
   // A call starts exactly when the ground has service and the strongest antenna has a free channel.
-  // Otherwise it's counted as blocked.
+  // Otherwise it's counted as blocked. An antenna has 36 channels, which is written out so as to
+  // check `channels_per_antenna`, and not share it.
   spec best = coverage.reception_at(valley.radio, settings, cell_of(valley, id, old @now))
   spec before = old @network.exchange
   claim if not before.carriers.has(id) {
@@ -133,7 +134,7 @@ fn Traffic.keep_call_up(
   claim @phones[id].seconds_weak == seconds_weak
 
   // Unless it moves to another antenna, a call is dropped exactly at its eighth weak second in a
-  // row.
+  // row. The 8 is written out so as to check `seconds_to_drop`, and not share it.
   claim if seconds_weak < 8 { @carrier_of(id) is not none } else { @carrier_of(id) != carrier }
   claim if @carrier_of(id) is some(now_on) { now_on == carrier or now_on == best.strongest }
   claim @tally().dropped == old @tally().dropped + (if @carrier_of(id) is none { 1 } else { 0 })

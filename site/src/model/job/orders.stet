@@ -25,7 +25,7 @@ pub fn Job.obey(edit self, valley: Valley, order: DirectOrder) {
 
   claim if succeeds {
     every id in 0..antenna_count {
-      @equipment().antennas[id] == as_ordered(order, id, id / 3 == Int(was.tower), was.antennas[id])
+      @equipment().antennas[id] == as_ordered(order, id, stands_on(id, was.tower), was.antennas[id])
     }
   }
 
