@@ -6,7 +6,7 @@ fn radio_on_plain() -> Radio { Radio(List.filled(cell_count, 100.0)) }
 
 fn dbm(radio_waves: Radio, setting: Setting, x: F64, y: F64) -> F64 {
   westmere_east = 18
-  radio.to_decibels(radio_waves.signal(westmere_east, setting, grid.cell_at(grid.point(x, y))))
+  10.0 * radio_waves.signal(westmere_east, setting, grid.cell_at(grid.point(x, y))).log10()
 }
 
 test "a signal follows the distance, the tilt, the power and the bearing" {

@@ -87,8 +87,6 @@ pub fn Radio.signal(self, id: AntennaId, setting: Setting, cell: Cell) -> F64 {
 
 pub fn from_decibels(decibels: F64) -> F64 { (10.0).pow(decibels / 10.0) }
 
-pub fn to_decibels(ratio: F64) -> F64 { 10.0 * ratio.log10() }
-
 pub fn position_of(tower: Tower) -> Point { grid.point(tower.x, tower.y) }
 
 // The height at which a phone or a mast stands, which on the lake is the water's.
