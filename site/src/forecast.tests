@@ -64,7 +64,7 @@ test "the rows follow the total that's selected" {
   expect figures(tab, "li.tower-quarry").starts_with("Gains 1.10 km², 32 people")
 }
 
-test "a tilt that's left out leaves the total, and isn't made" {
+test "a row that's unticked leaves the total, and isn't applied" {
   tab = with_suggestion()
   tab.click("Tilt Beacon Hill SW")
   quarry_alone =
@@ -80,8 +80,8 @@ test "a tilt that's left out leaves the total, and isn't made" {
 test "a row that's unticked still shows its loss, and the other rows no longer count on it" {
   tab = with_suggestion()
   tab.click("Tilt Quarry NW")
-  one_left_out = [Row { antenna: 7, tilt: 1 }, Row { antenna: 14, tilt: 6, is_ticked: false }]
-  expected = Forecast(Valley(), Equipment(:millbrook), one_left_out, :once_off)
+  one_unticked = [Row { antenna: 7, tilt: 1 }, Row { antenna: 14, tilt: 6, is_ticked: false }]
+  expected = Forecast(Valley(), Equipment(:millbrook), one_unticked, :once_off)
   expect tab.is_checked("Tilt Beacon Hill SW") and not tab.is_checked("Tilt Quarry NW")
   expect text_of(tab, "li .ground span") == expected.each_row.map(in_words).join("|")
   expect_on_map(tab, expected.totals[:once_off])

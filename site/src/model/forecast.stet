@@ -17,9 +17,9 @@ pub type GroundChange {
   pub readonly people_lost: Headcount,
 }
 
-// The tilts stay while the tower goes off and comes back, and while a failed antenna restarts, and
-// they lose different ground each time. `right_away` has the powers as they are, and the other four
-// are where those can come to rest.
+// Which network a total is for. The tilts stay while the tower goes off and comes back, and while a
+// failed antenna restarts, and they lose different ground each time. `right_away` has the powers as
+// they are, and the other four are where those can come to rest.
 pub type Outlook = once_off | right_away | off_and_restarted | tower_back | all_on
 
 // Only `new` can make one of these, so no plan is shown or applied without its losses.
